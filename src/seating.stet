@@ -1,0 +1,118 @@
+// Decides which copy of an instrument plays each of its phrases.
+
+// The samples that a phrase occupies. It's held from `start` to `release`, and rings until `fade`.
+pub data Span { start: Size, release: Size, fade: Size } where start < release <= fade
+
+// The copy that plays a phrase, and the sample at which it stops sounding.
+pub data Seat { chair: Size, end: Size }
+
+pub data Seating {
+  seats: List<Seat>,  // One for each phrase.
+  copies: Size,
+  // The evidence that fewer copies wouldn't do: for each copy, a phrase that sounds at `peak`.
+  peak: Size,
+  at_peak: List<Size>,
+}
+
+// Every allowed copy is still holding a note when this phrase begins.
+pub data Overbooked { phrase: Size }
+
+// Takes the phrases in order of their starts, and adds a copy only when none is silent. Once there
+// are `max_copies`, it cuts off the ring that's closest to fading instead.
+pub fn assign(spans: [Span], max_copies: Size) -> Seating {
+  require spans.is_sorted_by(span => span.start)
+
+  // No copy sounds two phrases at once.
+  claim if succeeds {
+    result.seats.size == spans.size and takes_turns(spans, result.seats)
+  }
+
+  // Every phrase gets its written length, and loses its ring only once the limit is reached.
+  claim if succeeds {
+    every i, seat in result.seats {
+      seat.chair < result.copies <= max_copies
+        and spans[i].release <= seat.end <= spans[i].fade
+        and (seat.end == spans[i].fade or result.copies == max_copies)
+    }
+  }
+
+  // At one moment, the score has as many different phrases sounding as there are copies.
+  claim if succeeds {
+    result.at_peak.size == result.copies and every chair, i in result.at_peak {
+      i < spans.size
+        and result.seats[i].chair == chair
+        and spans[i].start <= result.peak < spans[i].fade
+    }
+  }
+
+  claim if max_copies >= spans.size { succeeds }
+
+  var seats = List<Seat>(), peak: Size = 0, at_peak = List<Size>()
+  var latest = List<Size>()  // The last phrase that each copy was given.
+  for next, span in spans {
+    invariant seats.size == next and at_peak.size == latest.size <= min(max_copies, next)
+    invariant every chair, i in latest {
+      i < next and seats[i].chair == chair and seats[i].end == spans[i].fade
+    }
+
+    invariant every i, seat in seats {
+      seat.chair < latest.size
+        and spans[i].release <= seat.end <= spans[i].fade
+        and (seat.end == spans[i].fade or latest.size == max_copies)
+        and (i == latest[seat.chair] or seat.end <= spans[latest[seat.chair]].start)
+    }
+
+    invariant takes_turns(spans, seats)
+    invariant every chair, i in at_peak {
+      i < next and seats[i].chair == chair and spans[i].start <= peak < spans[i].fade
+    }
+
+    is_full = latest.size == max_copies
+    if quietest(spans, latest, span.start) is some(chair)
+        and (is_full or spans[latest[chair]].fade <= span.start) {
+      previous = latest[chair]
+      seats[previous].end = min(spans[previous].fade, span.start)
+      seats.push(Seat { chair, end: span.fade })
+      latest[chair] = next
+    } else if is_full {
+      fail Overbooked { phrase: next }
+    } else {
+      seats.push(Seat { chair: latest.size, end: span.fade })
+      latest.push(next)
+      peak = span.start
+      at_peak = latest
+    }
+  }
+
+  Seating { seats, copies: latest.size, peak, at_peak }
+}
+
+spec fn takes_turns(spans: [Span], seats: [Seat]) -> Bool {
+  seats.size <= spans.size and every later in 0..seats.size {
+    every earlier in 0..later {
+      if seats[earlier].chair == seats[later].chair { seats[earlier].end <= spans[later].start }
+    }
+  }
+}
+
+// Of the copies that aren't holding a note at `now`, returns the one that falls silent first.
+fn quietest(spans: [Span], latest: [Size], now: Size) -> Size? {
+  proved require every i in latest { i < spans.size }
+  claim match result {
+    some(chair) => chair < latest.size
+      and spans[latest[chair]].release <= now
+      and every i in latest {
+        spans[i].release > now or spans[i].fade >= spans[latest[chair]].fade
+      }
+    none => every i in latest { spans[i].release > now }
+  }
+
+  var best: Size? = none
+  for chair, i in latest {
+    if spans[i].release > now { continue }
+    if best is some(other) and spans[latest[other]].fade <= spans[i].fade { continue }
+    best = chair
+  }
+
+  best
+}
