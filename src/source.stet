@@ -1,0 +1,26 @@
+// What the score and the ensemble file have in common: lines, comments and mistakes.
+
+// What's wrong with the line that's being read.
+pub data Mistake { message: Text }
+
+pub data LineMistake { line: Int, message: Text }
+
+pub fn mistake(message: Str) -> Mistake { Mistake { message } }
+
+// Passes on each line with its number, and adds that number to any mistake.
+pub fn each_line(text: Str, handle: fn(Int, Str) fails Mistake | LineMistake) {
+  for index, line in text.trim_prefix("\u{feff}").lines() {
+    handle(index + 1, line) catch Mistake(found) {
+      fail LineMistake { line: index + 1, message: found.message }
+    }
+  }
+}
+
+// A # begins a comment only at the start of a word, since it's also a sharp.
+pub fn words_before_comment(line: Str) -> List<Str> {
+  var words = line.words().list()
+  if words.find_where(word => word.starts_with("#")) is some(comment) { words.truncate(comment) }
+  words
+}
+
+expect words_before_comment(" F#4 G4  # a remark") == ["F#4", "G4"]
