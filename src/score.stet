@@ -1,0 +1,186 @@
+// Reads a score, and works out the sample on which each note begins.
+//
+// As on a printed page, a score is a series of systems. Here a system is a block of lines, one for
+// each part, that cover the same measures.
+import ./ensemble { Ensemble }
+import ./fraction { Fraction }
+import ./measures { Measures }
+import ./notation { Dynamic, Pitch }
+import ./source { LineMistake, mistake }
+
+pub data Note { pitch: Pitch, dynamic: Dynamic, start: Size, release: Size } where start < release
+
+// One note, or several that are joined by slides. `instrument` is its place in the ensemble.
+pub data Phrase { instrument: Size, notes: List<Note> } where notes.size > 0
+
+pub fn Phrase.start(self) -> Size { @notes[0].start }
+pub fn Phrase.release(self) -> Size { @notes[@notes.size - 1].release }
+
+// `length` is the sample at the last bar line.
+pub data Score { phrases: List<Phrase> = [], measures: Measures = Measures {}, length: Size = 0 }
+
+// What a part carries from one note to the next, even across systems.
+type Part {
+  instrument: Size,
+  dynamic: Dynamic = :mf,
+  beats: Fraction = Fraction.whole(1),
+  latest_phrases: List<Size> = [],  // One for each note of its latest chord.
+  open_slide: Int? = none,          // The line of a ~ that no note has followed yet.
+}
+
+// A place in the score. A beat is a quarter note.
+type Position {
+  sample: Fraction = Fraction.whole(0),
+  measure: Int = 1,
+  beat: Fraction = Fraction.whole(0),
+}
+
+type Reader {
+  ensemble: read Ensemble,
+  score: Score = Score {},
+  tempo: Fraction = Fraction.whole(60),
+  beats_in_measure: Fraction = Fraction.whole(4),
+  parts: Map<Text, Part> = Map(),
+  parts_in_system: Set<Text> = Set(),
+  system_start: Position = Position {},
+  system_end: Position? = none,  // Known once the system's first line has been read.
+}
+
+pub fn parse(text: Str, players: Ensemble) -> Score {
+  var reader = Reader { ensemble: players }
+  source.each_line(text, (number, line) => reader.read_line(number, line))
+  reader.end_system()
+  for _, part in reader.parts {
+    if part.open_slide is some(line) {
+      fail LineMistake { line, message: "a slide has no note to end on" }
+    }
+  }
+
+  reader.score
+}
+
+fn Reader.read_line(edit self, number: Int, line: Str) {
+  if line.is_blank() { return @end_system() }
+  spaced = line.replace("~", " ~ ").replace("|", " | ")
+  words = source.words_before_comment(spaced)
+  match words {
+    [] => {}
+    ["tempo", value] => {
+      @end_system()
+      @tempo = fraction.parse_positive(value) else fail mistake("expected a tempo such as 72")
+    }
+    ["meter", value] => {
+      @end_system()
+      @beats_in_measure = parse_meter(value) else fail mistake("expected a meter such as 2/4")
+    }
+    [first, ..] => {
+      label = first.strip_suffix(":")
+        else fail mistake("expected a line such as `tempo 72`, `meter 2/4` or `erhu: A4 B4 |`")
+      @read_part(label, words[1..], number)
+    }
+  }
+}
+
+fn parse_meter(text: Str) -> Fraction? {
+  if not text.contains("/") { return none }
+  (try fraction.parse_positive(text)).times(Fraction.whole(4))
+}
+
+fn Reader.end_system(edit self) {
+  if @system_end.take() is some(end) { @system_start = end }
+  @parts_in_system.clear()
+}
+
+fn Reader.read_part(edit self, label: Str, words: [Str], line: Int) {
+  name = label.cut('.').0
+  instrument = @ensemble.find(name) else fail mistake("the ensemble has no {name}")
+  if not @parts_in_system.add(label) {
+    fail mistake("{label} is in this system twice. A blank line starts the next system")
+  }
+
+  var part = copy (@parts.get(label) else Part { instrument })
+  var position = @system_start
+  for word in words {
+    match notation.parse_word(word) {
+      :bar_line => @end_measure(edit position)
+      :dynamic(dynamic) => part.dynamic = dynamic
+      :slide => {
+        if part.latest_phrases.is_empty() { fail mistake("a slide has no note to start from") }
+        part.open_slide = line
+      }
+      :chord(chord) => {
+        if chord.beats is some(beats) { part.beats = beats }
+        for _ in 0..chord.repeats {
+          (start, release) = @advance(edit position, part.beats)
+          notes = chord.pitches.map(pitch => Note { pitch, dynamic: part.dynamic, start, release })
+          @add_chord(edit part, notes)
+        }
+      }
+    }
+  }
+
+  if not position.beat.is_zero() { @end_measure(edit position) }
+  if @system_end is some(end) and end.measure != position.measure {
+    (last, expected) = (position.measure - 1, end.measure - 1)
+    fail mistake("this line ends with measure {last}, but the one above with measure {expected}")
+  }
+
+  @score.length = position.nearest_sample()
+  @system_end = position
+  @parts[label] = part
+}
+
+fn Position.nearest_sample(self) -> Size {
+  @sample.rounded() else fail mistake("the score has too many samples to count")
+}
+
+// Moves on by a note or a rest, and returns the samples at which it starts and ends.
+fn Reader.advance(edit self, edit position: Position, beats: Fraction) -> (Size, Size) {
+  start = position.nearest_sample()
+  @score.measures.bar_lines.grow_to(position.measure - 1, start)
+
+  position.beat = position.beat.plus(beats)
+  if @beats_in_measure.is_below(position.beat) {
+    fail mistake("measure {position.measure} has more than its {@beats_in_measure} beats")
+  }
+
+  samples = beats.times(Fraction.whole(60 * @ensemble.rate)).over(@tempo)
+  if samples.is_below(Fraction.whole(1)) {
+    fail mistake("a note or rest in measure {position.measure} is shorter than one sample")
+  }
+
+  position.sample = position.sample.plus(samples)
+  (start, position.nearest_sample())
+}
+
+fn Reader.end_measure(self, edit position: Position) {
+  if position.beat.is_below(@beats_in_measure) {
+    fail mistake("measure {position.measure} has {position.beat} of its {@beats_in_measure} beats")
+  }
+
+  position.measure += 1
+  position.beat = Fraction.whole(0)
+}
+
+// After a slide, each note joins the phrase of the matching note in the chord before.
+fn Reader.add_chord(edit self, edit part: Part, notes: [Note]) {
+  if part.open_slide.take() is none {
+    part.latest_phrases.clear()
+    for note in notes {
+      part.latest_phrases.push(@score.phrases.size)
+      @score.phrases.push(Phrase { instrument: part.instrument, notes: [note] })
+    }
+
+    return
+  }
+
+  if notes.size != part.latest_phrases.size {
+    fail mistake("a slide has to end on as many notes as it starts from")
+  }
+
+  for voice, note in notes {
+    edit phrase = @score.phrases[part.latest_phrases[voice]]
+    if phrase.release() != note.start { fail mistake("a slide can't skip a system") }
+    phrase.notes.push(note)
+  }
+}
