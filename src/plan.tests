@@ -1,0 +1,83 @@
+// At 4 samples a second, so that a beat is 4 samples.
+fn plan_for(text: Str, pipa_settings: Str) -> Plan {
+  orchestra = ensemble.parse(
+    "rate 4\ninstrument erhu\ncommand erhu\ninstrument pipa\ncommand pipa\n{pipa_settings}"
+  )
+  make(score.parse(text, orchestra), orchestra)
+}
+
+test "a slide stays with its copy, though another has come free" {
+  expect plan_for("erhu.1: D4 r:3\nerhu.2: A4:2 ~ B4", "").listing() == """
+    erhu 1: 1 note
+      measure 1: D4 0..4
+    erhu 2: 2 notes
+      measure 1: A4 0..8
+      measure 1: ~ B4 8..16
+
+    """
+}
+
+test "a plucked note keeps its copy until it has faded, even past the last bar line" {
+  plan = plan_for("pipa: D3 E3 G3 A3", "ring 1s")
+  expect plan.length == 20 and plan.warnings().is_empty()
+  expect plan.listing() == """
+    pipa 1: 2 notes
+      measure 1: D3 0..4, rings until 8
+      measure 1: G3 8..12, rings until 16
+    pipa 2: 2 notes
+      measure 1: E3 4..8, rings until 12
+      measure 1: A3 12..16, rings until 20
+
+    """
+}
+
+test "a ring that's cut off gets a warning" {
+  expect plan_for("pipa: D3:4 | r:1 E3:3", "ring 1.5s\ncopies 1").warnings()
+    == ["measure 2: pipa 1 cuts off the ringing D3 from measure 1, 500 ms early"]
+}
+
+test "a chord that's too large for the copies is refused" {
+  expect plan_for("pipa: D3:4 | D3+A3+D4", "copies 2") fails Unplayable {
+    message: "measure 2: pipa holds more notes at once than `copies 2` allows",
+  }
+}
+
+type Beat = rest | pluck | slide
+type Ring = Int where 0 <= it <= 3
+type Copies = Int where 3 <= it <= 12
+
+test "every note is cued once, slides stay together, and every cut is warned of" (
+  beats: List<[Beat; 3]>,
+  ring: Ring,
+  copies: Copies,
+) {
+  // Each of the three parts has a pitch of its own.
+  var text = "meter 1/4", scored = List<(Int, Int, Bool)>()
+  for part in 0..3 {
+    text += "\npipa.{part}:"
+    for at, row in beats {
+      slides = row[part] is :slide and at > 0 and beats[at - 1][part] is not :rest
+      if slides { text += " ~" }
+      text += if row[part] is :rest { " r |" } else { " C{part} |" }
+      if row[part] is not :rest { scored.push((12 * part + 12, 4 * at, slides)) }
+    }
+  }
+
+  plan = plan_for(text, "ring {ring}s\ncopies {copies}")
+  var cued = List<(Int, Int, Bool)>(), cuts = 0
+  for player in plan.players {
+    for index, cue in player.cues {
+      cued.push((cue.note.pitch, cue.note.start, cue.is_slid_into))
+      if cue.slides_to is none and cue.end != cue.note.start + 4 + 4 * ring { cuts += 1 }
+      if index > 0 { expect player.cues[index - 1].end <= cue.note.start }
+      if cue.is_slid_into {
+        before = player.cues[index - 1]
+        expect before.note.pitch == cue.note.pitch and before.slides_to == cue.note.pitch
+        expect before.end == cue.note.start
+      }
+    }
+  }
+
+  expect cued.sorted() == scored.sorted()
+  expect plan.warnings().size == cuts
+}
