@@ -1,0 +1,65 @@
+// What passes through an instrument's pipes. It's sent a line for each note, and answers with that
+// note's samples and then "done NUMBER\n". The number exposes a miscount or a skipped line at the
+// note where it happens, before any sound can land on the wrong sample.
+import ./mixer { Sound }
+import ./notation
+import ./plan { Cue, Player }
+
+// The environment variable that tells an instrument the samples in a second.
+pub const rate_variable = "ORCHESTRA_RATE"
+
+pub fn end_mark(number: Int) -> Text { "done {number}\n" }
+
+// All of a player's input.
+pub fn instructions(player: Player) -> Text {
+  var text = ""
+  for index, cue in player.cues {
+    note = cue.note
+    onset = if cue.is_slid_into { "slide" } else { "attack" }
+    next = cue.slides_to.map(pitch => hertz(pitch)) else "-"
+    text += "{index + 1} {onset} {hertz(note.pitch)} {note.dynamic.percent} "
+    text += "{note.release - note.start} {cue.end - note.release} {next}\n"
+  }
+
+  text
+}
+
+fn hertz(pitch: notation.Pitch) -> Text { notation.hertz(pitch).to_fixed(3) }
+
+pub table Violation | message: Str {
+  miscount          | "didn't write the samples that it was asked for, followed by `done`"
+  surplus           | "went on writing after its last note"
+}
+
+// Cuts a player's output into notes.
+pub type Listener { pub readonly notes_heard: Size = 0, unfinished: List<u8> = [] }
+
+pub fn Listener.new() -> Listener { Listener {} }
+
+// Takes the next piece of output, which may end anywhere, and delivers each note that it completes.
+pub fn Listener.hear(edit self, player: Player, bytes: [u8], deliver: fn(take Sound)) {
+  @unfinished.extend(bytes)
+  var used = 0
+  while used < @unfinished.size {
+    cue = player.cues.get(@notes_heard) else fail Violation.surplus
+    rest = @unfinished[used..]
+    size = 2 * (cue.end - cue.note.start)
+    mark = end_mark(@notes_heard + 1)
+    if rest.size < size + mark.size { break }
+    if not rest[size..].starts_with(mark) { fail Violation.miscount }
+
+    deliver(sound_of(player, cue, rest[..size]))
+    @notes_heard += 1
+    used += size + mark.size
+  }
+
+  if used > 0 { @unfinished = copy @unfinished[used..] }
+}
+
+fn sound_of(player: Player, cue: Cue, bytes: [u8]) -> Sound {
+  samples = List.filled_by(bytes.size / 2, i => {
+    i16.wrap(bytes.le16(2 * i) else panic("each sample has two bytes"))
+  })
+
+  Sound { start: cue.note.start, gain: player.instrument.gain, samples }
+}

@@ -1,0 +1,46 @@
+import ./ensemble
+import ./score
+
+// Has notes at samples 2, 3 and 7, which last for 1, 2 and 2 samples.
+fn soloist() -> Player {
+  orchestra = ensemble.parse("rate 1\ninstrument pipa\ncommand pipa\nring 1s\ngain 50")
+  plan.make(score.parse("pipa: r:2 A4:1 ~ A5 | r:3 pp C4:1", orchestra), orchestra).players[0]
+}
+
+test "each note is a line" {
+  expect instructions(soloist()).lines()
+    == ["1 attack 440.000 65 1 0 880.000", "2 slide 880.000 65 1 1 -", "3 attack 261.626 20 1 1 -"]
+}
+
+// Returns the notes that are heard in the output, when it arrives in pieces of this size.
+fn listen(output: [u8], piece_size: Size) -> (List<Sound>, Violation?) {
+  player = soloist()
+  var listener = Listener.new(), sounds = List<Sound>()
+  for piece in output.chunks(piece_size) {
+    listener.hear(player, piece, sound => sounds.push(sound)) catch e { return (sounds, e) }
+  }
+
+  (sounds, none)
+}
+
+test "the notes are the same however the output is split, even if they look like a mark" {
+  output = concat([[0xfe, 0xff], "done 1\n", "donedone 2\n", [1, 0, 0, 1], "done 3\n"])
+  (sounds, violation) = listen(output, each(1..32))
+  expect violation is none
+  expect sounds == [
+    Sound { start: 2, gain: 50, samples: [-2] },
+    Sound { start: 3, gain: 50, samples: [0x6f64, 0x656e] },
+    Sound { start: 7, gain: 50, samples: [1, 256] },
+  ]
+}
+
+test "a long, short, skipped or unmarked note is caught before it's delivered" {
+  second = each("bbbbbbdone 2\n", "bbbdone 2\n", "", "bbbb")
+  (sounds, violation) = listen("aadone 1\n{second}ccccdone 3\n", each(1, 99))
+  expect sounds.size == 1 and violation == :miscount
+}
+
+test "output after the last note costs no note" {
+  (sounds, violation) = listen("aadone 1\nbbbbdone 2\nccccdone 3\n!", each(1, 99))
+  expect sounds.size == 3 and violation == :surplus
+}
