@@ -1,6 +1,7 @@
 // The command line: reads the files, and turns what happens into messages and an exit code.
 import cli
 import io
+import ./conductor
 import ./ensemble
 import ./plan { Plan }
 import ./score
@@ -8,9 +9,15 @@ import ./source { LineMistake }
 
 // Plays a text score on one-note-at-a-time instrument commands, and mixes them into one track.
 type Request =
-  | plan(ensemble: cli.File, score: cli.File)  // list which copy plays each note
+  | plan(ensemble: cli.File, score: cli.File)            // list which copy plays each note
+  | render(ensemble: cli.File, score: cli.File, Render)  // run the instruments and mix them
+
+data Render {
+  out: cli.FileOrDash,  // where to write the track, or - for standard output
+}
 
 Request is cli.Cli
+Render is cli.Cli { out as "-o --out FILE" }
 
 // Why a run stopped, with the message for the user.
 type Failure = bad_input(Text) | output_lost(Text)
@@ -33,6 +40,11 @@ fn stop(exit_code: u8, message: Str) -> u8 {
 fn run(request: Request) -> u8 {
   match request {
     :plan(ensemble_file, score_file) => list(load(ensemble_file, score_file))
+    :render(ensemble_file, score_file, options) => {
+      refuse_to_overwrite(ensemble_file, options.out)
+      refuse_to_overwrite(score_file, options.out)
+      render(load(ensemble_file, score_file), options)
+    }
   }
 }
 
@@ -55,4 +67,27 @@ fn parse_file<T: Owned>(file: cli.File, parse: fn(Str) -> T fails LineMistake) -
 fn list(planned: Plan) -> u8 {
   io.write_stdout(planned.listing()) catch e { fail Failure.output_lost("{e.unquoted()}") }
   0
+}
+
+fn refuse_to_overwrite(input: cli.File, out: cli.FileOrDash) {
+  path = out.path() else return
+  is_same = io.is_same_file(input.path(), path) catch e { fail Failure.bad_input("{e.unquoted()}") }
+
+  if is_same {
+    fail Failure.bad_input("the track would overwrite {input.text()}")
+  }
+}
+
+fn render(planned: Plan, options: Render) -> u8 {
+  var exit_code: u8 = 0
+  io.save_or_print(options.out.path(), write => {
+    if conductor.perform(planned, write) is :notes_lost { exit_code = 1 }
+  }) catch e {
+    fail Failure.output_lost(match e {
+      io.Error(cause) => "{cause.unquoted()}"
+      conductor.Interrupted(_) => "interrupted"
+    })
+  }
+
+  exit_code
 }

@@ -1,5 +1,8 @@
 // These tests run the real main on a simulated machine.
-import server/scenarios { CommandResult, run_command, write_file }
+import exec { Script, ScriptStep }
+import server/scenarios { CommandResult, read_file, run_command, write_file }
+
+with scenarios
 
 // At this rate and the default tempo, a beat is two samples.
 const duo = """
@@ -22,7 +25,7 @@ fn on_stage(scene: fn()) {
   scenarios.run(main, autostart: false, files: [("duo", duo), ("song", song)], scene)
 }
 
-test "plan lists the notes, and warns of a cut" with scenarios {
+test "plan lists the notes, and warns of a cut" {
   on_stage(() => {
     write_file("song", "meter 2/4\npipa: D3+A3 E3")
     expect run_command("plan duo song") == CommandResult {
@@ -43,7 +46,7 @@ fn refusal(message: Str) -> CommandResult {
   CommandResult { exit_code: 2, stderr: "error: {message}\n" }
 }
 
-test "bad input is refused with 2" with scenarios {
+test "bad input is refused with 2" {
   on_stage(() => {
     expect run_command("plan duo lost") == refusal("lost: no such file or folder")
     expect run_command("plan song duo") == refusal("song:1: expected rate or instrument, not meter")
@@ -52,5 +55,103 @@ test "bad input is refused with 2" with scenarios {
     write_file("song", "pipa: D3+A3+D4:4")
     expect run_command("plan duo song")
       == refusal("measure 1: pipa holds more notes at once than `copies 2` allows")
+  })
+}
+
+// A fake instrument writes text, so each sample here is a letter and a zero byte.
+fn track(letters: Str) -> Text {
+  letters.char_list().map(c => if c == '.' { "\0\0" } else { "{c}\0" }).join("")
+}
+
+fn note(number: Int, letters: Str) -> ScriptStep { :stdout("{track(letters)}done {number}\n") }
+
+fn erhu_notes() -> List<ScriptStep> { [note(1, "AB"), note(2, "CD"), note(3, "EFGH")] }
+
+// A space is 32, so it turns the erhu's letters to lower case where they overlap.
+fn pipa_notes() -> List<ScriptStep> { [note(1, " . ."), note(2, "wxyz"), note(3, "..  ")] }
+
+const whole_song = "aBcD..wxyz..EFgh"
+
+fn cast(erhu: Script, pipa: Script) {
+  Exec.register("erhu", erhu)
+  Exec.register("pipa", pipa)
+}
+
+table Pause | time: Duration {
+  instant   | 0s
+  brief     | 3ms
+  long      | 2s
+}
+
+fn dawdle(notes: [ScriptStep], pauses: [Pause; 3]) -> Script {
+  var steps: List<ScriptStep> = [:read_to_end]
+  for i, step in notes { steps += [:sleep(pauses[i].time), step] }
+  Script { steps }
+}
+
+test "the track is the same however the processes are timed" (
+  erhu_pauses: [Pause; 3],
+  pipa_pauses: [Pause; 3],
+) {
+  on_stage(() => {
+    cast(dawdle(erhu_notes(), erhu_pauses), dawdle(pipa_notes(), pipa_pauses))
+    expect run_command("render duo song -o -") == CommandResult { stdout: track(whole_song) }
+  })
+}
+
+fn render_with_pipa(pipa: Script) -> CommandResult {
+  cast(Script { steps: erhu_notes() }, pipa)
+  run_command("render duo song -o -")
+}
+
+fn damaged(letters: Str, message: Str) -> CommandResult {
+  CommandResult { exit_code: 1, stdout: track(letters), stderr: "error: {message}\n" }
+}
+
+test "a failure names the measures of the lost notes and their rings" {
+  on_stage(() => {
+    first = pipa_notes()[0]
+    expect render_with_pipa(Script { code: 7, steps: [first, :stdout("half")] })
+      == damaged("aBcD........EFGH", "pipa 1 exited with code 7; 2 notes lost in measures 2-4")
+    expect render_with_pipa(Script { steps: copy pipa_notes()[..2] }) == damaged(
+      "aBcD..wxyz..EFGH",
+      "pipa 1 exited before finishing its notes; 1 note lost in measure 4",
+    )
+    expect render_with_pipa(Script { steps: [first, note(2, "vwxyz"), :sleep(24h)] }) == damaged(
+      "aBcD........EFGH",
+      "pipa 1 didn't write the samples that it was asked for, followed by `done`; "
+        + "2 notes lost in measures 2-4",
+    )
+  })
+}
+
+test "a command that can't start isn't blamed for the measures where it rests" {
+  on_stage(() => {
+    cast(Script { runnable: false }, Script { steps: pipa_notes() })
+    expect run_command("render duo song -o -") == damaged(
+      " . ...wxyz....  ",
+      "erhu 1 couldn't start (erhu: not a program); 3 notes lost in measures 1, 4",
+    )
+  })
+}
+
+test "a failure after the last note is only a warning" {
+  on_stage(() => {
+    expect render_with_pipa(Script { code: 1, steps: pipa_notes() }) == CommandResult {
+      stdout: track(whole_song),
+      stderr: "warning: pipa 1 exited with code 1; no measures are affected\n",
+    }
+  })
+}
+
+test "the track is saved, but never over an input" {
+  on_stage(() => {
+    cast(Script { steps: erhu_notes() }, Script { steps: pipa_notes() })
+    expect run_command("render duo song -o out") == CommandResult {}
+    expect read_file("out") == track(whole_song)
+    expect run_command("render duo song -o ./song") == refusal("the track would overwrite song")
+    expect run_command("render duo song -o duo") == refusal("the track would overwrite duo")
+    expect run_command("render duo song -o lost/out")
+      == CommandResult { exit_code: 3, stderr: "error: lost/out: no such file or folder\n" }
   })
 }

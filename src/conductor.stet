@@ -1,0 +1,112 @@
+// Runs a process for each player, and mixes what they write.
+//
+// Nothing here keeps time by a clock. The mix advances only as far as every player has played, so a
+// slow process makes the run longer and changes nothing in the track.
+import children { Children }
+import exec
+import io
+import tasks
+import ./desk { Desk }
+import ./mixer { Mixer }
+import ./plan { Plan, Player }
+import ./protocol
+
+const block_samples = 1 << 14
+
+// A player whose next note is this far ahead of the mix isn't read, so its pipe fills and Linux
+// puts it to sleep. That keeps one slow player from filling memory with the others' sound.
+const lead_samples = 1 << 19
+
+pub type Outcome = complete | notes_lost
+
+pub data Interrupted {}
+
+type Conductor {
+  plan: read Plan,
+  desks: List<Desk>,
+  mix: Mixer,
+  processes: Children<Size>,  // Keyed by the index of the desk.
+}
+
+// Passes the track to `write` as it's mixed, and reports each fault on standard error.
+pub fn perform(planned: Plan, write: fn([u8]) fails io.Error) -> Outcome {
+  var conductor = Conductor {
+    plan: planned,
+    desks: [],
+    mix: Mixer.new(planned.measures),
+    processes: Children<Size>.new(Size.largest()),
+  }
+
+  for player in planned.players {
+    conductor.start(conductor.desks.size, player)
+    conductor.desks.push(Desk.new(player))
+  }
+
+  loop {
+    conductor.write_what_is_played(write)
+    if conductor.processes.is_empty() { break }
+    conductor.listen()
+  }
+
+  if not conductor.mix.clipped.is_empty() {
+    clipped = planned.measures.describe(conductor.mix.clipped)
+    io.print_error("warning: the mix is too loud, and was clipped in {clipped}")
+  }
+
+  if conductor.desks.all(each => each.unplayed().is_empty()) { :complete } else { :notes_lost }
+}
+
+// The whole part is queued at once and the input then closed, so a command that buffers either of
+// its streams can't deadlock with us.
+fn Conductor.start(edit self, key: Size, player: Player) {
+  options = exec.Start {
+    input: :pipe,
+    output: :pipe,
+    error: :inherit,
+    group: :tree(0s),  // The command may be a script, whose own children have to end with it.
+    env: [exec.Variable { name: protocol.rate_variable, value: "{@plan.rate}" }],
+  }
+
+  words = player.instrument.command
+  if not @processes.add(key, exec.start(exec.any_program(words[0], words[1..]), options)) {
+    panic("each player has its own key")
+  }
+
+  // If the process didn't start, its exit event says so.
+  _ = @processes.send(key, protocol.instructions(player))
+  @processes.close(key)
+}
+
+fn Conductor.write_what_is_played(edit self, write: fn([u8]) fails io.Error) {
+  played = @desks.filter_map(each => each.awaited_sample()).min() else @plan.length
+  while @mix.position < played {
+    write(@mix.mix_until(min(@mix.position + block_samples, played)))
+    if not tasks.yield_now() { fail Interrupted {} }
+  }
+}
+
+// Waits for any process to write or exit.
+fn Conductor.listen(edit self) {
+  for key, each in @desks {
+    is_ahead = each.awaited_sample() is some(next) and next > @mix.position + lead_samples
+    @processes.pause(key, :output, is_ahead)
+  }
+
+  @processes.wait()
+  if tasks.is_canceled() { fail Interrupted {} }
+  while @processes.next() is some(event) { @handle(event) }
+}
+
+fn Conductor.handle(edit self, event: children.Event<Size>) {
+  match event {
+    :output(key, bytes) => {
+      @desks[key].hear(bytes, edit @mix)
+      if @desks[key].has_failed() { @processes.stop(key) }
+    }
+    :exited(key, result) => {
+      @desks[key].record_exit(result.status)
+      if @desks[key].report(@plan.measures) is some(message) { io.print_error(message) }
+    }
+    :error(_, _) | :writable(_) => {}
+  }
+}
