@@ -6,6 +6,7 @@ import ./ensemble
 import ./plan { Plan }
 import ./score
 import ./source { LineMistake }
+import ./wav
 
 // Plays a text score on one-note-at-a-time instrument commands, and mixes them into one track.
 type Request =
@@ -14,6 +15,7 @@ type Request =
 
 data Render {
   out: cli.FileOrDash,  // where to write the track, or - for standard output
+  raw: Bool,            // write only the samples, with no WAV header
 }
 
 Request is cli.Cli
@@ -79,8 +81,10 @@ fn refuse_to_overwrite(input: cli.File, out: cli.FileOrDash) {
 }
 
 fn render(planned: Plan, options: Render) -> u8 {
+  header = if options.raw { List<u8>() } else { wav_header(planned) }
   var exit_code: u8 = 0
   io.save_or_print(options.out.path(), write => {
+    write(header)
     if conductor.perform(planned, write) is :notes_lost { exit_code = 1 }
   }) catch e {
     fail Failure.output_lost(match e {
@@ -90,4 +94,9 @@ fn render(planned: Plan, options: Render) -> u8 {
   }
 
   exit_code
+}
+
+fn wav_header(planned: Plan) -> List<u8> {
+  wav.header(planned.rate, planned.length)
+    else fail Failure.bad_input("the track is too long for a WAV file, so use --raw")
 }

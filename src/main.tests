@@ -1,6 +1,6 @@
 // These tests run the real main on a simulated machine.
 import exec { Script, ScriptStep }
-import server/scenarios { CommandResult, read_file, run_command, write_file }
+import server/scenarios { CommandResult, read_file_bytes, run_command, write_file }
 
 with scenarios
 
@@ -95,13 +95,13 @@ test "the track is the same however the processes are timed" (
 ) {
   on_stage(() => {
     cast(dawdle(erhu_notes(), erhu_pauses), dawdle(pipa_notes(), pipa_pauses))
-    expect run_command("render duo song -o -") == CommandResult { stdout: track(whole_song) }
+    expect run_command("render duo song --raw -o -") == CommandResult { stdout: track(whole_song) }
   })
 }
 
 fn render_with_pipa(pipa: Script) -> CommandResult {
   cast(Script { steps: erhu_notes() }, pipa)
-  run_command("render duo song -o -")
+  run_command("render duo song --raw -o -")
 }
 
 fn damaged(letters: Str, message: Str) -> CommandResult {
@@ -128,7 +128,7 @@ test "a failure names the measures of the lost notes and their rings" {
 test "a command that can't start isn't blamed for the measures where it rests" {
   on_stage(() => {
     cast(Script { runnable: false }, Script { steps: pipa_notes() })
-    expect run_command("render duo song -o -") == damaged(
+    expect run_command("render duo song --raw -o -") == damaged(
       " . ...wxyz....  ",
       "erhu 1 couldn't start (erhu: not a program); 3 notes lost in measures 1, 4",
     )
@@ -148,10 +148,19 @@ test "the track is saved, but never over an input" {
   on_stage(() => {
     cast(Script { steps: erhu_notes() }, Script { steps: pipa_notes() })
     expect run_command("render duo song -o out") == CommandResult {}
-    expect read_file("out") == track(whole_song)
+    expect read_file_bytes("out") == concat([wav.header(2, 16) else [], track(whole_song)])
     expect run_command("render duo song -o ./song") == refusal("the track would overwrite song")
     expect run_command("render duo song -o duo") == refusal("the track would overwrite duo")
     expect run_command("render duo song -o lost/out")
       == CommandResult { exit_code: 3, stderr: "error: lost/out: no such file or folder\n" }
+  })
+}
+
+test "a track that no WAV file can hold is refused before anything runs" {
+  on_stage(() => {
+    write_file("song", "tempo 1/9999999\nerhu: A4:4")
+    expect run_command("render duo song -o out")
+      == refusal("the track is too long for a WAV file, so use --raw")
+    expect Exec.calls.is_empty()
   })
 }

@@ -1,0 +1,92 @@
+#!/usr/bin/env python3
+"""Runs the built program, $PROGRAM, with real processes and pipes. It starts in an empty folder."""
+import array
+import os
+import subprocess
+import wave
+from pathlib import Path
+
+PROGRAM = os.environ["PROGRAM"]
+
+# Every sample of a note is its frequency, so the track shows just where each note landed.
+INSTRUMENT = """
+import os, struct, sys, time
+habit = sys.argv[1]
+assert os.environ["ORCHESTRA_RATE"] == "48000"
+with open("pids", "a") as pids:
+    pids.write(f"{os.getpid()}\\n")
+for line in sys.stdin:
+    number, onset, hertz, level, hold, ring, target = line.split()
+    sound = struct.pack("<h", round(float(hertz))) * (int(hold) + int(ring))
+    sys.stdout.buffer.write(sound[:101])
+    if habit != "buffers":
+        sys.stdout.buffer.flush()
+    if habit == "dawdles":
+        time.sleep(0.1)
+    if habit == "crashes" and number == "3":
+        os.kill(os.getpid(), 9)
+    sys.stdout.buffer.write(sound[101:] + f"done {number}\\n".encode())
+"""
+
+SONG = """meter 2/4
+erhu: A4 ~ A5 | r:2  | A4 | r | A5
+pipa: A2 A3   | r A2 | r:2 | r | r:1 A3
+"""
+ERHU_SECONDS = [440, 880, 0, 0, 440, 440, 0, 0, 880, 880, 0]
+PIPA_SECONDS = [110, 330, 220, 110, 110, 0, 0, 0, 0, 220, 220]
+
+
+def start(erhu_habit, *options, song=SONG):
+    Path("pids").write_text("")
+    Path("instrument.py").write_text(INSTRUMENT)
+    Path("song").write_text(song)
+    Path("duo").write_text(f"""
+        rate 48000
+        instrument erhu
+          command sh -c 'python3 instrument.py {erhu_habit}; exit $?'
+        instrument pipa
+          command python3 instrument.py buffers
+          ring 1s
+    """)
+    command = [PROGRAM, "render", "duo", "song", "-o", "out.wav", *options]
+    return subprocess.Popen(command, stderr=subprocess.PIPE, text=True)
+
+
+def finish(process):
+    _, errors = process.communicate(timeout=60)
+    return process.returncode, errors
+
+
+def started_pids():
+    return Path("pids").read_text().split()
+
+
+def expect_track(*parts):
+    with wave.open("out.wav") as track:
+        assert track.getparams()[:3] == (1, 2, 48000)
+        samples = track.readframes(track.getnframes())
+    assert samples == b"".join(array.array("h", [sum(levels)]) * 48000 for levels in zip(*parts))
+
+
+def test_notes_land_on_their_samples():
+    for habit in ["buffers", "dawdles"]:
+        assert finish(start(habit)) == (0, "")
+        expect_track(ERHU_SECONDS, PIPA_SECONDS)
+        assert len(started_pids()) == 3
+
+
+def test_a_crash_loses_only_the_unfinished_notes():
+    code, errors = finish(start("crashes"))
+    assert code == 1
+    assert errors.endswith("error: erhu 1 exited with code 137; 2 notes lost in measures 3, 5\n")
+    expect_track([440, 880] + [0] * 9, PIPA_SECONDS)
+
+
+def test_a_part_that_overfills_both_pipes():
+    assert finish(start("buffers", song="erhu: " + "A4:1/500*2000 | " * 50)) == (0, "")
+    expect_track([440] * 200)
+
+
+for name, test in list(globals().items()):
+    if name.startswith("test_"):
+        test()
