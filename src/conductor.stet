@@ -1,6 +1,6 @@
 // Runs a process for each player, and mixes what they write.
 //
-// Nothing here keeps time by a clock. The mix advances only as far as every player has played, so a
+// No note is placed by the clock. The mix advances only as far as every player has played, so a
 // slow process makes the run longer and changes nothing in the track.
 import children { Children }
 import exec
@@ -28,8 +28,9 @@ type Conductor {
   processes: Children<Size>,  // Keyed by the index of the desk.
 }
 
-// Passes the track to `write` as it's mixed, and reports each fault on standard error.
-pub fn perform(planned: Plan, write: fn([u8]) fails io.Error) -> Outcome {
+// Passes the track to `write` as it's mixed, and reports each fault on standard error. With no
+// `timeout`, it waits for a silent player for as long as that takes.
+pub fn perform(planned: Plan, timeout: Duration?, write: fn([u8]) fails io.Error) -> Outcome {
   var conductor = Conductor {
     plan: planned,
     desks: [],
@@ -46,6 +47,7 @@ pub fn perform(planned: Plan, write: fn([u8]) fails io.Error) -> Outcome {
     conductor.write_what_is_played(write)
     if conductor.processes.is_empty() { break }
     conductor.listen()
+    conductor.stop_failed_players(timeout)
   }
 
   if not conductor.mix.clipped.is_empty() {
@@ -85,24 +87,36 @@ fn Conductor.write_what_is_played(edit self, write: fn([u8]) fails io.Error) {
   }
 }
 
-// Waits for any process to write or exit.
+// Waits up to a second for any process to write or exit. Only this wait counts as a player's
+// silence, so none is blamed for being held back, or for a slow reader of the track.
 fn Conductor.listen(edit self) {
-  for key, each in @desks {
-    is_ahead = each.awaited_sample() is some(next) and next > @mix.position + lead_samples
-    @processes.pause(key, :output, is_ahead)
+  is_ahead = @desks.map(each => {
+    each.awaited_sample() is some(next) and next > @mix.position + lead_samples
+  })
+
+  for key, is_held in is_ahead { @processes.pause(key, :output, is_held) }
+
+  began = Clock.monotonic()
+  tasks.limit_waits(1s, () => @processes.wait())
+  if tasks.is_canceled() { fail Interrupted {} }
+  waited = Clock.monotonic() - began
+  for key, is_held in is_ahead {
+    if not is_held { @desks[key].add_silence(waited) }
   }
 
-  @processes.wait()
-  if tasks.is_canceled() { fail Interrupted {} }
   while @processes.next() is some(event) { @handle(event) }
+}
+
+fn Conductor.stop_failed_players(edit self, timeout: Duration?) {
+  for key in 0..@desks.size {
+    if @desks[key].judge_silence(timeout, @plan.measures) is some(notice) { io.print_error(notice) }
+    if @desks[key].should_be_stopped() { @processes.stop(key) }
+  }
 }
 
 fn Conductor.handle(edit self, event: children.Event<Size>) {
   match event {
-    :output(key, bytes) => {
-      @desks[key].hear(bytes, edit @mix)
-      if @desks[key].has_failed() { @processes.stop(key) }
-    }
+    :output(key, bytes) => @desks[key].hear(bytes, edit @mix)
     :exited(key, result) => {
       @desks[key].record_exit(result.status)
       if @desks[key].report(@plan.measures) is some(message) { io.print_error(message) }

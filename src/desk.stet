@@ -5,15 +5,26 @@ import ./mixer { Mixer }
 import ./plan { Cue, Player }
 import ./protocol { Listener }
 
+// How long a process may take to exit once all of its notes are in.
+const exit_time = 5s
+
+// How long a process may write nothing before the user is told who's holding things up.
+const notice_time = 10s
+
 pub type Desk {
   pub readonly player: read Player,
   listener: Listener = Listener.new(),
   fault: Text? = none,  // The first thing that it did wrong, such as "exited with code 3".
+  has_exited: Bool = false,
+  silence: Duration = 0s,  // How long we've waited for it since it last wrote.
+  is_silence_noticed: Bool = false,
 }
 
 pub fn Desk.new(player: Player) -> Desk { Desk { player } }
 
-pub fn Desk.has_failed(self) -> Bool { @fault is not none }
+fn Desk.has_failed(self) -> Bool { @fault is not none }
+
+pub fn Desk.should_be_stopped(self) -> Bool { @has_failed() and not @has_exited }
 
 pub fn Desk.unplayed(self) -> [Cue] { @player.cues[@listener.notes_heard..] }
 
@@ -22,17 +33,40 @@ pub fn Desk.awaited_sample(self) -> Size? {
   if @has_failed() { none } else { @unplayed().first()?.note.start }
 }
 
-pub fn Desk.blame(edit self, fault: Str) {
+fn Desk.blame(edit self, fault: Str) {
   if @fault is none { @fault = fault }
 }
 
 // Whatever follows a fault is dropped, since the mix has stopped waiting for this player.
 pub fn Desk.hear(edit self, bytes: [u8], edit mix: Mixer) {
   if @has_failed() { return }
+  @silence = 0s
+  @is_silence_noticed = false
   @listener.hear(@player, bytes, sound => mix.add(sound)) catch e { @blame(e.message) }
 }
 
+pub fn Desk.add_silence(edit self, time: Duration) { @silence += time }
+
+// Fails a player that has been silent for too long. Short of that, it may return a notice.
+pub fn Desk.judge_silence(edit self, timeout: Duration?, measures: Measures) -> Text? {
+  if @has_exited { return none }
+  awaited = @awaited_sample() else {
+    if @silence >= exit_time { @blame("didn't exit after its last note") }
+    return none
+  }
+
+  if timeout is some(limit) and @silence >= limit {
+    @blame("wrote nothing for {limit}")
+  } else if @silence >= notice_time and not @is_silence_noticed {
+    @is_silence_noticed = true
+    return "still waiting for {@player.name()} in measure {measures.number_at(awaited)}"
+  }
+
+  none
+}
+
 pub fn Desk.record_exit(edit self, status: exec.ExitStatus) {
+  @has_exited = true
   program = @player.instrument.command[0]
   match status {
     :exited(0) => if not @unplayed().is_empty() { @blame("exited before finishing its notes") }

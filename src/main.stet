@@ -16,10 +16,13 @@ type Request =
 data Render {
   out: cli.FileOrDash,  // where to write the track, or - for standard output
   raw: Bool,            // write only the samples, with no WAV header
+  timeout: Timeout?,    // give up on a copy that writes nothing for this long
 }
 
+type Timeout = Duration where it > 0s
+
 Request is cli.Cli
-Render is cli.Cli { out as "-o --out FILE" }
+Render is cli.Cli { out as "-o --out FILE", timeout as "--timeout DURATION" }
 
 // Why a run stopped, with the message for the user.
 type Failure = bad_input(Text) | output_lost(Text)
@@ -85,7 +88,7 @@ fn render(planned: Plan, options: Render) -> u8 {
   var exit_code: u8 = 0
   io.save_or_print(options.out.path(), write => {
     write(header)
-    if conductor.perform(planned, write) is :notes_lost { exit_code = 1 }
+    if conductor.perform(planned, options.timeout, write) is :notes_lost { exit_code = 1 }
   }) catch e {
     fail Failure.output_lost(match e {
       io.Error(cause) => "{cause.unquoted()}"

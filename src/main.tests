@@ -164,3 +164,33 @@ test "a track that no WAV file can hold is refused before anything runs" {
     expect Exec.calls.is_empty()
   })
 }
+
+test "a slow player is waited for, and named once" {
+  on_stage(() => {
+    var steps = pipa_notes()
+    steps.insert(1, :sleep(10m))
+    expect render_with_pipa(Script { steps }) == CommandResult {
+      stdout: track(whole_song),
+      stderr: "still waiting for pipa 1 in measure 2\n",
+    }
+  })
+}
+
+test "a timeout fails a player that hangs, but not one that's slow and steady" {
+  on_stage(() => {
+    cast(dawdle(erhu_notes(), [:long; 3]), Script { steps: [pipa_notes()[0], :sleep(24h)] })
+    expect run_command("render duo song --raw -o - --timeout 3s")
+      == damaged("aBcD........EFGH", "pipa 1 wrote nothing for 3s; 2 notes lost in measures 2-4")
+  })
+}
+
+test "a player that won't exit doesn't hold up a finished track" {
+  on_stage(() => {
+    var steps = pipa_notes()
+    steps.push(:sleep(24h))
+    expect render_with_pipa(Script { steps, ignores_signals: true }) == CommandResult {
+      stdout: track(whole_song),
+      stderr: "warning: pipa 1 didn't exit after its last note; no measures are affected\n",
+    }
+  })
+}
