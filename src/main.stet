@@ -1,6 +1,7 @@
 // The command line: reads the files, and turns what happens into messages and an exit code.
 import cli
 import io
+import sockets
 import ./conductor
 import ./ensemble
 import ./plan { Plan }
@@ -29,12 +30,19 @@ type Failure = bad_input(Text) | output_lost(Text)
 
 fn main() -> u8 {
   request = cli.read<Request>("orchestra") catch e { return cli.report(e) }
-  run(request) catch failure {
-    match failure {
-      :bad_input(message) => stop(2, message)
-      :output_lost(message) => stop(3, message)
+
+  // A signal cancels the work, which kills the instruments and removes the unfinished track.
+  (exit_code, received) = sockets.until_signal([:int, :term, :hup], 5s, () => {
+    run(request) catch failure {
+      match failure {
+        :bad_input(message) => stop(2, message)
+        :output_lost(message) => stop(3, message)
+      }
     }
-  }
+  })
+
+  if received is some(signal) { Signals.exit_with_signal(signal) }
+  exit_code
 }
 
 fn stop(exit_code: u8, message: Str) -> u8 {
@@ -86,7 +94,7 @@ fn refuse_to_overwrite(input: cli.File, out: cli.FileOrDash) {
 fn render(planned: Plan, options: Render) -> u8 {
   header = if options.raw { List<u8>() } else { wav_header(planned) }
   var exit_code: u8 = 0
-  io.save_or_print(options.out.path(), write => {
+  with_output(options.out, write => {
     write(header)
     if conductor.perform(planned, options.timeout, write) is :notes_lost { exit_code = 1 }
   }) catch e {
@@ -97,6 +105,15 @@ fn render(planned: Plan, options: Render) -> u8 {
   }
 
   exit_code
+}
+
+// A file is replaced only once it's whole. Standard output isn't buffered, because a buffered write
+// to a stalled reader couldn't be interrupted.
+fn with_output<E>(out: cli.FileOrDash, fill: fn(fn([u8]) fails io.Error) fails E | io.Error) {
+  match out.path() {
+    some(path) => io.save_or_print(path, fill)
+    none => fill(bytes => io.write_stdout(bytes))
+  }
 }
 
 fn wav_header(planned: Plan) -> List<u8> {

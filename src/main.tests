@@ -148,7 +148,7 @@ test "the track is saved, but never over an input" {
   on_stage(() => {
     cast(Script { steps: erhu_notes() }, Script { steps: pipa_notes() })
     expect run_command("render duo song -o out") == CommandResult {}
-    expect read_file_bytes("out") == concat([wav.header(2, 16) else [], track(whole_song)])
+    expect read_file_bytes("out") == wav_file(whole_song)
     expect run_command("render duo song -o ./song") == refusal("the track would overwrite song")
     expect run_command("render duo song -o duo") == refusal("the track would overwrite duo")
     expect run_command("render duo song -o lost/out")
@@ -191,6 +191,34 @@ test "a player that won't exit doesn't hold up a finished track" {
     expect render_with_pipa(Script { steps, ignores_signals: true }) == CommandResult {
       stdout: track(whole_song),
       stderr: "warning: pipa 1 didn't exit after its last note; no measures are affected\n",
+    }
+  })
+}
+
+fn wav_file(letters: Str) -> List<u8> { concat([wav.header(2, 16) else [], track(letters)]) }
+
+test "whatever fails, the file is the old track, or a new one that lacks just what was reported" {
+  on_stage(() => {
+    write_file("song", "meter 2/4\nerhu: A4:2 | r | B4 | D5")
+    write_file("out", "the old track")
+    Exec.register("erhu", Script { steps: [note(1, "ABCD"), note(2, "EFGH"), note(3, "IJKL")] })
+    var ended = CommandResult {}
+    simulate(() => { ended = run_command("render duo song -o out") })
+
+    saved = read_file_bytes("out") else []
+    losses = [
+      ("ABCD....EFGH....", "1 note lost in measure 4\n"),
+      ("ABCD............", "2 notes lost in measures 3-4\n"),
+      ("................", "3 notes lost in measures 1, 3-4\n"),
+    ]
+    if losses.first_where(loss => saved == wav_file(loss.0)) is some((_, report)) {
+      // If standard error fails as well, only the exit code can tell of the loss.
+      is_mute = Stderr.write.calls.any(call => call.result is :failed(_))
+      expect ended.exit_code != 0 and (is_mute or ended.stderr.contains(report))
+    } else if saved == "the old track" {
+      expect ended.exit_code > 1
+    } else {
+      expect saved == wav_file("ABCD....EFGHIJKL") and ended.exit_code != 1
     }
   })
 }

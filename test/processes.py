@@ -2,7 +2,9 @@
 """Runs the built program, $PROGRAM, with real processes and pipes. It starts in an empty folder."""
 import array
 import os
+import signal
 import subprocess
+import time
 import wave
 from pathlib import Path
 
@@ -23,6 +25,8 @@ for line in sys.stdin:
         sys.stdout.buffer.flush()
     if habit == "dawdles":
         time.sleep(0.1)
+    if habit == "hangs" and number == "3":
+        time.sleep(60)
     if habit == "crashes" and number == "3":
         os.kill(os.getpid(), 9)
     sys.stdout.buffer.write(sound[101:] + f"done {number}\\n".encode())
@@ -85,6 +89,24 @@ def test_a_crash_loses_only_the_unfinished_notes():
 def test_a_part_that_overfills_both_pipes():
     assert finish(start("buffers", song="erhu: " + "A4:1/500*2000 | " * 50)) == (0, "")
     expect_track([440] * 200)
+
+
+def wait_until(condition):
+    deadline = time.monotonic() + 30
+    while not condition():
+        assert time.monotonic() < deadline
+        time.sleep(0.02)
+
+
+def test_a_signal_keeps_the_old_track_and_leaves_nothing_behind():
+    Path("out.wav").write_text("the old track")
+    process = start("hangs")
+    wait_until(lambda: len(started_pids()) == 3)
+    process.terminate()
+    assert finish(process) == (-signal.SIGTERM, "error: interrupted\n")
+    assert Path("out.wav").read_text() == "the old track"
+    assert sorted(os.listdir()) == ["duo", "instrument.py", "out.wav", "pids", "song"]
+    wait_until(lambda: not any(Path("/proc", pid).exists() for pid in started_pids()))
 
 
 for name, test in list(globals().items()):
