@@ -5,14 +5,17 @@ import sockets
 import ./conductor
 import ./ensemble
 import ./plan { Plan }
+import ./protocol
 import ./score
 import ./source { LineMistake }
+import ./synth { Synth, Timbre }
 import ./wav
 
 // Plays a text score on one-note-at-a-time instrument commands, and mixes them into one track.
 type Request =
   | plan(ensemble: cli.File, score: cli.File)            // list which copy plays each note
   | render(ensemble: cli.File, score: cli.File, Render)  // run the instruments and mix them
+  | synth(timbre: Timbre)                                // act as a simple instrument
 
 data Render {
   out: cli.FileOrDash,  // where to write the track, or - for standard output
@@ -58,6 +61,7 @@ fn run(request: Request) -> u8 {
       refuse_to_overwrite(score_file, options.out)
       render(load(ensemble_file, score_file), options)
     }
+    :synth(timbre) => act_as_instrument(timbre)
   }
 }
 
@@ -78,7 +82,7 @@ fn parse_file<T: Owned>(file: cli.File, parse: fn(Str) -> T fails LineMistake) -
 }
 
 fn list(planned: Plan) -> u8 {
-  io.write_stdout(planned.listing()) catch e { fail Failure.output_lost("{e.unquoted()}") }
+  print(planned.listing())
   0
 }
 
@@ -119,4 +123,25 @@ fn with_output<E>(out: cli.FileOrDash, fill: fn(fn([u8]) fails io.Error) fails E
 fn wav_header(planned: Plan) -> List<u8> {
   wav.header(planned.rate, planned.length)
     else fail Failure.bad_input("the track is too long for a WAV file, so use --raw")
+}
+
+fn act_as_instrument(timbre: Timbre) -> u8 {
+  rate = rate_from_environment()
+    else fail Failure.bad_input("{protocol.rate_variable} has to be a sample rate")
+  var instrument = Synth.new(timbre, rate), input = io.stdin()
+  loop {
+    next = input.read_line() catch e { fail Failure.bad_input("{e.unquoted()}") }
+    line = next else return 0
+    note = synth.parse_instruction(line)
+      else fail Failure.bad_input("not an instruction: {line.utf8_lossy()}")
+    print(concat([instrument.play(note), protocol.end_mark(note.number)]))
+  }
+}
+
+fn rate_from_environment() -> ensemble.Rate? {
+  ensemble.Rate.of(try Env.get(protocol.rate_variable)?.to_int())
+}
+
+fn print(bytes: [u8]) {
+  io.write_stdout(bytes) catch e { fail Failure.output_lost("{e.unquoted()}") }
 }

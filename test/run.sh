@@ -28,3 +28,12 @@ expect_text err 'no such file or folder'
 
 expect_exit 0 "$PROGRAM" --help
 expect_text out usage
+
+# The example plays with no warnings, and the same way every time.
+examples=$(dirname "$0")/../examples
+ln -s "$PROGRAM" orchestra
+PATH=$PWD:$PATH
+expect_exit 0 orchestra render "$examples/quartet.ensemble" "$examples/jasmine.score" -o first.wav
+diff /dev/null err
+expect_exit 0 orchestra render "$examples/quartet.ensemble" "$examples/jasmine.score" -o -
+cmp first.wav out
