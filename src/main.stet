@@ -15,10 +15,10 @@ import ./wav
 type Request =
   | plan(ensemble: cli.File, score: cli.File)            // list which copy plays each note
   | render(ensemble: cli.File, score: cli.File, Render)  // run the instruments and mix them
-  | synth(timbre: Timbre)                                // act as a simple instrument
+  | synth(timbre: Timbre)                                // act as a simple erhu, dizi, pipa or ruan
 
 data Render {
-  out: cli.FileOrDash,  // where to write the track, or - for standard output
+  out: cli.FileOrDash,  // where to write the track
   raw: Bool,            // write only the samples, with no WAV header
   timeout: Timeout?,    // give up on a copy that writes nothing for this long
 }

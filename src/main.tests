@@ -222,3 +222,22 @@ test "whatever fails, the file is the old track, or a new one that lacks just wh
     }
   })
 }
+
+test "the time that a player is held back for a slower one doesn't count against it" {
+  on_stage(() => {
+    // The pipa enters after 600,000 samples of rest.
+    write_file("song", "erhu: A4 B4 D5:2\ntempo 1/1250\nerhu: r:4\ntempo 60\npipa: D3 r:3")
+    cast(dawdle(erhu_notes(), [:long; 3]), Script { steps: [:sleep(7s), note(1, "wxyz")] })
+    expect run_command("render duo song --raw -o - --timeout 3s")
+      == CommandResult { stdout: track("ABCDEFGH") + "\0\0".repeat(600_000) + track("wxyz....") }
+  })
+}
+
+test "clipping is warned of by measure" {
+  on_stage(() => {
+    write_file("song", "meter 1/4\nerhu: r | A4+A5 | r")
+    Exec.register("erhu", Script { steps: [:stdout("zzzzdone 1\n")] })
+    expect run_command("render duo song -o out")
+      == CommandResult { stderr: "warning: the mix is too loud, and was clipped in measure 2\n" }
+  })
+}
