@@ -14,3 +14,16 @@ SPEC.md is a brief, so these were decided without the owner.
 4. A note always gets its written length, and its ring is never cut off without a warning.
 5. No more copies of an instrument run than the busiest moment of the score needs.
 6. A failed instrument is reported with exactly the measures that lost sound, and the rest of the track is unharmed.
+
+## Other rules
+- A note's scored sample is the one nearest to its exact time, and a half goes to the later one. A note or rest shorter than one sample is refused.
+- Tuning is equal temperament, with A4 at 440 Hz.
+- At an instrument's limit of copies, the ring that's closest to fading is cut. If every copy is still holding a written note, the score is refused before anything runs.
+- A slide between chords joins their notes in the order that they're written, so the chords have to be the same size.
+- The track ends at the last bar line, or when the last ring has faded if that's later. In messages, a ring past the end belongs to the last measure.
+- A note that's only partly written is dropped whole. The measures affected include those where its ring would have sounded.
+- A copy that fails after its last note, or hasn't exited 5 seconds later, gets only a warning, since the track is whole.
+- A copy that has kept the mix waiting for 10 seconds is named on standard error. Silence is checked about once a second, and leaves out time when the copy was held back.
+- A mix that's too loud is clipped, with a warning that names the measures.
+- An instrument's standard error is passed through.
+- The track may not overwrite the score or the ensemble file. One that's too long for a WAV file's 4 GiB needs `--raw`.
