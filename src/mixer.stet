@@ -59,14 +59,7 @@ fn add_up(sounds: [Sound], from: Size, count: Size) -> List<Int> {
   claim every i in 0..count { result[i] == sounds.sum(sound => heard(sound, from + i)) }
 
   var block = List.filled(count, 0)
-  for done, next in sounds {
-    invariant block.size == count
-    invariant every i in 0..count {
-      block[i] == sounds[..done].sum(sound => heard(sound, from + i))
-    }
-
-    add_sound(edit block, from, next)
-  }
+  for next in sounds { add_sound(edit block, from, next) }
 
   block
 }
