@@ -36,6 +36,38 @@ test "a ring that's cut off gets a warning" {
     == ["measure 2: pipa 1 cuts off the ringing D3 from measure 1, 500 ms early"]
 }
 
+test "every instrument's cuts are warned of, on whichever copy" {
+  settings = "ring 1s\ncopies 1\ninstrument ruan\ncommand ruan\nring 2s\ncopies 2"
+  text = "erhu: A4:4\npipa: D3 E3:3\nruan.1: G2:4\nruan.2: A2 r B2:2"
+  expect plan_for(text, settings).warnings() == [
+    "measure 1: pipa 1 cuts off the ringing D3 from measure 1, 1000 ms early",
+    "measure 1: ruan 2 cuts off the ringing A2 from measure 1, 1000 ms early",
+  ]
+}
+
+fn ring_in_samples(ring: Str) -> Int { plan_for("pipa: D3:4", "ring {ring}").length - 16 }
+
+// A sample is 0.25s, and a ring that ends partway through one gets all of it.
+test ring_in_samples {
+  "0s"        => 0
+  "0.000001s" => 1
+  "0.25s"     => 1
+  "0.250001s" => 2
+  "0.499999s" => 2
+}
+
+test "a ring that loses only its last, partial sample is still warned of" {
+  expect plan_for("pipa: D3 r E3:2", "ring 1.01s\ncopies 1").warnings()
+    == ["measure 1: pipa 1 cuts off the ringing D3 from measure 1, 250 ms early"]
+}
+
+test "a ring that's too long to count is refused" {
+  orchestra = ensemble.parse("rate 2000000000\ninstrument gong\ncommand gong\nring 99999999s")
+  expect make(score.parse("gong: C2:4", orchestra), orchestra) fails Unplayable {
+    message: "gong rings for too many samples to count",
+  }
+}
+
 test "a chord that's too large for the copies is refused" {
   expect plan_for("pipa: D3:4 | D3+A3+D4", "copies 2") fails Unplayable {
     message: "measure 2: pipa holds more notes at once than `copies 2` allows",
