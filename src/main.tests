@@ -241,3 +241,135 @@ test "clipping is warned of by measure" {
       == CommandResult { stderr: "warning: the mix is too loud, and was clipped in measure 2\n" }
   })
 }
+
+test "an error names the copy that failed, and the other copy plays on" {
+  on_stage(() => {
+    write_file("song", "meter 2/4\nerhu.1: A4:2 | r | r\nerhu.2: D4:1 r | r:2 | E4")
+    Exec.register_once("erhu", Script { steps: [note(1, "ABCD")] })
+    Exec.register_once("erhu", Script { code: 3, steps: [note(1, "  ")] })
+    expect run_command("render duo song --raw -o -")
+      == damaged("abCD........", "erhu 2 exited with code 3; 1 note lost in measure 3")
+  })
+}
+
+// What goes wrong with a copy once it has played some of its notes.
+table Mishap | words: Str {
+  crashes    | "exited with code 7"
+  quits      | "exited before finishing its notes"
+  miscounts  | "didn't write the samples that it was asked for, followed by `done`"
+  hangs      | "wrote nothing for 3s"
+}
+
+type NoteCount = Int where 0 <= it <= 3
+data Conduct { pause: Pause, mishap: (Mishap, NoteCount)? }
+
+fn Conduct.notes_finished(self, player: plan.Player) -> Int {
+  if @mishap is some((_, after)) { min(after, player.cues.size) } else { player.cues.size }
+}
+
+// Each sample depends on its copy, its note and its place in the note, so a shift would show.
+fn level(copy_index: Int, cue_index: Int, offset: Int) -> Int {
+  1 + (5 * copy_index + 3 * cue_index + offset) % 13
+}
+
+fn script_for(copy_index: Int, player: plan.Player, conduct: Conduct) -> Script {
+  var script = Script { steps: [:read_to_end] }
+  for index, cue in player.cues {
+    var letters = ""
+    for offset in 0..cue.end - cue.note.start { letters.push(u8(level(copy_index, index, offset))) }
+    script.steps.push(:sleep(conduct.pause.time))
+    if conduct.mishap is some((mishap, after)) and index == after {
+      match mishap {
+        :crashes => return Script { code: 7, steps: script.steps + [:stdout(track(letters))] }
+        :quits => return script
+        :miscounts => letters += "x"
+        :hangs => script.steps.push(:sleep(24h))
+      }
+    }
+
+    script.steps.push(note(index + 1, letters))
+  }
+
+  script
+}
+
+// Names measures as an error does, from whether each one lost sound.
+fn name_measures(is_lost: [Bool]) -> Text {
+  var names = List<Text>(), first = 1
+  for run in is_lost.chunks_by(lost => lost) {
+    if run[0] {
+      names.push(if run.size == 1 { "{first}" } else { "{first}-{first + run.size - 1}" })
+    }
+
+    first += run.size
+  }
+
+  noun = if is_lost.count(lost => lost) == 1 { "measure" } else { "measures" }
+  "{noun} {names.join(", ")}"
+}
+
+type Beat = rest | attack | slide
+
+// Two parts for each instrument, in five measures of one beat.
+fn quartet(parts: [[Beat; 5]; 4]) -> Text {
+  var text = "meter 1/4"
+  for number, beats in parts {
+    text += "\n{if number < 2 { "erhu" } else { "pipa" }}.{number}:"
+    for at, beat in beats {
+      if beat is :slide and at > 0 and beats[at - 1] is not :rest { text += " ~" }
+      text += if beat is :rest { " r |" } else { " C{number} |" }
+    }
+  }
+
+  text
+}
+
+test "whichever copies fail, the track lacks just their lost notes, and each error is exact" (
+  parts: [[Beat; 5]; 4],
+  conducts: [Conduct; 4],
+) {
+  orchestra = ensemble.parse(duo)
+  planned = plan.make(score.parse(quartet(parts), orchestra), orchestra)
+
+  var levels = List.filled(planned.length, 0)
+  var messages = planned.warnings().map(warning => "warning: {warning}"), exit_code: u8 = 0
+  for index, player in planned.players {
+    finished = conducts[index].notes_finished(player)
+    var is_lost = [false; 5]
+    for cue_index, cue in player.cues {
+      for at in cue.note.start..cue.end {
+        if cue_index < finished {
+          levels[at] += level(index, cue_index, at - cue.note.start)
+        } else {
+          is_lost[min(at / 2, 4)] = true
+        }
+      }
+    }
+
+    if conducts[index].mishap is some((mishap, _)) and finished < player.cues.size {
+      name = player.instrument.name
+      number = planned.players[..index].count(other => other.instrument.name == name) + 1
+      lost = (player.cues.size - finished).with_noun("note", "notes")
+      messages.push(
+        "error: {name} {number} {mishap.words}; {lost} lost in {name_measures(is_lost)}"
+      )
+      exit_code = 1
+    }
+  }
+
+  on_stage(() => {
+    write_file("song", quartet(parts))
+    for index, player in planned.players {
+      Exec.register_once(player.instrument.name, script_for(index, player, conducts[index]))
+    }
+
+    ended = run_command("render duo song --raw -o out --timeout 3s")
+    expect ended.exit_code == exit_code
+    expect ended.stderr.lines().map(line => "{line}").sorted() == messages.sorted()
+    expect read_file_bytes("out") == levels.flat_map(each => copy u16(each).le_bytes()[..])
+    expect Exec.calls == planned.players.map(player => player.instrument.command)
+    for index, player in planned.players {
+      expect Exec.stdin_of(index) == protocol.instructions(player)
+    }
+  })
+}
