@@ -373,3 +373,16 @@ test "whichever copies fail, the track lacks just their lost notes, and each err
     }
   })
 }
+
+test "a copy isn't read while it's far ahead of a slow one" {
+  // The pipa's only note is a miscount, so the order of the errors shows when it was read.
+  (pipa_entry, order) = each((524_288, ["pipa", "erhu"]), (524_296, ["erhu", "pipa"]))
+  on_stage(() => {
+    rest = "tempo 480/{pipa_entry - 8}\nerhu: r:4"
+    write_file("song", "erhu: A4:4\n{rest}\ntempo 60\npipa: D3 r:3")
+    cast(Script { code: 7, steps: [:sleep(5s)] }, Script { steps: [note(1, "vwxyz"), :sleep(24h)] })
+
+    ended = run_command("render duo song --raw -o out")
+    expect ended.stderr.lines().map(line => line.words().get(1) else "") == order
+  })
+}

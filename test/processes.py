@@ -27,9 +27,14 @@ for line in sys.stdin:
         time.sleep(0.1)
     if habit == "hangs" and number == "3":
         time.sleep(60)
+    while habit == "waits" and not os.path.exists("go"):
+        time.sleep(0.02)
     if habit == "crashes" and number == "3":
         os.kill(os.getpid(), 9)
     sys.stdout.buffer.write(sound[101:] + f"done {number}\\n".encode())
+    if habit == "tallies":
+        with open("tally", "a") as tally:
+            tally.write(".")
 """
 
 SONG = """meter 2/4
@@ -40,7 +45,7 @@ ERHU_SECONDS = [440, 880, 0, 0, 440, 440, 0, 0, 880, 880, 0]
 PIPA_SECONDS = [110, 330, 220, 110, 110, 0, 0, 0, 0, 220, 220]
 
 
-def start(erhu_habit, *options, song=SONG):
+def start(erhu_habit, *options, song=SONG, pipa_habit="buffers"):
     Path("pids").write_text("")
     Path("instrument.py").write_text(INSTRUMENT)
     Path("song").write_text(song)
@@ -49,7 +54,7 @@ def start(erhu_habit, *options, song=SONG):
         instrument erhu
           command sh -c 'python3 instrument.py {erhu_habit}; exit $?'
         instrument pipa
-          command python3 instrument.py buffers
+          command python3 instrument.py {pipa_habit}
           ring 1s
     """)
     command = [PROGRAM, "render", "duo", "song", "-o", "out.wav", *options]
@@ -107,6 +112,27 @@ def test_a_signal_keeps_the_old_track_and_leaves_nothing_behind():
     assert Path("out.wav").read_text() == "the old track"
     assert sorted(os.listdir()) == ["duo", "instrument.py", "out.wav", "pids", "song"]
     wait_until(lambda: not any(Path("/proc", pid).exists() for pid in started_pids()))
+
+
+def test_a_fast_copy_is_held_back_for_a_slow_one():
+    # The pipa has 1,000 notes of two seconds each, which would take 192 MB to keep.
+    song = "meter 2/4\nerhu: A4:2 |" + " r |" * 999 + "\npipa:" + " A2:1 r |" * 1000
+    tally = Path("tally")
+    tally.write_text("")
+    process = start("waits", song=song, pipa_habit="tallies")
+    try:
+        # Six notes reach past the 2^19 samples that a copy may lead by.
+        wait_until(lambda: tally.stat().st_size >= 6)
+        time.sleep(2)
+        notes_ahead = tally.stat().st_size
+    finally:
+        Path("go").touch()
+    assert finish(process) == (0, "")
+    unmixed_bytes = 16 * os.sysconf("SC_PAGESIZE") + 65536  # A full pipe, and one read from it.
+    assert notes_ahead <= 6 + unmixed_bytes // 192_000, f"the pipa got {notes_ahead} notes ahead"
+    expect_track([440, 440] + [0] * 1998, [110] * 2000)
+    tally.unlink()
+    Path("go").unlink()
 
 
 for name, test in list(globals().items()):
