@@ -45,6 +45,23 @@ pub fn assign(spans: [Span], max_copies: Size) -> Seating {
     }
   }
 
+  claim if succeeds { sounding_at(spans, result.peak) >= result.copies }
+
+  // A ring is cut only at a moment when more phrases sound than there may be copies.
+  claim if succeeds {
+    every i, seat in result.seats {
+      seat.end == spans[i].fade or sounding_at(spans, seat.end) > max_copies
+    }
+  }
+
+  // No ring that's closer to fading is left to go on at that moment.
+  claim if succeeds { cuts_the_faintest(spans, result.seats) }
+
+  // It refuses only at a moment when more notes are held than there may be copies.
+  claim if fails Overbooked { phrase } {
+    phrase < spans.size and held_at(spans, spans[phrase].start) > max_copies
+  }
+
   claim if max_copies >= spans.size { succeeds }
 
   var seats = List<Seat>(), peak: Size = 0, at_peak = List<Size>()
@@ -66,6 +83,19 @@ pub fn assign(spans: [Span], max_copies: Size) -> Seating {
     invariant every chair, i in at_peak {
       i < next and seats[i].chair == chair and spans[i].start <= peak < spans[i].fade
     }
+
+    invariant sounding_at(spans, peak) >= latest.size
+    invariant every i, seat in seats {
+      seat.end == spans[i].fade
+        or (sounding_at(spans, seat.end) > max_copies and seat.end <= spans[next - 1].start)
+    }
+
+    invariant cuts_the_faintest(spans, seats)
+
+    // If every copy is busy, then their phrases and this one are all different.
+    prove (latest + [next]).all_distinct(i => i)
+    proof count_at_least(spans, latest + [next], each => each.start <= span.start < each.fade)
+    proof count_at_least(spans, latest + [next], each => each.start <= span.start < each.release)
 
     is_full = latest.size == max_copies
     if quietest(spans, latest, span.start) is some(chair)
@@ -92,6 +122,41 @@ spec fn takes_turns(spans: [Span], seats: [Seat]) -> Bool {
     every earlier in 0..later {
       if seats[earlier].chair == seats[later].chair { seats[earlier].end <= spans[later].start }
     }
+  }
+}
+
+// The number of phrases that would be sounding at a sample, if none were cut.
+pub spec fn sounding_at(spans: [Span], at: Int) -> Int {
+  spans.count(span => span.start <= at < span.fade)
+}
+
+// The number of phrases that are within their written length at a sample.
+pub spec fn held_at(spans: [Span], at: Int) -> Int {
+  spans.count(span => span.start <= at < span.release)
+}
+
+spec fn cuts_the_faintest(spans: [Span], seats: [Seat]) -> Bool {
+  seats.size <= spans.size and every cut in 0..seats.size {
+    every other in 0..seats.size {
+      if spans[other].release <= seats[cut].end < seats[other].end
+          and seats[cut].end < spans[cut].fade {
+        spans[cut].fade <= spans[other].fade
+      }
+    }
+  }
+}
+
+proof fn count_at_least(spans: [Span], picks: [Int], passes: fn(Span) -> Bool) {
+  require picks.all_distinct(i => i), every i in picks { 0 <= i < spans.size }
+  claim if every i in picks { passes(spans[i]) } { spans.count(passes) >= picks.size }
+
+  indexes = range_list(0, spans.size)
+  passing = indexes.filter(i => passes(spans[i]))
+  if every i in picks { passes(spans[i]) } {
+    filter_is(indexes, i => passes(spans[i]))
+    prove every i in picks { passing.has(i) } by { prove indexes[i] == i }
+    pigeonhole(picks, i => i, passing)
+    prove passing.size == spans.count(passes)
   }
 }
 
