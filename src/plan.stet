@@ -10,54 +10,121 @@ import ./seating { Span }
 pub data Cue { note: Note, is_slid_into: Bool, slides_to: Pitch?, end: Size, fade: Size }
   where note.release <= end <= fade
 
-// One copy of an instrument, and its notes in order. Copies are numbered from 1.
-pub data Player { instrument: Instrument, number: Int, cues: List<Cue> = [] }
+// One copy of an instrument, and its notes in order. `section` is the instrument's place in the
+// ensemble, and its copies are numbered from 1.
+pub type Player {
+  pub readonly instrument: Instrument,
+  pub readonly section: Size,
+  pub readonly number: Int,
+  pub readonly cues: List<Cue> = [],
+}
+  // It's never asked for a note while an earlier one is sounding.
+  claim every later in 0..@cues.size {
+    every earlier in 0..later { @cues[earlier].end <= @cues[later].note.start }
+  }
+  // Both ends of every slide are here, next to each other.
+  claim has_whole_slides(@cues)
+
+spec fn has_whole_slides(cues: [Cue]) -> Bool {
+  cues.is_empty()
+    or (not cues[0].is_slid_into
+      and cues[cues.size - 1].slides_to is none
+      and every i in 1..cues.size { leads_to(cues[i - 1], cues[i]) })
+}
+
+spec fn leads_to(cue: Cue, next: Cue) -> Bool {
+  if next.is_slid_into {
+    cue.slides_to == next.note.pitch and cue.note.release == next.note.start
+  } else {
+    cue.slides_to is none
+  }
+}
 
 pub fn Player.name(self) -> Text { "{@instrument.name} {@number}" }
 
 // `length` is the track's size in samples, including any ring after the last bar line.
-pub data Plan { rate: Rate, measures: Measures, length: Size, players: List<Player> = [] }
+pub type Plan {
+  pub readonly rate: Rate,
+  pub readonly measures: Measures,
+  pub readonly length: Size,
+  pub readonly players: List<Player>,
+}
+  // No note runs off the end of the track.
+  claim every player in @players {
+    every cue in player.cues { cue.end <= @length }
+  }
 
 pub data Unplayable { message: Text }
 
 pub fn make(piece: Score, orchestra: Ensemble) -> Plan {
-  var plan = Plan { rate: orchestra.rate, measures: piece.measures, length: piece.length }
-  for index, instrument in orchestra.instruments {
-    var phrases = piece.phrases.filter(phrase => phrase.instrument == index)
-    phrases.sort_by(phrase => phrase.start())
-    plan.add_section(instrument, phrases)
+  var players = List<Player>()
+  for section in 0..orchestra.instruments.size {
+    players.append(players_for(piece, orchestra, section))
   }
 
-  plan
+  length = track_length(piece.length, players)
+  Plan { rate: orchestra.rate, measures: piece.measures, length, players }
 }
 
-fn Plan.add_section(edit self, instrument: Instrument, phrases: [Phrase]) {
+fn track_length(last_bar_line: Size, players: [Player]) -> Size {
+  claim result >= last_bar_line
+  claim every player in players {
+    every cue in player.cues { cue.end <= result }
+  }
+
+  claim result == last_bar_line or any player in players { player.cues.last()?.end == result }
+
+  var length = last_bar_line
+  for player in players {
+    if player.cues.last() is some(cue) { length = max(length, cue.end) }
+  }
+
+  length
+}
+
+fn players_for(piece: Score, orchestra: Ensemble, section: Size) -> List<Player> {
+  instrument = orchestra.instruments[section]
+  var phrases = piece.phrases.filter(phrase => phrase.instrument == section)
+  phrases.sort_by(phrase => phrase.start())
   spans = phrases.map(phrase => {
-    span_of(phrase, instrument.ring, @rate)
+    span_of(phrase, instrument.ring, orchestra.rate)
       else fail Unplayable { message: "{instrument.name} rings for too many samples to count" }
   })
 
   seated = seating.assign(spans, instrument.max_copies) catch overbooked {
-    measure = @measures.number_at(spans[overbooked.phrase].start)
+    measure = piece.measures.number_at(spans[overbooked.phrase].start)
     fail Unplayable {
       message: "measure {measure}: {instrument.name} holds more notes at once than "
         + "`copies {instrument.max_copies}` allows",
     }
   }
 
-  var section = List.filled_by(seated.copies, chair => Player { instrument, number: chair + 1 })
+  var players =
+    List.filled_by(seated.copies, chair => { Player { instrument, section, number: chair + 1 } })
+
   for index, seat in seated.seats {
-    section[seat.chair].cues.append(cues_of(phrases[index], seat.end, spans[index].fade))
-    @length = max(@length, seat.end)
+    invariant players.size == seated.copies
+    invariant every i in index..spans.size {
+      every cue in players[seated.seats[i].chair].cues { cue.end <= spans[i].start }
+    }
+
+    players[seat.chair].add(phrases[index], seat.end, spans[index].fade)
   }
 
-  @players.append(section)
+  players
 }
 
 fn span_of(phrase: Phrase, ring: Duration, rate: Rate) -> Span? {
   tail = try ring.micros().mul_div(rate, 1_000_000, :ceiling)
   fade = try Size.of(try tail.checked_add(phrase.release()))
   Span { start: phrase.start(), release: phrase.release(), fade }
+}
+
+fn Player.add(edit self, phrase: Phrase, end: Size, fade: Size) {
+  proved require every cue in @cues { cue.end <= phrase.start() }
+  claim every cue in @cues { cue.end <= end }
+
+  @cues.append(cues_of(phrase, end, fade))
 }
 
 // Only a phrase's last note rings. Each of the others ends where the next begins.

@@ -11,7 +11,10 @@ import ./source { LineMistake, mistake }
 pub data Note { pitch: Pitch, dynamic: Dynamic, start: Size, release: Size } where start < release
 
 // One note, or several that are joined by slides. `instrument` is its place in the ensemble.
-pub data Phrase { instrument: Size, notes: List<Note> } where notes.size > 0
+pub type Phrase { pub readonly instrument: Size, pub readonly notes: List<Note> }
+  where notes.size > 0
+  // A slide leaves no gap between its notes.
+  claim every i in 1..@notes.size { @notes[i - 1].release == @notes[i].start }
 
 pub fn Phrase.start(self) -> Size { @notes[0].start }
 pub fn Phrase.release(self) -> Size { @notes[@notes.size - 1].release }
