@@ -1,4 +1,6 @@
 // Turns a score into a list of notes for each running copy of each instrument.
+part proofs/plan
+
 import ./ensemble { Ensemble, Instrument, Rate }
 import ./measures { Measures }
 import ./notation { Pitch }
@@ -57,9 +59,53 @@ pub type Plan {
 pub data Unplayable { message: Text }
 
 pub fn make(piece: Score, orchestra: Ensemble) -> Plan {
+  require every phrase in piece.phrases { phrase.instrument < orchestra.instruments.size }
+
+  // The phrases that an instrument's copies are cued for are just those that the score gives it. So
+  // every note is cued once, with its own samples, pitch and level, and no phrase is split.
+  claim if succeeds {
+    every section in 0..orchestra.instruments.size {
+      cues_each_once(copies_in(result.players, section), scored_for(piece, section))
+    }
+  }
+
+  // Each copy runs its own instrument, and no two have the same section and number.
+  claim if succeeds {
+    every player in result.players {
+      orchestra.instruments.get(player.section) == player.instrument
+    }
+  }
+
+  claim if succeeds {
+    every section in 0..orchestra.instruments.size {
+      is_numbered(copies_in(result.players, section))
+    }
+  }
+
+  claim if succeeds {
+    result.rate == orchestra.rate
+      and result.measures == piece.measures
+      and result.length >= piece.length
+  }
+
   var players = List<Player>()
   for section in 0..orchestra.instruments.size {
-    players.append(players_for(piece, orchestra, section))
+    invariant every player in players {
+      player.section < section and player.instrument == orchestra.instruments[player.section]
+    }
+
+    invariant every done in 0..section {
+      cues_each_once(copies_in(players, done), scored_for(piece, done))
+        and is_numbered(copies_in(players, done))
+    }
+
+    copies = players_for(piece, orchestra, section)
+    prove copies_in(players + copies, section) == copies
+    prove every done in 0..section {
+      copies_in(players + copies, done) == copies_in(players, done)
+    }
+
+    players.append(copies)
   }
 
   length = track_length(piece.length, players)
@@ -83,6 +129,17 @@ fn track_length(last_bar_line: Size, players: [Player]) -> Size {
 }
 
 fn players_for(piece: Score, orchestra: Ensemble, section: Size) -> List<Player> {
+  proved require section < orchestra.instruments.size
+  claim if succeeds {
+    cues_each_once(result, scored_for(piece, section)) and is_numbered(result)
+  }
+
+  claim if succeeds {
+    every player in result {
+      player.section == section and player.instrument == orchestra.instruments[section]
+    }
+  }
+
   instrument = orchestra.instruments[section]
   var phrases = piece.phrases.filter(phrase => phrase.instrument == section)
   phrases.sort_by(phrase => phrase.start())
@@ -108,8 +165,25 @@ fn players_for(piece: Score, orchestra: Ensemble, section: Size) -> List<Player>
       every cue in players[seated.seats[i].chair].cues { cue.end <= spans[i].start }
     }
 
+    invariant is_numbered(players)
+    invariant every player in players {
+      player.section == section and player.instrument == instrument
+    }
+
+    invariant cues_each_once(players, phrases[..index])
+
+    spec before = players
     players[seat.chair].add(phrases[index], seat.end, spans[index].fade)
+    proof one_copy_gains_a_phrase(
+      before,
+      seat.chair,
+      players[seat.chair],
+      phrases[..index],
+      phrases[index],
+    )
   }
+
+  proof permutation_map(phrases, scored_for(piece, section), phrase => phrase.notes)
 
   players
 }
@@ -124,7 +198,11 @@ fn Player.add(edit self, phrase: Phrase, end: Size, fade: Size) {
   proved require every cue in @cues { cue.end <= phrase.start() }
   claim every cue in @cues { cue.end <= end }
 
-  @cues.append(cues_of(phrase, end, fade))
+  claim phrases_in(@cues) == phrases_in(old @cues) + [phrase.notes]
+
+  cues = cues_of(phrase, end, fade)
+  proof adds_one_phrase(@cues, cues, phrase.notes)
+  @cues.append(cues)
 }
 
 // Only a phrase's last note rings. Each of the others ends where the next begins.
@@ -175,4 +253,36 @@ pub fn Plan.listing(self) -> Text {
   }
 
   text
+}
+
+// The rest of this file defines the terms that the claims above use.
+
+spec fn copies_in(players: [Player], section: Int) -> [Player] {
+  players.filter(player => player.section == section)
+}
+
+spec fn scored_for(piece: Score, section: Int) -> [Phrase] {
+  piece.phrases.filter(phrase => phrase.instrument == section)
+}
+
+spec fn is_numbered(copies: [Player]) -> Bool {
+  every index, player in copies { player.number == index + 1 }
+}
+
+spec fn cues_each_once(copies: [Player], phrases: [Phrase]) -> Bool {
+  is_permutation(
+    copies.flat_map(player => phrases_in(player.cues)),
+    phrases.map(phrase => phrase.notes),
+  )
+}
+
+// Reads a copy's cues back into phrases. Each note that isn't slid into begins a new one.
+spec fn phrases_in(cues: [Cue]) -> List<List<Note>> {
+  cue = cues.last() else return []
+  earlier = phrases_in(cues[..cues.size - 1])
+  if cue.is_slid_into and earlier.last() is some(open) {
+    earlier[..earlier.size - 1] + [open + [cue.note]]
+  } else {
+    earlier + [[cue.note]]
+  }
 }
