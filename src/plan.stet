@@ -55,6 +55,8 @@ pub type Plan {
   claim every player in @players {
     every cue in player.cues { cue.end <= @length }
   }
+  // Each cue knows when its ring would have faded, so `end < fade` finds every cut.
+  claim every player in @players { knows_its_fades(player, @rate) }
 
 pub data Unplayable { message: Text }
 
@@ -69,7 +71,8 @@ pub fn make(piece: Score, orchestra: Ensemble) -> Plan {
     }
   }
 
-  // Each copy runs its own instrument, and no two have the same section and number.
+  // Each copy runs its own instrument. An instrument's copies are numbered in order, keep to its
+  // limit, and are no more than the phrases that sound together at some moment.
   claim if succeeds {
     every player in result.players {
       orchestra.instruments.get(player.section) == player.instrument
@@ -78,7 +81,22 @@ pub fn make(piece: Score, orchestra: Ensemble) -> Plan {
 
   claim if succeeds {
     every section in 0..orchestra.instruments.size {
-      is_numbered(copies_in(result.players, section))
+      copies = copies_in(result.players, section)
+      is_numbered(copies) and demand_on(piece, orchestra, section).needs(copies.size)
+    }
+  }
+
+  // A ring is cut only at a moment when more phrases sound than there may be copies.
+  claim if succeeds {
+    every player in result.players {
+      demand_on(piece, orchestra, player.section).forces_the_cuts_in(player.cues)
+    }
+  }
+
+  // A score is refused only if some instrument can't play it.
+  claim if fails {
+    any section in 0..orchestra.instruments.size {
+      demand_on(piece, orchestra, section).is_unplayable()
     }
   }
 
@@ -91,12 +109,11 @@ pub fn make(piece: Score, orchestra: Ensemble) -> Plan {
   var players = List<Player>()
   for section in 0..orchestra.instruments.size {
     invariant every player in players {
-      player.section < section and player.instrument == orchestra.instruments[player.section]
+      player.section < section and plays_in_section(player, piece, orchestra)
     }
 
     invariant every done in 0..section {
-      cues_each_once(copies_in(players, done), scored_for(piece, done))
-        and is_numbered(copies_in(players, done))
+      fills_section(copies_in(players, done), piece, orchestra, done)
     }
 
     copies = players_for(piece, orchestra, section)
@@ -130,25 +147,34 @@ fn track_length(last_bar_line: Size, players: [Player]) -> Size {
 
 fn players_for(piece: Score, orchestra: Ensemble, section: Size) -> List<Player> {
   proved require section < orchestra.instruments.size
-  claim if succeeds {
-    cues_each_once(result, scored_for(piece, section)) and is_numbered(result)
-  }
-
+  claim if fails { demand_on(piece, orchestra, section).is_unplayable() }
+  claim if succeeds { fills_section(result, piece, orchestra, section) }
   claim if succeeds {
     every player in result {
-      player.section == section and player.instrument == orchestra.instruments[section]
+      player.section == section and plays_in_section(player, piece, orchestra)
     }
   }
 
+  spec demand = demand_on(piece, orchestra, section)
   instrument = orchestra.instruments[section]
   var phrases = piece.phrases.filter(phrase => phrase.instrument == section)
   phrases.sort_by(phrase => phrase.start())
+  prove every phrase in phrases {
+    0 <= phrase.release() + demand.ring <= Size.largest() or demand.is_unplayable()
+  }
+
   spans = phrases.map(phrase => {
     span_of(phrase, instrument.ring, orchestra.rate)
       else fail Unplayable { message: "{instrument.name} rings for too many samples to count" }
   })
 
+  prove every at: Int { counts_alike(spans, demand, at) } by {
+    spans_count_as_phrases(spans, phrases, demand, at)
+  }
+
   seated = seating.assign(spans, instrument.max_copies) catch overbooked {
+    prove demand.phrases.has(phrases[overbooked.phrase])
+    prove demand.held_at(phrases[overbooked.phrase].start()) > demand.max_copies
     measure = piece.measures.number_at(spans[overbooked.phrase].start)
     fail Unplayable {
       message: "measure {measure}: {instrument.name} holds more notes at once than "
@@ -157,38 +183,39 @@ fn players_for(piece: Score, orchestra: Ensemble, section: Size) -> List<Player>
   }
 
   var players =
-    List.filled_by(seated.copies, chair => { Player { instrument, section, number: chair + 1 } })
-
+    List.filled_by(seated.copies, chair => Player { instrument, section, number: chair + 1 })
   for index, seat in seated.seats {
-    invariant players.size == seated.copies
+    invariant players.size == seated.copies and is_numbered(players)
+    invariant cues_each_once(players, phrases[..index])
+    invariant every player in players {
+      player.section == section and plays_in_section(player, piece, orchestra)
+    }
+
     invariant every i in index..spans.size {
       every cue in players[seated.seats[i].chair].cues { cue.end <= spans[i].start }
     }
 
-    invariant is_numbered(players)
-    invariant every player in players {
-      player.section == section and player.instrument == instrument
-    }
-
-    invariant cues_each_once(players, phrases[..index])
-
+    prove spans[index].fade == phrases[index].release() + demand.ring
+    prove seat.end == spans[index].fade or demand.sounding_at(seat.end) > demand.max_copies
     spec before = players
     players[seat.chair].add(phrases[index], seat.end, spans[index].fade)
-    proof one_copy_gains_a_phrase(
-      before,
-      seat.chair,
-      players[seat.chair],
-      phrases[..index],
-      phrases[index],
-    )
+    prove knows_its_fades(players[seat.chair], orchestra.rate)
+    prove demand.forces_the_cuts_in(players[seat.chair].cues)
+    proof one_copy_gains_a_phrase(before, seat.chair, players[seat.chair], phrases, index)
   }
 
   proof permutation_map(phrases, scored_for(piece, section), phrase => phrase.notes)
-
   players
 }
 
 fn span_of(phrase: Phrase, ring: Duration, rate: Rate) -> Span? {
+  claim match result {
+    some(span) => span.start == phrase.start()
+      and span.release == phrase.release()
+      and span.fade == span.release + ring_samples(ring, rate)
+    none => not (0 <= phrase.release() + ring_samples(ring, rate) <= Size.largest())
+  }
+
   tail = try ring.micros().mul_div(rate, 1_000_000, :ceiling)
   fade = try Size.of(try tail.checked_add(phrase.release()))
   Span { start: phrase.start(), release: phrase.release(), fade }
@@ -197,6 +224,15 @@ fn span_of(phrase: Phrase, ring: Duration, rate: Rate) -> Span? {
 fn Player.add(edit self, phrase: Phrase, end: Size, fade: Size) {
   proved require every cue in @cues { cue.end <= phrase.start() }
   claim every cue in @cues { cue.end <= end }
+
+  claim every cue in @cues {
+    (old @cues).has(cue)
+      or if cue.slides_to is none {
+        cue.note.release == phrase.release() and cue.end == end and cue.fade == fade
+      } else {
+        cue.end == cue.fade == cue.note.release
+      }
+  }
 
   claim phrases_in(@cues) == phrases_in(old @cues) + [phrase.notes]
 
@@ -284,5 +320,51 @@ spec fn phrases_in(cues: [Cue]) -> List<List<Note>> {
     earlier[..earlier.size - 1] + [open + [cue.note]]
   } else {
     earlier + [[cue.note]]
+  }
+}
+
+// A ring that ends partway through a sample gets all of it.
+spec fn ring_samples(ring: Duration, rate: Int) -> Int {
+  (ring.micros() * rate).ceil_div(1_000_000)
+}
+
+spec fn knows_its_fades(player: Player, rate: Int) -> Bool {
+  every cue in player.cues {
+    cue.fade - cue.note.release
+      == if cue.slides_to is none { ring_samples(player.instrument.ring, rate) } else { 0 }
+  }
+}
+
+// What a score asks of one instrument. `ring` is in samples.
+spec data Demand { phrases: List<Phrase>, ring: Int, max_copies: Int }
+
+spec fn demand_on(piece: Score, orchestra: Ensemble, section: Int) -> Demand {
+  require 0 <= section < orchestra.instruments.size
+
+  instrument = orchestra.instruments[section]
+  ring = ring_samples(instrument.ring, orchestra.rate)
+  Demand { phrases: scored_for(piece, section), ring, max_copies: instrument.max_copies }
+}
+
+spec fn Demand.sounding_at(self, at: Int) -> Int {
+  @phrases.count(phrase => phrase.start() <= at < phrase.release() + @ring)
+}
+
+spec fn Demand.held_at(self, at: Int) -> Int {
+  @phrases.count(phrase => phrase.start() <= at < phrase.release())
+}
+
+spec fn Demand.needs(self, copies: Int) -> Bool {
+  copies <= @max_copies and any at: Size { @sounding_at(at) >= copies }
+}
+
+spec fn Demand.forces_the_cuts_in(self, cues: [Cue]) -> Bool {
+  every cue in cues { cue.end == cue.fade or @sounding_at(cue.end) > @max_copies }
+}
+
+// It holds more written notes at once than it may have copies, or a ring can't be counted.
+spec fn Demand.is_unplayable(self) -> Bool {
+  any phrase in @phrases {
+    @held_at(phrase.start()) > @max_copies or not (0 <= phrase.release() + @ring <= Size.largest())
   }
 }
