@@ -65,13 +65,27 @@ fn run(request: Request) -> u8 {
   }
 }
 
-// Every command gets its plan here, so none can cut off a ring without the warning.
+// Every command gets its plan from `load`, so none can cut off a ring without the warning.
+claim never uses plan.make except [load]
+
 fn load(ensemble_file: cli.File, score_file: cli.File) -> Plan {
+  claim if succeeds {
+    every warning in result.warnings() {
+      any warn(printed) returned _ { printed == warning }
+    }
+  }
+
   orchestra = parse_file(ensemble_file, text => ensemble.parse(text))
   piece = parse_file(score_file, text => score.parse(text, orchestra))
   planned = plan.make(piece, orchestra) catch e { fail Failure.bad_input(e.message) }
-  for warning in planned.warnings() { io.print_error("warning: {warning}") }
+  for warning in planned.warnings() { warn(warning) }
   planned
+}
+
+fn warn(warning: Str) {
+  claim io.print_error("warning: {warning}") called
+
+  io.print_error("warning: {warning}")
 }
 
 fn parse_file<T: Owned>(file: cli.File, parse: fn(Str) -> T fails LineMistake) -> T {

@@ -256,6 +256,13 @@ fn cues_of(phrase: Phrase, end: Size, fade: Size) -> List<Cue> {
 
 // One warning for each ring that's cut off.
 pub fn Plan.warnings(self) -> List<Text> {
+  claim result.size == @players.sum(player => player.cues.count(cue => cue.end < cue.fade))
+  claim every player in @players {
+    every cue in player.cues {
+      cue.end == cue.fade or result.has(@describe_cut(player, cue))
+    }
+  }
+
   @players.flat_map(player => {
     player.cues.filter(cue => cue.end < cue.fade).map(cue => @describe_cut(player, cue))
   })
