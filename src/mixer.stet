@@ -14,18 +14,38 @@ spec fn heard(sound: Sound, at: Int) -> Int {
   if 0 <= offset < sound.samples.size { Int(sound.samples[offset]) * sound.gain } else { 0 }
 }
 
+spec fn total_at(sounds: [Sound], at: Int) -> Int { sounds.sum(sound => heard(sound, at)) }
+
+// Whether two bytes hold the 16-bit sample that's nearest to this many hundredths.
+spec fn is_nearest(low: u8, high: u8, hundredths: Int) -> Bool {
+  sample = low + 256 * (if high < 128 { Int(high) } else { high - 256 })
+  (sample == -32_768 or 100 * sample - 50 <= hundredths)
+    and (sample == 32_767 or hundredths < 100 * sample + 50)
+}
+
 pub type Mixer {
   measures: Measures,
   sounds: List<Sound> = [],
+  pub readonly added: ProofOnly<List<Sound>> = proof_only([]),
   pub readonly position: Size = 0,                // The samples before this one have been mixed.
   pub readonly clipped: List<(Size, Size)> = [],  // Each measure's first sample that was too loud.
 }
+  // A note that has been let go has nothing to add to the rest of the track.
+  claim every at: Int {
+    at < @position or total_at(@sounds, at) == total_at(@added, at)
+  }
 
-pub fn Mixer.new(take measures: Measures) -> Mixer { Mixer { measures } }
+pub fn Mixer.new(take measures: Measures) -> Mixer {
+  claim result.position == 0 and result.added.is_empty()
+
+  Mixer { measures }
+}
 
 pub fn Mixer.add(edit self, take sound: Sound) {
   require sound.start >= @position
+  claim @added == old @added + [sound] and @position == old @position
 
+  @added = proof_only(@added + [sound])
   @sounds.push(sound)
 }
 
@@ -33,18 +53,44 @@ pub fn Mixer.add(edit self, take sound: Sound) {
 // starts before `end` has to have been added.
 pub fn Mixer.mix_until(edit self, end: Size) -> List<u8> {
   require end >= @position
+  claim @position == end and @added == old @added
+
+  // Each sample comes from every note that was ever added, however long ago.
+  claim result.size == 2 * (end - old @position) and every i in 0..end - old @position {
+    is_nearest(result[2 * i], result[2 * i + 1], total_at(@added, old @position + i))
+  }
+
+  // A note isn't kept once it's mixed.
+  claim every sound in @sounds { sound.end() > end }
 
   var bytes = List<u8>()
-  for offset, hundredths in add_up(@sounds, @position, end - @position) {
+  block = add_up(@sounds, @position, end - @position)
+  for offset, hundredths in block {
+    invariant bytes.size == 2 * offset
+    invariant every i in 0..offset { is_nearest(bytes[2 * i], bytes[2 * i + 1], block[i]) }
+
     level = (hundredths + 50).floor_div(100)
     sample = level.clamp(i16.min_value(), i16.max_value())
     if sample != level { @note_clipping(@position + offset) }
     bytes.put_le16(u16.wrap(sample))
   }
 
+  prove every at: Int {
+    if at >= end {
+      total_at(@sounds.filter(sound => sound.end() > end), at) == total_at(@sounds, at)
+    }
+  } by {
+    ended_notes_are_silent(@sounds, end, at)
+  }
+
   @position = end
   @sounds.retain(sound => sound.end() > end)
   bytes
+}
+
+proof fn ended_notes_are_silent(sounds: [Sound], position: Int, at: Int) {
+  require at >= position
+  claim total_at(sounds.filter(sound => sound.end() > position), at) == total_at(sounds, at)
 }
 
 fn Mixer.note_clipping(edit self, at: Size) {
