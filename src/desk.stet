@@ -1,6 +1,6 @@
 // How one player is getting on: what it has played, what it still owes, and what went wrong.
 import exec
-import ./measures { Measures }
+import ./measures { Measures, Run, includes, name_runs }
 import ./mixer { Mixer }
 import ./plan { Cue, Player }
 import ./protocol { Listener }
@@ -79,14 +79,31 @@ pub fn Desk.record_exit(edit self, status: exec.ExitStatus) {
   }
 }
 
-// Names the measures in which the lost notes would have sounded, rings included.
+fn Desk.lost_measures(self, measures: Measures) -> List<Run> {
+  // They're just the measures in which an unplayed note would have sounded, rings included.
+  claim every number: Int {
+    includes(result, number)
+      == any cue in @unplayed() { measures.overlaps(number, cue.note.start, cue.end) }
+  }
+
+  measures.touched_by(@unplayed().map(cue => (cue.note.start, cue.end)))
+}
+
 pub fn Desk.report(self, measures: Measures) -> Text? {
+  claim (result is not none) == @has_failed()
+
+  // The error for lost notes names this copy, and those measures.
+  claim if result is some(text) and not @unplayed().is_empty() {
+    text.starts_with("error: {@player.instrument.name} {@player.number} ")
+      and text.ends_with(" lost in {name_runs(@lost_measures(measures))}")
+  }
+
   fault = try @fault
   lost = @unplayed()
   if lost.is_empty() {
     return "warning: {@player.name()} {fault}; no measures are affected"
   }
 
-  affected = measures.describe(lost.map(cue => (cue.note.start, cue.end)))
+  affected = name_runs(@lost_measures(measures))
   "error: {@player.name()} {fault}; {lost.size.with_noun("note", "notes")} lost in {affected}"
 }

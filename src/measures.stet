@@ -1,7 +1,23 @@
 // Turns samples back into measure numbers, for messages.
 
-// The sample at which each measure after the first begins, in order.
-pub data Measures { bar_lines: List<Size> = [] }
+// The sample at which each measure after the first begins.
+pub type Measures { pub readonly bar_lines: List<Size> = [] }
+  claim every later in 0..@bar_lines.size {
+    every earlier in 0..later { @bar_lines[earlier] < @bar_lines[later] }
+  }
+
+// Measures that follow one another.
+pub data Run { first: Int, last: Int }
+
+pub fn Measures.new() -> Measures { Measures {} }
+
+pub fn Measures.count(self) -> Int { @bar_lines.size + 1 }
+
+pub fn Measures.add_bar_line(edit self, sample: Size) {
+  require sample > (@bar_lines.last() else 0)
+
+  @bar_lines.push(sample)
+}
 
 // A ring that outlasts the score counts as part of its last measure.
 pub fn Measures.number_at(self, sample: Int) -> Int {
@@ -13,21 +29,59 @@ pub fn Measures.number_at(self, sample: Int) -> Int {
   @bar_lines.partition_point(bar_line => bar_line <= sample) + 1
 }
 
-// Names the measures that any stretch touches, as in "measures 2-4, 7". A stretch is a first sample
-// and the one after its last.
-pub fn Measures.describe(self, stretches: [(Size, Size)]) -> Text {
-  var runs = List<(Int, Int)>()
-  for (start, end) in stretches.sorted() {
+// Whether there's such a measure, and it begins before `end` and ends after `start`.
+pub spec fn Measures.overlaps(self, number: Int, start: Int, end: Int) -> Bool {
+  1 <= number <= @bar_lines.size + 1
+    and (number == 1 or @bar_lines[number - 2] < end)
+    and (number == @bar_lines.size + 1 or start < @bar_lines[number - 1])
+}
+
+pub spec fn includes(runs: [Run], number: Int) -> Bool {
+  any run in runs { run.first <= number <= run.last }
+}
+
+// Returns the measures that any stretch touches. A stretch is a first sample and the one after its
+// last.
+pub fn Measures.touched_by(self, stretches: [(Size, Size)]) -> List<Run> {
+  claim every number: Int {
+    includes(result, number) == any stretch in stretches { @overlaps(number, stretch.0, stretch.1) }
+  }
+
+  var runs = List<Run>()
+  in_order = stretches.sorted()
+  for next, (start, end) in in_order {
+    invariant runs.is_empty()
+      or (next > 0 and runs[runs.size - 1].first <= @number_at(in_order[next - 1].0))
+    invariant every number: Int {
+      includes(runs, number) == any i in 0..next { @overlaps(number, in_order[i].0, in_order[i].1) }
+    }
+
     (first, last) = (@number_at(start), @number_at(end - 1))
-    if edit runs.last() is some(run) and first <= run.1 + 1 {
-      run.1 = max(run.1, last)
+    prove every number: Int { @overlaps(number, start, end) == (first <= number <= last) }
+    spec before = runs
+    if edit runs.last() is some(run) and first <= run.last + 1 {
+      run.last = max(run.last, last)
     } else {
-      runs.push((first, last))
+      runs.push(Run { first, last })
+    }
+
+    prove every number: Int {
+      includes(runs, number) == (includes(before, number) or first <= number <= last)
     }
   }
 
+  runs
+}
+
+// Gives a text such as "measures 2-4, 7".
+pub fn name_runs(runs: [Run]) -> Text {
   if runs.is_empty() { return "no measures" }
-  if runs is [(only, same)] and only == same { return "measure {only}" }
-  names = runs.map(((first, last)) => if first == last { "{first}" } else { "{first}-{last}" })
+  if runs is [only] and only.first == only.last { return "measure {only.first}" }
+  names =
+    runs.map(run => if run.first == run.last { "{run.first}" } else { "{run.first}-{run.last}" })
   "measures {names.join(", ")}"
+}
+
+pub fn Measures.describe(self, stretches: [(Size, Size)]) -> Text {
+  name_runs(@touched_by(stretches))
 }

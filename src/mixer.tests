@@ -3,7 +3,8 @@ fn levels(bytes: [u8]) -> List<Int> {
 }
 
 test "a sum that's too loud is clipped, and its measures are named" {
-  measures = Measures { bar_lines: [2, 3] }
+  var measures = Measures.new()
+  for sample in 2..=3 { measures.add_bar_line(sample) }
   var mixer = Mixer.new(measures)
   for _ in 0..2 {
     mixer.add(Sound { start: 0, gain: 100, samples: [20_000, 20_000, -16_384, -16_385] })
@@ -20,7 +21,7 @@ test "matches a plain sum, whatever the size of the blocks" (
   notes: List<(Start, u8, List<i16>)>,
   step: Step,
 ) {
-  var mixer = Mixer.new(Measures {}), totals = List.filled(25, 0.0)
+  var mixer = Mixer.new(Measures.new()), totals = List.filled(25, 0.0)
   for (start, gain, samples) in notes {
     mixer.add(Sound { start, gain, samples })
     totals.grow_to(start + samples.size, 0.0)

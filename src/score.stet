@@ -20,7 +20,7 @@ pub fn Phrase.start(self) -> Size { @notes[0].start }
 pub fn Phrase.release(self) -> Size { @notes[@notes.size - 1].release }
 
 // `length` is the sample at the last bar line.
-pub data Score { phrases: List<Phrase> = [], measures: Measures = Measures {}, length: Size = 0 }
+pub data Score { phrases: List<Phrase> = [], measures: Measures = Measures.new(), length: Size = 0 }
 
 // What a part carries from one note to the next, even across systems.
 type Part {
@@ -140,7 +140,7 @@ fn Position.nearest_sample(self) -> Size {
 // Moves on by a note or a rest, and returns the samples at which it starts and ends.
 fn Reader.advance(edit self, edit position: Position, beats: Fraction) -> (Size, Size) {
   start = position.nearest_sample()
-  @score.measures.bar_lines.grow_to(position.measure - 1, start)
+  if position.measure > @score.measures.count() { @score.measures.add_bar_line(start) }
 
   position.beat = position.beat.plus(beats)
   if @beats_in_measure.is_below(position.beat) {
