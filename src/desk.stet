@@ -1,7 +1,7 @@
 // How one player is getting on: what it has played, what it still owes, and what went wrong.
 import exec
 import ./measures { Measures, Run, includes, name_runs }
-import ./mixer { Mixer }
+import ./mixer { Mixer, Sound }
 import ./plan { Cue, Player }
 import ./protocol { Listener }
 
@@ -19,6 +19,9 @@ pub type Desk {
   silence: Duration = 0s,  // How long we've waited for it since it last wrote.
   is_silence_noticed: Bool = false,
 }
+  claim @listener.notes_heard <= @player.cues.size
+  // A player can't leave with notes unplayed and not be blamed.
+  claim not @has_exited or @fault is not none or @listener.notes_heard == @player.cues.size
 
 pub fn Desk.new(player: Player) -> Desk { Desk { player } }
 
@@ -39,10 +42,19 @@ fn Desk.blame(edit self, fault: Str) {
 
 // Whatever follows a fault is dropped, since the mix has stopped waiting for this player.
 pub fn Desk.hear(edit self, bytes: [u8], edit mix: Mixer) {
+  claim if old @has_failed() { identical(self, old self) and identical(mix, old mix) }
+
+  // The mix gains just the notes that are no longer unplayed, each on its scored sample.
+  claim (old mix.added).is_prefix_of(mix.added)
+    and mix.added.size - old mix.added.size == old @unplayed().size - @unplayed().size
+    and protocol.are_as_cued(mix.added[old mix.added.size..], @player, old @listener.notes_heard)
+
   if @has_failed() { return }
   @silence = 0s
   @is_silence_noticed = false
-  @listener.hear(@player, bytes, sound => mix.add(sound)) catch e { @blame(e.message) }
+  var sounds = List<Sound>()
+  @listener.hear(@player, bytes, edit sounds) catch e { @blame(e.message) }
+  for sound in take sounds { mix.add(sound) }
 }
 
 pub fn Desk.add_silence(edit self, time: Duration) { @silence += time }
@@ -66,7 +78,6 @@ pub fn Desk.judge_silence(edit self, timeout: Duration?, measures: Measures) -> 
 }
 
 pub fn Desk.record_exit(edit self, status: exec.ExitStatus) {
-  @has_exited = true
   program = @player.instrument.command[0]
   match status {
     :exited(0) => if not @unplayed().is_empty() { @blame("exited before finishing its notes") }
@@ -77,6 +88,8 @@ pub fn Desk.record_exit(edit self, status: exec.ExitStatus) {
     :timed_out | :canceled | :too_large => @blame("was stopped")
     :needs_terminal => @blame("tried to use the terminal")
   }
+
+  @has_exited = true
 }
 
 fn Desk.lost_measures(self, measures: Measures) -> List<Run> {

@@ -36,11 +36,29 @@ pub type Listener { pub readonly notes_heard: Size = 0, unfinished: List<u8> = [
 
 pub fn Listener.new() -> Listener { Listener {} }
 
-// Takes the next piece of output, which may end anywhere, and delivers each note that it completes.
-pub fn Listener.hear(edit self, player: Player, bytes: [u8], deliver: fn(take Sound)) {
+// Whether these are the sounds of a player's cues from `first` on, each on its scored sample.
+pub spec fn are_as_cued(sounds: [Sound], player: Player, first: Int) -> Bool {
+  every i, sound in sounds {
+    player.cues.get(first + i) is some(cue)
+      and sound.start == cue.note.start
+      and sound.start + sound.samples.size == cue.end
+      and sound.gain == player.instrument.gain
+  }
+}
+
+// Takes the next piece of output, which may end anywhere, and adds each note that it completes to
+// `sounds`. The notes before a violation still count.
+pub fn Listener.hear(edit self, player: Player, bytes: [u8], edit sounds: List<Sound>) {
+  proved require sounds.is_empty()
+  claim @notes_heard == old @notes_heard + sounds.size
+  claim are_as_cued(sounds, player, old @notes_heard)
+
   @unfinished.extend(bytes)
   var used = 0
   while used < @unfinished.size {
+    invariant @notes_heard == old @notes_heard + sounds.size
+    invariant are_as_cued(sounds, player, old @notes_heard)
+
     cue = player.cues.get(@notes_heard) else fail Violation.surplus
     rest = @unfinished[used..]
     size = 2 * (cue.end - cue.note.start)
@@ -48,7 +66,7 @@ pub fn Listener.hear(edit self, player: Player, bytes: [u8], deliver: fn(take So
     if rest.size < size + mark.size { break }
     if not rest[size..].starts_with(mark) { fail Violation.miscount }
 
-    deliver(sound_of(player, cue, rest[..size]))
+    sounds.push(sound_of(player, cue, rest[..size]))
     @notes_heard += 1
     used += size + mark.size
   }

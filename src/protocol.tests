@@ -17,7 +17,9 @@ fn listen(output: [u8], piece_size: Size) -> (List<Sound>, Violation?) {
   player = soloist()
   var listener = Listener.new(), sounds = List<Sound>()
   for piece in output.chunks(piece_size) {
-    listener.hear(player, piece, sound => sounds.push(sound)) catch e { return (sounds, e) }
+    var completed = List<Sound>()
+    listener.hear(player, piece, edit completed) catch e { return (sounds + completed, e) }
+    sounds.append(completed)
   }
 
   (sounds, none)
