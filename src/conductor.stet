@@ -27,6 +27,8 @@ type Conductor {
   mix: Mixer,
   processes: Children<Size>,  // Keyed by the index of the desk.
 }
+  // However slow a player is, the mix never passes a note that it has yet to deliver.
+  claim every each in @desks { each.allows(@mix.position) }
 
 // Passes the track to `write` as it's mixed, and reports each fault on standard error. With no
 // `timeout`, it waits for a silent player for as long as that takes.

@@ -33,7 +33,16 @@ pub fn Desk.unplayed(self) -> [Cue] { @player.cues[@listener.notes_heard..] }
 
 // The first sample that can't be mixed until this player writes more.
 pub fn Desk.awaited_sample(self) -> Size? {
+  claim every position: Int { @allows(position) == (position <= (result else position)) }
+
   if @has_failed() { none } else { @unplayed().first()?.note.start }
+}
+
+// Whether the mix can have got this far without passing a note that this player may still deliver.
+pub spec fn Desk.allows(self, position: Int) -> Bool {
+  @fault is not none or every i in @listener.notes_heard..@player.cues.size {
+    position <= @player.cues[i].note.start
+  }
 }
 
 fn Desk.blame(edit self, fault: Str) {
@@ -42,6 +51,8 @@ fn Desk.blame(edit self, fault: Str) {
 
 // Whatever follows a fault is dropped, since the mix has stopped waiting for this player.
 pub fn Desk.hear(edit self, bytes: [u8], edit mix: Mixer) {
+  proved require @allows(mix.position)
+  claim @allows(mix.position) and mix.position == old mix.position
   claim if old @has_failed() { identical(self, old self) and identical(mix, old mix) }
 
   // The mix gains just the notes that are no longer unplayed, each on its scored sample.

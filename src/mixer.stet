@@ -42,6 +42,7 @@ pub fn Mixer.new(take measures: Measures) -> Mixer {
 }
 
 pub fn Mixer.add(edit self, take sound: Sound) {
+  proved require sound.start >= @position
   require sound.start >= @position
   claim @added == old @added + [sound] and @position == old @position
 
