@@ -14,6 +14,15 @@ test "a sum that's too loud is clipped, and its measures are named" {
   expect measures.describe(mixer.clipped) == "measures 1, 3"
 }
 
+test "clipping in neighboring measures is named in each" {
+  var measures = Measures.new()
+  for sample in 1..=3 { measures.add_bar_line(sample) }
+  var mixer = Mixer.new(measures)
+  mixer.add(Sound { start: 1, gain: 200, samples: [20_000, 20_000, 16_383] })
+  for end in 1..=4 { _ = mixer.mix_until(end) }
+  expect measures.describe(mixer.clipped) == "measures 2-3"
+}
+
 type Start = Int where 0 <= it <= 20
 type Step = Int where 1 <= it <= 9
 

@@ -45,6 +45,13 @@ test "every instrument's cuts are warned of, on whichever copy" {
   ]
 }
 
+test "a warning names where the note began and where it's cut, and rounds the loss up" {
+  orchestra = ensemble.parse("rate 3\ninstrument pipa\ncommand pipa\nring 2.3s\ncopies 1")
+  piece = score.parse("meter 1/4\npipa: r | D3 | r | r | E3", orchestra)
+  expect make(piece, orchestra).warnings()
+    == ["measure 5: pipa 1 cuts off the ringing D3 from measure 2, 334 ms early"]
+}
+
 fn ring_in_samples(ring: Str) -> Int { plan_for("pipa: D3:4", "ring {ring}").length - 16 }
 
 // A sample is 0.25s, and a ring that ends partway through one gets all of it.
@@ -71,6 +78,12 @@ test "a ring that's too long to count is refused" {
 test "a chord that's too large for the copies is refused" {
   expect plan_for("pipa: D3:4 | D3+A3+D4", "copies 2") fails Unplayable {
     message: "measure 2: pipa holds more notes at once than `copies 2` allows",
+  }
+}
+
+test "a refusal names the measure in which the extra phrase begins" {
+  expect plan_for("pipa.1: D3:4 | r\npipa.2: r:3 A3:1 ~ | B3:4", "copies 1") fails Unplayable {
+    message: "measure 1: pipa holds more notes at once than `copies 1` allows",
   }
 }
 

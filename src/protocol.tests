@@ -12,6 +12,21 @@ test "each note is a line" {
     == ["1 attack 440.000 65 1 0 880.000", "2 slide 880.000 65 1 1 -", "3 attack 261.626 20 1 1 -"]
 }
 
+test "a note whose ring is cut is asked only for the part that's left" {
+  orchestra = ensemble.parse("rate 1\ninstrument pipa\ncommand pipa\nring 3s\ncopies 1")
+  player = plan.make(score.parse("pipa: A4 r A4 A4", orchestra), orchestra).players[0]
+  expect instructions(player).lines()
+    == ["1 attack 440.000 65 1 1 -", "2 attack 440.000 65 1 0 -", "3 attack 440.000 65 1 3 -"]
+}
+
+test "each dynamic is sent as its level" {
+  orchestra = ensemble.parse("instrument erhu\ncommand erhu")
+  piece = score.parse("meter 6/4\nerhu: pp A4 p A4 mp A4 mf A4 f A4 ff A4", orchestra)
+  lines = instructions(plan.make(piece, orchestra).players[0])
+  expect lines.lines().map(line => line.words().get(3) else "")
+    == ["20", "35", "50", "65", "80", "100"]
+}
+
 // Returns the notes that are heard in the output, when it arrives in pieces of this size.
 fn listen(output: [u8], piece_size: Size) -> (List<Sound>, Violation?) {
   player = soloist()

@@ -23,6 +23,17 @@ test "the tempo and the meter can change between systems" {
   expect score.phrases[1].notes == [Note { pitch: 71, dynamic: :ff, start: 48, release: 66 }]
 }
 
+test "a change of meter alone starts the next system" {
+  expect phrases("erhu: A4:4\nmeter 1/4\npipa: D3") == ["A4 0-48", "D3 48-60"]
+}
+
+test "each part carries its own length, level and slide into the next system" {
+  text = "erhu.1: ff A4:4 ~\nerhu.2: pp D4:2 E4 ~\n\nerhu.2: F4 G4\nerhu.1: B4"
+  expect phrases(text) == ["A4 0-48 ~ B4 48-96", "D4 0-24", "E4 24-48 ~ F4 48-72", "G4 72-96"]
+  dynamics = parse(text, duo(12)).phrases.flat_map(phrase => phrase.notes.map(n => n.dynamic.name))
+  expect dynamics == ["ff", "ff", "pp", "pp", "pp", "pp"]
+}
+
 test "a slide joins notes across bar lines, systems and chords" {
   expect phrases("erhu: A4:2~B4 ~|\n\nerhu: D5 E5") == ["A4 0-24 ~ B4 24-48 ~ D5 48-72", "E5 72-96"]
   expect phrases("pipa: D3+A3:2 ~ E3+B3") == ["D3 0-24 ~ E3 24-48", "A3 0-24 ~ B3 24-48"]
@@ -50,6 +61,19 @@ test "each note is on the sample nearest to its exact time" (sections: [(Tempo, 
   }
 
   expect parse(text, duo(44_100)).phrases.map(phrase => Int(phrase.start())) == expected
+}
+
+test "each bar line is on the sample of its measure's first note" (
+  tempo: Tempo,
+  division: Division,
+) {
+  score = parse(
+    "tempo {tempo}\nmeter 1/4\npipa:" + " A3:1/{division}*{division} |".repeat(9),
+    duo(44_100),
+  )
+  expect score.measures.bar_lines
+    == List.filled_by(8, i => score.phrases[(i + 1) * division].start())
+  expect score.length == score.phrases[9 * division - 1].release()
 }
 
 fn refusal(text: Str) -> Text {

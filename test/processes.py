@@ -1,6 +1,7 @@
 #!/usr/bin/env python3
 """Runs the built program, $PROGRAM, with real processes and pipes. It starts in an empty folder."""
 import array
+import io
 import os
 import signal
 import subprocess
@@ -70,10 +71,20 @@ def started_pids():
     return Path("pids").read_text().split()
 
 
+def wav_file(samples):
+    """What Python's own writer makes of the samples, which checks the fields that its reader skips."""
+    file = io.BytesIO()
+    with wave.open(file, "wb") as track:
+        track.setparams((1, 2, 48000, 0, "NONE", ""))
+        track.writeframes(samples)
+    return file.getvalue()
+
+
 def expect_track(*parts):
     with wave.open("out.wav") as track:
         assert track.getparams()[:3] == (1, 2, 48000)
         samples = track.readframes(track.getnframes())
+    assert Path("out.wav").read_bytes() == wav_file(samples)
     assert samples == b"".join(array.array("h", [sum(levels)]) * 48000 for levels in zip(*parts))
 
 
