@@ -1,14 +1,14 @@
 import ./ensemble
 import ./score
 
-// Has a note of one sample in each of three measures.
-fn solo() -> plan.Plan {
+// Has two copies, each with a note of one sample in each of three measures.
+fn duet() -> plan.Plan {
   orchestra = ensemble.parse("rate 1\ninstrument erhu\ncommand erhu")
-  plan.make(score.parse("meter 1/4\nerhu: A4 | B4 | D5", orchestra), orchestra)
+  plan.make(score.parse("meter 1/4\nerhu: A4+A5 | B4+B5 | D5+D6", orchestra), orchestra)
 }
 
 test "what a copy writes after its fault is dropped, even if it's the note that was owed" {
-  planned = solo()
+  planned = duet()
   var desk = Desk.new(planned.players[0]), mix = Mixer.new(planned.measures)
   desk.hear("a\0done 1\n", edit mix)
   desk.add_silence(3s)
@@ -26,7 +26,7 @@ test "what a copy writes after its fault is dropped, even if it's the note that 
 }
 
 fn report_after(status: exec.ExitStatus) -> Text? {
-  planned = solo()
+  planned = duet()
   var desk = Desk.new(planned.players[0])
   desk.record_exit(status)
   desk.report(planned.measures)
@@ -45,4 +45,40 @@ test "a report says how the copy ended" {
     (exec.ExitStatus.canceled, "was stopped"),
   )
   expect report_after(status) == "error: erhu 1 {words}; 3 notes lost in measures 1-3"
+}
+
+fn Desk.wait(edit self, time: Duration, planned: plan.Plan) -> Text? {
+  @add_silence(time)
+  @judge_silence(none, planned.measures)
+}
+
+test "a copy is named once for each silence of 10 seconds" {
+  planned = duet()
+  var desk = Desk.new(planned.players[1]), mix = Mixer.new(planned.measures)
+  for number in 1..=3 {
+    expect desk.wait(9999ms, planned) is none
+    expect desk.wait(1ms, planned) == "still waiting for erhu 2 in measure {number}"
+    expect desk.wait(1h, planned) is none
+    desk.hear("a\0done {number}\n", edit mix)
+  }
+}
+
+const all_notes = "a\0done 1\nb\0done 2\nc\0done 3\n"
+
+test "a copy has 5 seconds to exit after its last note" {
+  planned = duet()
+  var desk = Desk.new(planned.players[1]), mix = Mixer.new(planned.measures)
+  desk.hear(all_notes, edit mix)
+  expect desk.wait(4999ms, planned) is none and not desk.should_be_stopped()
+  expect desk.wait(1ms, planned) is none and desk.should_be_stopped()
+  expect desk.report(planned.measures)
+    == "warning: erhu 2 didn't exit after its last note; no measures are affected"
+}
+
+test "a copy that has finished isn't blamed while the others play on" {
+  planned = duet()
+  var desk = Desk.new(planned.players[1]), mix = Mixer.new(planned.measures)
+  desk.hear(all_notes, edit mix)
+  desk.record_exit(:exited(0))
+  expect desk.wait(1h, planned) is none and desk.report(planned.measures) is none
 }

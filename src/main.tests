@@ -156,6 +156,14 @@ test "the track is saved, but never over an input" {
   })
 }
 
+test "a timeout doesn't change a whole track" {
+  on_stage(() => {
+    cast(Script { steps: erhu_notes() }, Script { steps: pipa_notes() })
+    expect run_command("render duo song -o out --timeout 3s") == CommandResult {}
+    expect read_file_bytes("out") == wav_file(whole_song)
+  })
+}
+
 test "a track that no WAV file can hold is refused before anything runs" {
   on_stage(() => {
     write_file("song", "tempo 1/9999999\nerhu: A4:4")

@@ -31,6 +31,7 @@ for line in sys.stdin:
     while habit == "waits" and not os.path.exists("go"):
         time.sleep(0.02)
     if habit == "crashes" and number == "3":
+        print("a string broke", file=sys.stderr, flush=True)
         os.kill(os.getpid(), 9)
     sys.stdout.buffer.write(sound[101:] + f"done {number}\\n".encode())
     if habit == "tallies":
@@ -98,6 +99,7 @@ def test_notes_land_on_their_samples():
 def test_a_crash_loses_only_the_unfinished_notes():
     code, errors = finish(start("crashes"))
     assert code == 1
+    assert errors.startswith("a string broke\n")
     assert errors.endswith("error: erhu 1 exited with code 137; 2 notes lost in measures 3, 5\n")
     expect_track([440, 880] + [0] * 9, PIPA_SECONDS)
 
@@ -116,13 +118,15 @@ def wait_until(condition):
 
 def test_a_signal_keeps_the_old_track_and_leaves_nothing_behind():
     Path("out.wav").write_text("the old track")
-    process = start("hangs")
-    wait_until(lambda: len(started_pids()) == 3)
-    process.terminate()
-    assert finish(process) == (-signal.SIGTERM, "error: interrupted\n")
-    assert Path("out.wav").read_text() == "the old track"
-    assert sorted(os.listdir()) == ["duo", "instrument.py", "out.wav", "pids", "song"]
-    wait_until(lambda: not any(Path("/proc", pid).exists() for pid in started_pids()))
+    for number in [signal.SIGINT, signal.SIGTERM, signal.SIGHUP]:
+        signal.signal(number, signal.SIG_DFL)  # In case this script was started with it ignored.
+        process = start("hangs")
+        wait_until(lambda: len(started_pids()) == 3)
+        process.send_signal(number)
+        assert finish(process) == (-number, "error: interrupted\n")
+        assert Path("out.wav").read_text() == "the old track"
+        assert sorted(os.listdir()) == ["duo", "instrument.py", "out.wav", "pids", "song"]
+        wait_until(lambda: not any(Path("/proc", pid).exists() for pid in started_pids()))
 
 
 def test_a_fast_copy_is_held_back_for_a_slow_one():
