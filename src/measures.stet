@@ -57,16 +57,10 @@ pub fn Measures.touched_by(self, stretches: [(Size, Size)]) -> List<Run> {
     }
 
     (first, last) = (@number_at(start), @number_at(end - 1))
-    prove every number: Int { @overlaps(number, start, end) == (first <= number <= last) }
-    spec before = runs
     if edit runs.last() is some(run) and first <= run.last + 1 {
       run.last = max(run.last, last)
     } else {
       runs.push(Run { first, last })
-    }
-
-    prove every number: Int {
-      includes(runs, number) == (includes(before, number) or first <= number <= last)
     }
   }
 

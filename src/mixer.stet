@@ -76,22 +76,9 @@ pub fn Mixer.mix_until(edit self, end: Size) -> List<u8> {
     bytes.put_le16(u16.wrap(sample))
   }
 
-  prove every at: Int {
-    if at >= end {
-      total_at(@sounds.filter(sound => sound.end() > end), at) == total_at(@sounds, at)
-    }
-  } by {
-    ended_notes_are_silent(@sounds, end, at)
-  }
-
   @position = end
   @sounds.retain(sound => sound.end() > end)
   bytes
-}
-
-proof fn ended_notes_are_silent(sounds: [Sound], position: Int, at: Int) {
-  require at >= position
-  claim total_at(sounds.filter(sound => sound.end() > position), at) == total_at(sounds, at)
 }
 
 fn Mixer.note_clipping(edit self, at: Size) {

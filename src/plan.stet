@@ -112,6 +112,7 @@ pub fn make(piece: Score, orchestra: Ensemble) -> Plan {
       player.section < section and plays_in_section(player, piece, orchestra)
     }
 
+    // A later instrument's copies don't disturb what holds of an earlier one's.
     invariant every done in 0..section {
       fills_section(copies_in(players, done), piece, orchestra, done)
     }

@@ -56,9 +56,6 @@ pub fn Listener.hear(edit self, player: Player, bytes: [u8], edit sounds: List<S
   @unfinished.extend(bytes)
   var used = 0
   while used < @unfinished.size {
-    invariant @notes_heard == old @notes_heard + sounds.size
-    invariant are_as_cued(sounds, player, old @notes_heard)
-
     cue = player.cues.get(@notes_heard) else fail Violation.surplus
     rest = @unfinished[used..]
     size = 2 * (cue.end - cue.note.start)

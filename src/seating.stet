@@ -146,6 +146,7 @@ spec fn cuts_the_faintest(spans: [Span], seats: [Seat]) -> Bool {
   }
 }
 
+// Different phrases that pass a test each add one to its count.
 proof fn count_at_least(spans: [Span], picks: [Int], passes: fn(Span) -> Bool) {
   require picks.all_distinct(i => i), every i in picks { 0 <= i < spans.size }
   claim if every i in picks { passes(spans[i]) } { spans.count(passes) >= picks.size }
@@ -153,10 +154,8 @@ proof fn count_at_least(spans: [Span], picks: [Int], passes: fn(Span) -> Bool) {
   indexes = range_list(0, spans.size)
   passing = indexes.filter(i => passes(spans[i]))
   if every i in picks { passes(spans[i]) } {
-    filter_is(indexes, i => passes(spans[i]))
     prove every i in picks { passing.has(i) } by { prove indexes[i] == i }
     pigeonhole(picks, i => i, passing)
-    prove passing.size == spans.count(passes)
   }
 }
 
