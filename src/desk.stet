@@ -29,7 +29,11 @@ fn Desk.has_failed(self) -> Bool { @fault is not none }
 
 pub fn Desk.should_be_stopped(self) -> Bool { @has_failed() and not @has_exited }
 
-pub fn Desk.unplayed(self) -> [Cue] { @player.cues[@listener.notes_heard..] }
+pub fn Desk.unplayed(self) -> [Cue] {
+  claim @player.cues[..@listener.notes_heard] + result == @player.cues
+
+  @player.cues[@listener.notes_heard..]
+}
 
 // The first sample that can't be mixed until this player writes more.
 pub fn Desk.awaited_sample(self) -> Size? {
@@ -49,10 +53,12 @@ fn Desk.blame(edit self, fault: Str) {
   if @fault is none { @fault = fault }
 }
 
-// Whatever follows a fault is dropped, since the mix has stopped waiting for this player.
+// Passes each note that this piece of output completes to the mix.
 pub fn Desk.hear(edit self, bytes: [u8], edit mix: Mixer) {
   proved require @allows(mix.position)
   claim @allows(mix.position) and mix.position == old mix.position
+
+  // Whatever follows a fault is dropped, since the mix has stopped waiting for this player.
   claim if old @has_failed() { identical(self, old self) and identical(mix, old mix) }
 
   // The mix gains just the notes that are no longer unplayed, each on its scored sample.

@@ -42,6 +42,7 @@ pub fn Mixer.new(take measures: Measures) -> Mixer {
 }
 
 pub fn Mixer.add(edit self, take sound: Sound) {
+  // A late note would be lost in silence, so this is both proved and checked.
   proved require sound.start >= @position
   require sound.start >= @position
   claim @added == old @added + [sound] and @position == old @position

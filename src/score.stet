@@ -16,8 +16,17 @@ pub type Phrase { pub readonly instrument: Size, pub readonly notes: List<Note> 
   // A slide leaves no gap between its notes.
   claim every i in 1..@notes.size { @notes[i - 1].release == @notes[i].start }
 
-pub fn Phrase.start(self) -> Size { @notes[0].start }
-pub fn Phrase.release(self) -> Size { @notes[@notes.size - 1].release }
+pub fn Phrase.start(self) -> Size {
+  claim result == @notes.first()?.start
+
+  @notes[0].start
+}
+
+pub fn Phrase.release(self) -> Size {
+  claim result == @notes.last()?.release
+
+  @notes[@notes.size - 1].release
+}
 
 // `length` is the sample at the last bar line.
 pub data Score { phrases: List<Phrase> = [], measures: Measures = Measures.new(), length: Size = 0 }
