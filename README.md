@@ -73,15 +73,32 @@ ONSET is `slide` if the note carries on from the one before. NEXT is the frequen
 
 ## What's proved and what's tested
 
-Proved, for any phrases that the scheduler seats:
-- Each phrase gets one copy, and no copy gets two that overlap.
-- A phrase always keeps its written length. It keeps its ring too, unless the instrument uses all the `copies` that it's allowed.
-- No fewer copies could play everything uncut, since at some moment that many phrases sound together. With no limit on copies, the scheduler never refuses.
+The proofs start from the phrases that were read from a score, and cover the plan that both commands use. Reading the two files is only tested, which includes working out each note's sample and which notes a slide joins.
 
-Also proved: before it's rounded to 16 bits, each block of the mix is the exact sum of the notes that it's given, each counted from its own starting sample.
+**The plan.** Proved:
+- Every note is cued exactly once, on a copy of its own instrument, with its scored samples, pitch and level. Nothing else is cued.
+- A phrase's notes follow one another on one copy, and both ends of each slide are marked.
+- No copy's notes overlap, each gets its written length, and none runs past the end of the track.
+- A phrase rings for its instrument's `ring`, rounded up to a whole sample. It's cut short only at a moment when, uncut, more phrases would sound than `copies` allows. The scheduler then cuts the ring that's closest to fading.
+- Each cut has a warning, which is written to standard error before the plan is used.
+- An instrument keeps to its `copies`, and has no more than the phrases that sound together at some moment.
+- A score that has been read is refused a plan only if it holds more notes at once than `copies` allows, or a ring has too many samples to count.
 
-Only tested: reading the files, and working out each note's sample; turning seated phrases into each copy's lines, with slides kept together; the warning for every cut ring; that a ring is cut or a score refused only when the limit forces it; that the processes' timing doesn't change the track; the measures named for a failure; and that a signal, a crash or a full disk never leaves half a file.
+Only tested: the words of a warning, a refusal or the listing, and the lines that are sent to each copy.
 
-Checked at run time: no note arrives after its place in the track has been mixed.
+**The mix.** Proved:
+- Each note that's accepted from a copy goes into the mix once, on its cued sample, with its cued length and its instrument's gain.
+- However slow a copy is, the mix never passes a note that it still owes, unless it has failed.
+- Each mixed sample is the sum of all the notes that sound there, rounded and clipped to 16 bits. A note is kept until all of it is mixed, and no longer.
+
+Only tested: that correct output is accepted, and its bytes read as the right samples; that every block reaches the file, up to the end of the track; the WAV header; the warning for clipping; and that a copy which is far ahead is held back.
+
+**Failures.** Proved:
+- A copy that exits with notes unplayed counts as failed, and nothing that it writes after a fault is mixed.
+- Its error names that copy. The measures that are worked out for the error are exactly those in which a lost note or its ring would have sounded.
+
+Only tested: noticing a miscount or a silence; spelling the measures as `4-6, 12`; that the error is printed; the exit code; and that a signal, a crash or a full disk never leaves half a file.
+
+Checked at run time: that each phrase's instrument is in the ensemble, and that each bar line comes after the one before. No proof says that a run ends, or that it can't panic.
 
 An hour of music, with 500,000 notes on 101 copies of a trivial instrument, took about 17 seconds and 180 MB. Each copy's current note is kept whole in memory.
