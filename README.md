@@ -89,9 +89,9 @@ Only tested: the words of a warning, a refusal or the listing, and the lines tha
 **The mix.** Proved:
 - Each note that's accepted from a copy goes into the mix once, on its cued sample, with its cued length and its instrument's gain.
 - However slow a copy is, the mix never passes a note that it still owes, unless it has failed.
-- Each mixed sample is the sum of all the notes that sound there, rounded and clipped to 16 bits. A note is kept until all of it is mixed, and no longer.
+- Each mixed sample is the sum of all the accepted notes that sound there, rounded and clipped to 16 bits. A note is kept until all of it is mixed, and no longer.
 
-Only tested: that correct output is accepted, and its bytes read as the right samples; that every block reaches the file, up to the end of the track; the WAV header; the warning for clipping; and that a copy which is far ahead is held back.
+Only tested: that each copy is started, and its output and its exit are noticed; that correct output is accepted, and its bytes read as the right samples; that every block reaches the file, up to the end of the track; the WAV header; the warning for clipping; and that a copy which is far ahead is held back.
 
 **Failures.** Proved:
 - A copy that exits with notes unplayed counts as failed, and nothing that it writes after a fault is mixed.

@@ -95,6 +95,8 @@ pub fn Desk.judge_silence(edit self, timeout: Duration?, measures: Measures) -> 
 }
 
 pub fn Desk.record_exit(edit self, status: exec.ExitStatus) {
+  claim @has_exited
+
   program = @player.instrument.command[0]
   match status {
     :exited(0) => if not @unplayed().is_empty() { @blame("exited before finishing its notes") }
