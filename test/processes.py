@@ -129,6 +129,21 @@ def test_a_signal_keeps_the_old_track_and_leaves_nothing_behind():
         wait_until(lambda: not any(Path("/proc", pid).exists() for pid in started_pids()))
 
 
+def test_a_render_that_is_paused_loses_no_notes():
+    process = start("waits", "--timeout", "5s")
+    wait_until(lambda: len(started_pids()) == 3)
+    time.sleep(0.3)
+    process.send_signal(signal.SIGSTOP)
+    time.sleep(6)
+    process.send_signal(signal.SIGCONT)
+    time.sleep(0.3)
+    Path("go").touch()  # The erhu has stood still too, as it would in a container that's paused.
+    ended = finish(process)
+    assert ended == (0, ""), ended
+    expect_track(ERHU_SECONDS, PIPA_SECONDS)
+    Path("go").unlink()
+
+
 def test_a_fast_copy_is_held_back_for_a_slow_one():
     # The pipa has 1,000 notes of two seconds each, which would take 192 MB to keep.
     song = "meter 2/4\nerhu: A4:2 |" + " r |" * 999 + "\npipa:" + " A2:1 r |" * 1000
