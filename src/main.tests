@@ -394,3 +394,27 @@ test "a copy isn't read while it's far ahead of a slow one" {
     expect ended.stderr.lines().map(line => line.words().get(1) else "") == order
   })
 }
+
+type Milliseconds = Int where 100 <= it <= 20_000
+type Tenths = Int where 0 <= it <= 9
+
+test "no copy is blamed for a pause of the machine, however long and whenever it comes" (
+  timeout: Milliseconds,
+  pause_start: Tenths,
+  pause_in_timeouts: u8,
+) {
+  // Apart from the pause, the erhu is in time with its notes, and the pipa with its exit.
+  work = min(1ms * timeout * 8 / 10, 3s)
+  pause = 1ms * timeout * Int(pause_in_timeouts)
+  on_stage(() => {
+    cast(
+      Script { steps: [:sleep(work + pause)] + erhu_notes() },
+      Script { steps: pipa_notes() + [:sleep(work + pause)] },
+    )
+    process = scenarios.start_command("render duo song --raw -o - --timeout {timeout}ms")
+    scenarios.wait(work * pause_start / 10)
+    scenarios.main_host().pause(pause)
+    expect process.wait_for_exit(pause + 1m) == 0
+    expect process.stdout() == track(whole_song) and process.stderr() == ""
+  })
+}
