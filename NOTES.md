@@ -24,7 +24,7 @@ SPEC.md is a brief, so these were decided without the owner.
 - The track ends at the last bar line, or when the last ring has faded if that's later. In messages, a ring past the end belongs to the last measure.
 - A note that's only partly written is dropped whole. The measures affected include those where its ring would have sounded.
 - A copy that fails after its last note, or hasn't exited 5 seconds later, gets only a warning, since the track is whole.
-- A copy that has kept the mix waiting for 10 seconds is named on standard error. Silence is checked about once a second, and leaves out time when the copy was held back.
+- A copy that has kept the mix waiting for 10 seconds is named on standard error. Silence is checked about once a second, or ten times in a `--timeout` if that's more often (but a millisecond apart at least). It leaves out time when the copy was held back, and a pause of the render, as by Ctrl-Z, counts for one check at most.
 - A copy whose next note is more than 2^19 samples ahead of the mix is held back, so a slow copy doesn't fill memory with the others' sound.
 - A mix that's too loud is clipped, with a warning that names the measures.
 - An instrument's standard error is passed through.

@@ -48,7 +48,7 @@ pub fn perform(planned: Plan, timeout: Duration?, write: fn([u8]) fails io.Error
   loop {
     conductor.write_what_is_played(write)
     if conductor.processes.is_empty() { break }
-    conductor.listen()
+    conductor.listen(check_interval(timeout))
     conductor.stop_failed_players(timeout)
   }
 
@@ -89,9 +89,13 @@ fn Conductor.write_what_is_played(edit self, write: fn([u8]) fails io.Error) {
   }
 }
 
-// Waits up to a second for any process to write or exit. Only this wait counts as a player's
+// How often silence is checked. It's also the most that a pause of this program can add to a
+// player's silence, so it's a small part of the timeout.
+fn check_interval(timeout: Duration?) -> Duration { min(max((timeout else forever) / 10, 1ms), 1s) }
+
+// Waits up to `interval` for any process to write or exit. Only this wait counts as a player's
 // silence, so none is blamed for being held back, or for a slow reader of the track.
-fn Conductor.listen(edit self) {
+fn Conductor.listen(edit self, interval: Duration) {
   is_ahead = @desks.map(each => {
     each.awaited_sample() is some(next) and next > @mix.position + lead_samples
   })
@@ -99,9 +103,11 @@ fn Conductor.listen(edit self) {
   for key, is_held in is_ahead { @processes.pause(key, :output, is_held) }
 
   began = Clock.monotonic()
-  tasks.limit_waits(1s, () => @processes.wait())
+  tasks.limit_waits(interval, () => @processes.wait())
   if tasks.is_canceled() { fail Interrupted {} }
-  waited = Clock.monotonic() - began
+
+  // If it took longer, this program was paused, as by Ctrl-Z, and wasn't listening.
+  waited = min(Clock.monotonic() - began, interval)
   for key, is_held in is_ahead {
     if not is_held { @desks[key].add_silence(waited) }
   }

@@ -412,9 +412,20 @@ test "no copy is blamed for a pause of the machine, however long and whenever it
       Script { steps: pipa_notes() + [:sleep(work + pause)] },
     )
     process = scenarios.start_command("render duo song --raw -o - --timeout {timeout}ms")
+    scenarios.wait(10ms)  // A copy that started after the pause would really be that slow.
     scenarios.wait(work * pause_start / 10)
     scenarios.main_host().pause(pause)
     expect process.wait_for_exit(pause + 1m) == 0
     expect process.stdout() == track(whole_song) and process.stderr() == ""
+  })
+}
+
+test "a copy that hangs is given up on soon after any timeout" (timeout: Milliseconds) {
+  on_stage(() => {
+    cast(Script { steps: erhu_notes() }, Script { steps: [:sleep(24h)] })
+    process = scenarios.start_command("render duo song --raw -o - --timeout {timeout}ms")
+    expect process.wait_for_exit(1ms * timeout * 9 / 10) is none
+    expect process.wait_for_exit(1ms * timeout * 3 / 10 + 100ms) == 1
+    expect process.stderr().ends_with("; 3 notes lost in measures 1-4\n")
   })
 }
