@@ -63,6 +63,12 @@ test ring_in_samples {
   "0.499999s" => 2
 }
 
+test "a ring that fades just in time leaves its copy free for the next note" {
+  // At this tempo a beat is two thirds of a second, or 29,400 samples.
+  orchestra = ensemble.parse("instrument pipa\ncommand pipa\nring 0.6666666s")
+  expect make(score.parse("tempo 90\npipa: A4 r A4 r", orchestra), orchestra).players.size == 1
+}
+
 test "a ring that loses only its last, partial sample is still warned of" {
   expect plan_for("pipa: D3 r E3:2", "ring 1.01s\ncopies 1").warnings()
     == ["measure 1: pipa 1 cuts off the ringing D3 from measure 1, 250 ms early"]
