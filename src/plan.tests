@@ -63,6 +63,20 @@ test ring_in_samples {
   "0.499999s" => 2
 }
 
+type Places = Int where 10 <= it <= 30
+
+test "every digit of a ring counts" (rate: Rate, samples: u16, places: Places, is_over: Bool) {
+  // This is the last decimal that fits in so many samples, or else the first that doesn't.
+  var scale: i128 = 1
+  for _ in 0..places { scale *= 10 }
+  units = i128(samples) * scale / rate + i128(is_over)
+  ring = "{units / scale}.{"{units % scale}".pad_start(places, '0')}s"
+
+  orchestra = ensemble.parse("rate {rate}\ninstrument pipa\ncommand pipa\nring {ring}")
+  cue = make(score.parse("pipa: D3:4", orchestra), orchestra).players[0].cues[0]
+  expect cue.end - cue.note.release == samples + Int(is_over)
+}
+
 test "a ring that fades just in time leaves its copy free for the next note" {
   // At this tempo a beat is two thirds of a second, or 29,400 samples.
   orchestra = ensemble.parse("instrument pipa\ncommand pipa\nring 0.6666666s")
