@@ -17,7 +17,7 @@ SPEC.md is a brief, so these were decided without the owner.
 
 ## Other rules
 - A note's scored sample is the one nearest to its exact time, and a half goes to the later one. A note or rest shorter than one sample is refused.
-- A ring is rounded up to a whole sample, so it's never shorter than the ensemble file says.
+- A ring is a plain decimal, with no sign or exponent, and every digit counts. It's rounded up to a whole sample, so it's never shorter than the ensemble file says.
 - Tuning is equal temperament, with A4 at 440 Hz.
 - At an instrument's limit of copies, the ring that's closest to fading is cut. If every copy is still holding a written note, the score is refused before anything runs.
 - A slide between chords joins their notes in the order that they're written, so the chords have to be the same size.

@@ -1,6 +1,7 @@
 // Reads the ensemble file, which says what command plays each instrument. It's kept apart from the
 // score so that someone else's score can't choose what runs.
 import shlex
+import ./fraction { Fraction }
 import ./source { LineMistake, mistake }
 
 // Samples a second. A WAV header has to hold twice this in 32 bits.
@@ -12,7 +13,7 @@ pub type Gain = Int where 0 <= it <= 3_276_800
 pub data Instrument {
   name: Text,
   command: List<Text> = [],
-  ring: Duration = 0s,
+  ring: Fraction = Fraction.whole(0),  // In seconds.
   max_copies: Size = Size.largest(),
   gain: Gain = 100,
 }
@@ -94,7 +95,4 @@ fn whole_number(keyword: Str, values: [Text]) -> Size {
   fail mistake("{keyword} takes a whole number, not {value}")
 }
 
-fn parse_seconds(text: Str) -> Duration? {
-  seconds = try (try text.strip_suffix("s")).to_float()
-  if seconds < 0.0 { none } else { Duration.from_float_seconds(seconds) }
-}
+fn parse_seconds(text: Str) -> Fraction? { fraction.parse_decimal(try text.strip_suffix("s")) }

@@ -10,11 +10,12 @@ test "reads each setting, and gives the rest their defaults" {
       copies 4
       gain 80
     """
+  ring = fraction.parse_positive("1001/1000") else panic("that's a fraction")
   expect parse(text) == Ensemble {
     rate: 8000,
     instruments: [
       Instrument { name: "二胡", command: ["./erhu", "--body", "old rosewood"] },
-      Instrument { name: "pipa", command: ["pipa"], ring: 1001ms, max_copies: 4, gain: 80 },
+      Instrument { name: "pipa", command: ["pipa"], ring, max_copies: 4, gain: 80 },
     ],
   }
 }

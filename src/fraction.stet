@@ -3,7 +3,7 @@
 import big { Nat }
 
 // Never negative, and not kept in lowest terms.
-pub type Fraction { top: Nat, bottom: Nat }
+pub type Fraction { top: Nat, bottom: Nat } where not bottom.is_zero()
 
 pub fn Fraction.whole(number: Size) -> Fraction {
   Fraction { top: Nat.from_u64(u64(number)), bottom: Nat.from_u64(1) }
@@ -16,6 +16,14 @@ pub fn parse_positive(text: Str) -> Fraction? {
   bottom = try (below else "1").to_u64()
   if top == 0 or bottom == 0 { return none }
   Fraction { top: Nat.from_u64(top), bottom: Nat.from_u64(bottom) }
+}
+
+// Reads "2", "0.25" or ".25", and keeps every digit.
+pub fn parse_decimal(text: Str) -> Fraction? {
+  (whole, after_point) = text.cut('.')
+  places = after_point else ""
+  top = try Nat.parse_decimal("{whole}{places}")
+  Fraction { top, bottom: Nat.from_u64(10).pow(places.size) }
 }
 
 // Uses the least common denominator, so that a long sum stays small.
@@ -48,6 +56,18 @@ pub fn Fraction.rounded(self) -> Size? {
   Size.of(try quotient(@top.shl(1).add(@bottom), @bottom.shl(1)).to_u64())
 }
 
+// The least whole number that isn't below `count` times this fraction.
+pub spec fn Fraction.ceiling_of(self, count: Int) -> Int {
+  (@top.value() * count).ceil_div(@bottom.value())
+}
+
+// Returns none if the answer is too large.
+pub fn Fraction.times_rounded_up(self, count: Size) -> Size? {
+  claim result == Size.of(@ceiling_of(count))
+
+  Size.of(try quotient_rounded_up(@top.mul(Nat.from_u64(u64(count))), @bottom).to_u64())
+}
+
 pub Fraction is Shown {
   fn text(self) -> Text {
     common = @top.gcd(@bottom)
@@ -57,4 +77,12 @@ pub Fraction is Shown {
 
 fn quotient(dividend: Nat, divisor: Nat) -> Nat {
   (dividend.div_rem(divisor) else panic("a denominator is never zero")).quotient
+}
+
+fn quotient_rounded_up(dividend: Nat, divisor: Nat) -> Nat {
+  require not divisor.is_zero()
+  claim result.value() == dividend.value().ceil_div(divisor.value())
+
+  division = dividend.div_rem(divisor) else never
+  division.quotient.add(Nat.from_u64(if division.remainder.is_zero() { 0 } else { 1 }))
 }

@@ -17,3 +17,17 @@ test "is shown in lowest terms" { expect "{of(6, 4)} {of(8, 4)} {of(1, 11)}" == 
 test "refuses anything but a positive fraction" {
   expect parse_positive(each("", "0", "1/0", "-1", "1/", "/2", "1/2/3", "1.5")) is none
 }
+
+fn decimal(text: Str) -> Text? { parse_decimal(text).map(number => "{number}") }
+
+test decimal {
+  "0"     => "0"
+  "2."    => "2"
+  ".25"   => "1/4"
+  "01.50" => "3/2"
+  ""      => none
+  "."     => none
+  "1.2.3" => none
+  "1.-2"  => none
+  "1e3"   => none
+}

@@ -2,6 +2,7 @@
 part proofs/plan
 
 import ./ensemble { Ensemble, Instrument, Rate }
+import ./fraction { Fraction }
 import ./measures { Measures }
 import ./notation { Pitch }
 import ./score { Note, Phrase, Score }
@@ -209,7 +210,7 @@ fn players_for(piece: Score, orchestra: Ensemble, section: Size) -> List<Player>
   players
 }
 
-fn span_of(phrase: Phrase, ring: Duration, rate: Rate) -> Span? {
+fn span_of(phrase: Phrase, ring: Fraction, rate: Rate) -> Span? {
   claim match result {
     some(span) => span.start == phrase.start()
       and span.release == phrase.release()
@@ -217,8 +218,8 @@ fn span_of(phrase: Phrase, ring: Duration, rate: Rate) -> Span? {
     none => not (0 <= phrase.release() + ring_samples(ring, rate) <= Size.largest())
   }
 
-  tail = try ring.micros().mul_div(rate, 1_000_000, :ceiling)
-  fade = try Size.of(try tail.checked_add(phrase.release()))
+  tail = try ring.times_rounded_up(rate)
+  fade = try Size.of(phrase.release() + tail)
   Span { start: phrase.start(), release: phrase.release(), fade }
 }
 
@@ -332,9 +333,7 @@ spec fn phrases_in(cues: [Cue]) -> List<List<Note>> {
 }
 
 // A ring that ends partway through a sample gets all of it.
-spec fn ring_samples(ring: Duration, rate: Int) -> Int {
-  (ring.micros() * rate).ceil_div(1_000_000)
-}
+spec fn ring_samples(ring: Fraction, rate: Int) -> Int { ring.ceiling_of(rate) }
 
 spec fn knows_its_fades(player: Player, rate: Int) -> Bool {
   every cue in player.cues {
