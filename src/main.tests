@@ -156,6 +156,15 @@ test "the track is saved, but never over an input" {
   })
 }
 
+test "a track that can't be saved in a forbidden folder exits with 3" {
+  on_stage(() => {
+    write_file("private/out", "the old track")
+    scenarios.main_host().edit_disk(disk => disk.denied.push("private/out"))
+    expect run_command("render duo song -o private/out")
+      == CommandResult { exit_code: 3, stderr: "error: private/out: access is denied\n" }
+  })
+}
+
 test "a timeout doesn't change a whole track" {
   on_stage(() => {
     cast(Script { steps: erhu_notes() }, Script { steps: pipa_notes() })
