@@ -165,6 +165,20 @@ test "a track that can't be saved in a forbidden folder exits with 3" {
   })
 }
 
+test "whichever file call fails, the exit code says whether it was an input or the track" {
+  on_stage(() => {
+    cast(Script { steps: erhu_notes() }, Script { steps: pipa_notes() })
+    calls_before = each(0..60)
+    scenarios.main_host().edit_disk(disk => { disk.failing_calls = [calls_before] })
+    ended = run_command("render duo song -o out")
+    expect ended.exit_code == match ended.stderr.words().get(1) {
+      some("duo:" | "song:") => 2
+      some(_) => 3
+      none => 0
+    }
+  })
+}
+
 test "a timeout doesn't change a whole track" {
   on_stage(() => {
     cast(Script { steps: erhu_notes() }, Script { steps: pipa_notes() })
