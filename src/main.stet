@@ -102,9 +102,10 @@ fn list(planned: Plan) -> u8 {
 
 fn refuse_to_overwrite(input: cli.File, out: cli.FileOrDash) {
   path = out.path() else return
-  is_same = io.is_same_file(input.path(), path) catch e { fail Failure.bad_input("{e.unquoted()}") }
+  original = io.stat(input.path()) catch e { fail Failure.bad_input("{e.unquoted()}") }
+  replaced = io.stat(path) catch e { fail Failure.output_lost("{e.unquoted()}") }
 
-  if is_same {
+  if original is some(one) and replaced is some(other) and one.is_same_file(other) {
     fail Failure.bad_input("the track would overwrite {input.text()}")
   }
 }
