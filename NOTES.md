@@ -6,6 +6,9 @@ SPEC.md is a brief, so these were decided without the owner.
 - **When has a note faded?** We take a fixed `ring` time for each instrument, counted from the phrase's written end. It isn't measured from the sound, so the seating is known before anything runs.
 - **When may a ringing note be cut off?** Only when the composer has limited an instrument's copies, and none of them is free.
 - **What follows a failure?** The other copies play on, and the track is saved with the lost notes silent. The copy isn't restarted.
+- **Should a damaged or empty track replace a good one?** It does. A misspelled command saves a silent part over the last render, with exit code 1. A score with no notes saves an empty track with exit code 0, and so does one that begins with a comment and ends its lines with a lone CR. We could keep the old file, or refuse a score with no notes.
+- **May a command exit before its helpers have finished writing?** No. They're killed when it exits, so a script with `synth > >(filter)` can lose its last notes, which is reported. `synth | filter` is safe. We could give helpers a few seconds, but one that never exits would then add those to every run.
+- **Should a score that needs more than the machine has be refused?** It isn't. Every copy starts at once, and keeps a whole note in memory. With a hard limit of 1,024 open files, copies beyond about 335 fail to start, and their notes are reported lost. 160 copies that ring for 10 seconds took 330 MB, and one note of an hour 610 MB. We could check first, or start each copy only when it's needed.
 
 ## Rules that must always hold
 1. Every note begins on its scored sample, however slowly its process runs.
@@ -27,5 +30,7 @@ SPEC.md is a brief, so these were decided without the owner.
 - A copy that has kept the mix waiting for 10 seconds is named on standard error. Silence is checked about once a second, or ten times in a `--timeout` if that's more often (but a millisecond apart at least). It leaves out time when the copy was held back, and a pause of the render, as by Ctrl-Z, counts for one check at most.
 - A copy whose next note is more than 2^19 samples ahead of the mix is held back, so a slow copy doesn't fill memory with the others' sound.
 - A mix that's too loud is clipped, with a warning that names the measures.
-- An instrument's standard error is passed through.
+- An instrument's standard error is passed through. If standard error can't be written, warnings are lost and the run goes on.
+- A render that's killed outright, as by SIGKILL, leaves a hidden `.saving~` file beside the old track. The next render to that name removes it.
+- An instrument whose name has `~` or `|` can be declared, but a score can't use it.
 - The track may not overwrite the score or the ensemble file. One that's too long for a WAV file's 4 GiB needs `--raw`.

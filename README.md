@@ -73,7 +73,7 @@ ONSET is `slide` if the note carries on from the one before. NEXT is the frequen
 
 ## What's proved and what's tested
 
-The proofs start from the phrases that were read from a score, and cover the plan that both commands use. Reading the two files is only tested, which includes working out each note's sample and which notes a slide joins.
+The proofs start from the phrases that were read from a score, and cover the plan that both commands use. Reading the two files is only tested, which includes working out each note's sample, which notes a slide joins, and the number that a `ring` spells.
 
 **The plan.** Proved:
 - Every note is cued exactly once, on a copy of its own instrument, with its scored samples, pitch and level. Nothing else is cued.
@@ -97,7 +97,7 @@ Only tested: that each copy is started, and its output and its exit are noticed;
 - A copy that exits with notes unplayed counts as failed, and nothing that it writes after a fault is mixed.
 - Its error names that copy. The measures that are worked out for the error are exactly those in which a lost note or its ring would have sounded.
 
-Only tested: noticing a miscount or a silence; spelling the measures as `4-6, 12`; that the error is printed; the exit code; and that a signal, a crash or a full disk never leaves half a file.
+Only tested: noticing a miscount or a silence; that a copy which did nothing wrong isn't failed, even if the render is paused; spelling the measures as `4-6, 12`; that the error is printed; the exit code; and that a signal, a crash or a full disk never puts half a track in place of the old one.
 
 Checked at run time: that each phrase's instrument is in the ensemble, and that each bar line comes after the one before. No proof says that a run ends, or that it can't panic.
 
