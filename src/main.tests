@@ -1,6 +1,6 @@
 // These tests run the real main on a simulated machine.
 import exec { Script, ScriptStep }
-import server/scenarios { CommandResult, read_file_bytes, run_command, write_file }
+import server/scenarios { CommandResult, read_file, read_file_bytes, run_command, write_file }
 
 with scenarios
 
@@ -450,5 +450,62 @@ test "a copy that hangs is given up on soon after any timeout" (timeout: Millise
     expect process.wait_for_exit(1ms * timeout * 9 / 10) is none
     expect process.wait_for_exit(1ms * timeout * 3 / 10 + 100ms) == 1
     expect process.stderr().ends_with("; 3 notes lost in measures 1-4\n")
+  })
+}
+
+fn file_names() -> List<Text> {
+  scenarios.main_host().edit_disk(disk => disk.files.keys().sorted())
+}
+
+test "a misspelled command leaves a saved track as it was, but not standard output" {
+  on_stage(() => {
+    write_file("duo", "rate 2\ninstrument pipa\ncommand pipa\ninstrument erhu\ncommand erho")
+    write_file("song", "pipa: D4:4 |\nerhu: A4:2 B4 |\n")
+    write_file("take.wav", "old track")
+    Exec.register("pipa", Script { steps: [note(1, "AAAAAAAA")] })
+    Exec.register("erho", Script { runnable: false })
+
+    loss = "erhu 1 couldn't start (erho: not a program); 2 notes lost in measure 1"
+    out = each("take.wav", "./take.wav")
+    ended = run_command("render duo song -o {out}")
+    expect read_file_bytes("take.wav") == "old track".bytes
+    expect file_names() == ["duo", "song", "take.wav"]
+    expect ended == CommandResult {
+      exit_code: 1,
+      stderr: "error: {loss}\nerror: erhu played no notes, so {out} was left as it was\n",
+    }
+
+    expect run_command("render duo song --raw -o -") == damaged("AAAAAAAA", loss)
+  })
+}
+
+test "the mute instrument that's named is the first in the ensemble file that has notes" {
+  on_stage(() => {
+    write_file(
+      "duo",
+      "rate 2\ninstrument dizi\ncommand false\ninstrument ruan\ncommand true\n"
+        + "instrument erhu\ncommand false",
+    )
+    write_file("song", "erhu: A4:4 |\nruan: D3+A3:4 |\n")
+    write_file("take.wav", "old track")
+    Exec.register("false", Script { code: 1 })
+    Exec.register("true", Script {})
+
+    ended = run_command("render duo song --raw -o take.wav")
+    expect read_file("take.wav") == "old track" and ended.exit_code == 1
+    expect ended.stderr.ends_with("\nerror: ruan played no notes, so take.wav was left as it was\n")
+  })
+}
+
+test "one delivered note, even a silent one, lets a damaged track replace the saved one" {
+  on_stage(() => {
+    write_file("song", "erhu: A4:2 B4 |\n")
+    write_file("take.wav", "old track")
+    letters = each("AAAA", "....")
+    cast(Script { code: 7, steps: [note(1, letters)] }, Script { runnable: false })
+
+    expect run_command("render duo song --raw -o take.wav")
+      == damaged("", "erhu 1 exited with code 7; 1 note lost in measure 1")
+    expect read_file("take.wav") == track("{letters}....")
   })
 }
