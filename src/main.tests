@@ -1,5 +1,6 @@
 // These tests run the real main on a simulated machine.
 import exec { Script, ScriptStep }
+import file_details
 import server/scenarios { CommandResult, read_file, read_file_bytes, run_command, write_file }
 
 with scenarios
@@ -240,12 +241,17 @@ test "whatever fails, the file is the old track, or a new one that lacks just wh
     losses = [
       ("ABCD....EFGH....", "1 note lost in measure 4\n"),
       ("ABCD............", "2 notes lost in measures 3-4\n"),
-      ("................", "3 notes lost in measures 1, 3-4\n"),
     ]
+
+    // If standard error fails as well, only the exit code can tell of the loss.
+    is_untold = Stderr.write.calls.any(call => call.result is :failed(_))
     if losses.first_where(loss => saved == wav_file(loss.0)) is some((_, report)) {
-      // If standard error fails as well, only the exit code can tell of the loss.
-      is_mute = Stderr.write.calls.any(call => call.result is :failed(_))
-      expect ended.exit_code != 0 and (is_mute or ended.stderr.contains(report))
+      expect ended.exit_code != 0 and (is_untold or ended.stderr.contains(report))
+    } else if saved == "the old track" and ended.exit_code == 1 {
+      expect is_untold
+        or ended.stderr.ends_with(
+          "3 notes lost in measures 1, 3-4\nerror: erhu played no notes, so out was left as it was\n"
+        )
     } else if saved == "the old track" {
       expect ended.exit_code > 1
     } else {
@@ -507,5 +513,66 @@ test "one delivered note, even a silent one, lets a damaged track replace the sa
     expect run_command("render duo song --raw -o take.wav")
       == damaged("", "erhu 1 exited with code 7; 1 note lost in measure 1")
     expect read_file("take.wav") == track("{letters}....")
+  })
+}
+
+test "a saved track is replaced just when each instrument delivers a note on some copy" {
+  // Each instrument has two copies, with two notes each.
+  delivered = [each(0, 1), each(0, 2), each(0, 2), each(0, 1)]
+  mishap = each(Mishap.all)
+  chords = "erhu: A4+A5:2 B4+B5\npipa: D3+A3 r E3+B3 r"
+  orchestra = ensemble.parse(duo)
+  planned = plan.make(score.parse(chords, orchestra), orchestra)
+  on_stage(() => {
+    write_file("song", chords)
+    write_file("saved", "the old track")
+    [as_new, over_saved] = ["new", "saved"].map(out => {
+      for index, player in planned.players {
+        conduct = Conduct { pause: :brief, mishap: (mishap, delivered[index]) }
+        Exec.register_once(player.instrument.name, script_for(index, player, conduct))
+      }
+
+      run_command("render duo song -o {out} --timeout 3s")
+    }) else panic("there are two renders")
+
+    expect as_new.exit_code == 1 and over_saved.exit_code == 1
+    expect file_names() == ["duo", "new", "saved", "song"]
+    totals = [("erhu", delivered[..2].sum()), ("pipa", delivered[2..].sum())]
+    if totals.first_where(total => total.1 == 0) is some((mute, _)) {
+      expect read_file_bytes("saved") == "the old track".bytes
+      expect over_saved.stderr
+        == as_new.stderr + "error: {mute} played no notes, so saved was left as it was\n"
+    } else {
+      expect read_file_bytes("saved") == read_file_bytes("new")
+      expect over_saved.stderr == as_new.stderr
+    }
+  })
+}
+
+test "whichever file call fails, a mute instrument doesn't change a saved track" {
+  on_stage(() => {
+    cast(Script { runnable: false }, Script { steps: pipa_notes() })
+    write_file("saved", "the old track")
+    file_details.make_symlink("saved", "link")
+    out = each("saved", "link")
+    calls_before = each(0..60)
+    scenarios.main_host().edit_disk(disk => { disk.failing_calls = [calls_before] })
+    expect run_command("render duo song -o {out}").exit_code != 0
+    expect read_file_bytes("saved") == "the old track".bytes
+  })
+}
+
+test "a mute render keeps a track that another render saves while it plays" {
+  on_stage(() => {
+    write_file("broken", duo.replace("command erhu", "command erho"))
+    Exec.register("erho", Script { code: 7, steps: [:sleep(5s)] })
+    cast(Script { steps: erhu_notes() }, Script { steps: pipa_notes() })
+
+    mute = scenarios.start_command("render broken song -o out")
+    scenarios.wait(1s)
+    expect run_command("render duo song -o out") == CommandResult {}
+    expect mute.wait_for_exit(1m) == 1
+    expect read_file_bytes("out") == wav_file(whole_song)
+    expect file_names() == ["broken", "duo", "out", "song"]
   })
 }

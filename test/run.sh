@@ -37,3 +37,45 @@ expect_exit 0 orchestra render "$examples/quartet.ensemble" "$examples/jasmine.s
 diff /dev/null err
 expect_exit 0 orchestra render "$examples/quartet.ensemble" "$examples/jasmine.score" -o -
 cmp first.wav out
+
+# With a mute instrument, a saved track is kept, and every other kind of output gets the damaged one.
+sed 's/orchestra synth erhu/orchestro synth erhu/' "$examples/quartet.ensemble" > misspelled
+render_mute() {
+  expect_exit 1 orchestra render misspelled "$examples/jasmine.score" -o "$1"
+}
+
+mkdir takes
+render_mute takes/new.wav
+mv err losses
+expect_text losses 'error: erhu 1 '
+
+cp first.wav takes/good.wav
+ln -s good.wav takes/link
+ln -s takes/link link-to-link
+for name in takes/good.wav takes/link link-to-link; do
+  render_mute $name
+  cmp first.wav takes/good.wav
+  [ "$(tail -n 1 err)" = "error: erhu played no notes, so $name was left as it was" ]
+  [ "$(ls -A takes | paste -sd ' ')" = 'good.wav link new.wav' ]
+done
+
+# Renders to $1, and expects the damaged track in the file $2.
+expect_damaged() {
+  render_mute "$1"
+  wait
+  cmp takes/new.wav "$2"
+  [ "$(sort err)" = "$(sort losses)" ]
+}
+
+expect_damaged - out
+expect_damaged /dev/stdout out
+ln -s /dev/stdout stream
+expect_damaged stream out
+expect_damaged /dev/fd/3 third 3> third
+ln -s unborn.wav dangling
+expect_damaged dangling unborn.wav
+mkfifo pipe
+timeout 60 cat pipe > piped &
+expect_damaged pipe piped
+render_mute /dev/null
+[ "$(sort err)" = "$(sort losses)" ]
