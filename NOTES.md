@@ -6,7 +6,7 @@ SPEC.md is a brief, so these were decided without the owner.
 - **When has a note faded?** We take a fixed `ring` time for each instrument, counted from the phrase's written end. It isn't measured from the sound, so the seating is known before anything runs.
 - **When may a ringing note be cut off?** Only when the composer has limited an instrument's copies, and none of them is free.
 - **What follows a failure?** The other copies play on, and the track is saved with the lost notes silent. The copy isn't restarted.
-- **Should a damaged or empty track replace a good one?** It does. A misspelled command saves a silent part over the last render, with exit code 1. A score with no notes saves an empty track with exit code 0, and so does one that begins with a comment and ends its lines with a lone CR. We could keep the old file, or refuse a score with no notes.
+- **Should an empty track replace a good one?** It does. A score with no notes saves an empty track with exit code 0, and so does one that begins with a comment and ends its lines with a lone CR. We could keep the old file, or refuse a score with no notes.
 - **May a command exit before its helpers have finished writing?** No. They're killed when it exits, so a script with `synth > >(filter)` can lose its last notes, which is reported. `synth | filter` is safe. We could give helpers a few seconds, but one that never exits would then add those to every run.
 - **Should a score that needs more than the machine has be refused?** It isn't. Every copy starts at once, and keeps a whole note in memory. With a hard limit of 1,024 open files, copies beyond about 335 fail to start, and their notes are reported lost. 160 copies that ring for 10 seconds took 330 MB, and one note of an hour 610 MB. We could check first, or start each copy only when it's needed.
 
@@ -17,6 +17,7 @@ SPEC.md is a brief, so these were decided without the owner.
 4. A note always gets its written length, and its ring is never cut off without a warning.
 5. No more copies of an instrument run than the busiest moment of the score needs.
 6. A failed instrument is reported with exactly the measures that lost sound, and the rest of the track is unharmed.
+7. A render that's refused, or in which an instrument is mute, never changes a track that's already saved.
 
 ## Other rules
 - A note's scored sample is the one nearest to its exact time, and a half goes to the later one. A note or rest shorter than one sample is refused.
@@ -26,6 +27,9 @@ SPEC.md is a brief, so these were decided without the owner.
 - A slide between chords joins their notes in the order that they're written, so the chords have to be the same size.
 - The track ends at the last bar line, or when the last ring has faded if that's later. In messages, a ring past the end belongs to the last measure.
 - A note that's only partly written is dropped whole. The measures affected include those where its ring would have sounded.
+- One delivered note keeps an instrument from being mute, even if it's silent.
+- Whether a track is already saved is decided when a mute render ends, so one that another render saved in the meantime is kept too. If the output can't be written, the render stops with 3, mute or not.
+- `/dev/stdout`, `/dev/stderr`, `/dev/fd/N`, `/proc/self/fd/N` and a link straight to one of them count as devices, even if the shell has redirected them to a file.
 - A copy that fails after its last note, or hasn't exited 5 seconds later, gets only a warning, since the track is whole.
 - A copy that has kept the mix waiting for 10 seconds is named on standard error. Silence is checked about once a second, or ten times in a `--timeout` if that's more often (but a millisecond apart at least). It leaves out time when the copy was held back, and a pause of the render, as by Ctrl-Z, counts for one check at most.
 - A copy whose next note is more than 2^19 samples ahead of the mix is held back, so a slow copy doesn't fill memory with the others' sound.

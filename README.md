@@ -15,6 +15,12 @@ If a copy fails, the others play on, and the track is saved without the notes th
 
     error: pipa 2 exited with code 7; 9 notes lost in measures 4-6, 12
 
+An instrument is *mute* if the score gives it notes and all of them are lost, on all of its copies. If one is, and `-o` names a regular file that already exists, or a link to one, that file is kept. The last error names the first mute instrument in the ensemble file:
+
+    error: erhu played no notes, so take.wav was left as it was
+
+A new file, standard output, a pipe or a device still gets the damaged track.
+
 The exit code is 0 for a whole track, 1 if notes were lost, 2 for a mistake in the input, and 3 if the output couldn't be written.
 
 ## The ensemble file
@@ -96,8 +102,9 @@ Only tested: that each copy is started, and its output and its exit are noticed;
 **Failures.** Proved:
 - A copy that exits with notes unplayed counts as failed, and nothing that it writes after a fault is mixed.
 - Its error names that copy. The measures that are worked out for the error are exactly those in which a lost note or its ring would have sounded.
+- An instrument counts as mute exactly when no note was accepted from any of its copies. Once one is found, a render to a file is abandoned, unless it then finds no saved track there.
 
-Only tested: noticing a miscount or a silence; that a copy which did nothing wrong isn't failed, even if the render is paused; spelling the measures as `4-6, 12`; that the error is printed; the exit code; and that a signal, a crash or a full disk never puts half a track in place of the old one.
+Only tested: telling a saved track from other outputs; that an abandoned render leaves it as it was, with nothing beside it; that mute instruments are taken in the ensemble file's order; noticing a miscount or a silence; that a copy which did nothing wrong isn't failed, even if the render is paused; spelling the measures as `4-6, 12`; that the error is printed; the exit code; and that a signal, a crash or a full disk never puts half a track in place of the old one.
 
 Checked at run time: that each phrase's instrument is in the ensemble, and that each bar line comes after the one before. No proof says that a run ends, or that it can't panic.
 

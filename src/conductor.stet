@@ -17,7 +17,8 @@ const block_samples = 1 << 14
 // puts it to sleep. That keeps one slow player from filling memory with the others' sound.
 const lead_samples = 1 << 19
 
-pub type Outcome = complete | notes_lost
+// `mute` names the first instrument that lost all of its notes, if any did.
+pub type Outcome = complete | notes_lost(mute: Text?)
 
 pub data Interrupted {}
 
@@ -57,7 +58,8 @@ pub fn perform(planned: Plan, timeout: Duration?, write: fn([u8]) fails io.Error
     io.print_error("warning: the mix is too loud, and was clipped in {clipped}")
   }
 
-  if conductor.desks.all(each => each.unplayed().is_empty()) { :complete } else { :notes_lost }
+  if conductor.desks.all(each => each.unplayed().is_empty()) { return :complete }
+  :notes_lost(desk.first_mute_instrument(conductor.desks))
 }
 
 // The whole part is queued at once and the input then closed, so a command that buffers either of

@@ -139,3 +139,25 @@ pub fn Desk.report(self, measures: Measures) -> Text? {
   affected = name_runs(@lost_measures(measures))
   "error: {@player.name()} {fault}; {lost.size.with_noun("note", "notes")} lost in {affected}"
 }
+
+// An instrument is mute if none of its copies delivered a note. One with no notes has no copies.
+spec fn is_mute(desks: [Desk], section: Int) -> Bool {
+  every desk in desks {
+    desk.player.section != section or desk.listener.notes_heard == 0
+  }
+}
+
+// The desks are in the order of the plan, which is that of the ensemble file.
+pub fn first_mute_instrument(desks: [Desk]) -> Text? {
+  claim result
+    == desks.first_where(desk => is_mute(desks, desk.player.section))?.player.instrument.name
+
+  var heard = Set<Size>()
+  for at, desk in desks {
+    invariant every section: Size { heard.has(section) != is_mute(desks[..at], section) }
+
+    if desk.listener.notes_heard > 0 { heard.add(desk.player.section) }
+  }
+
+  desks.first_where(desk => not heard.has(desk.player.section))?.player.instrument.name
+}

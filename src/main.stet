@@ -1,5 +1,6 @@
 // The command line: reads the files, and turns what happens into messages and an exit code.
 import cli
+import file_details
 import io
 import sockets
 import ./conductor
@@ -29,7 +30,7 @@ Request is cli.Cli
 Render is cli.Cli { out as "-o --out FILE", timeout as "--timeout DURATION" }
 
 // Why a run stopped, with the message for the user.
-type Failure = bad_input(Text) | output_lost(Text)
+type Failure = track_kept(Text) | bad_input(Text) | output_lost(Text)
 
 fn main() -> u8 {
   request = cli.read<Request>("orchestra") catch e { return cli.report(e) }
@@ -38,6 +39,7 @@ fn main() -> u8 {
   (exit_code, received) = sockets.until_signal([:int, :term, :hup], 5s, () => {
     run(request) catch failure {
       match failure {
+        :track_kept(message) => stop(1, message)
         :bad_input(message) => stop(2, message)
         :output_lost(message) => stop(3, message)
       }
@@ -111,19 +113,50 @@ fn refuse_to_overwrite(input: cli.File, out: cli.FileOrDash) {
 }
 
 fn render(planned: Plan, options: Render) -> u8 {
+  // With a mute instrument, a render goes through only if it found no saved track in the way.
+  claim if succeeds and options.out.path() is some(path) {
+    after conductor.perform(_, _, _) returned :notes_lost(some(_)) {
+      is_saved_file(path) returned false
+    }
+  }
+
   header = if options.raw { List<u8>() } else { wav_header(planned) }
   var exit_code: u8 = 0
   with_output(options.out, write => {
     write(header)
-    if conductor.perform(planned, options.timeout, write) is :notes_lost { exit_code = 1 }
+    if conductor.perform(planned, options.timeout, write) is :notes_lost(mute) {
+      exit_code = 1
+      if mute is some(name) { keep_saved_track(options.out, name) }
+    }
   }) catch e {
-    fail Failure.output_lost(match e {
-      io.Error(cause) => "{cause.unquoted()}"
-      conductor.Interrupted(_) => "interrupted"
-    })
+    fail match e {
+      Failure(failure) => failure
+      io.Error(cause) => Failure.output_lost("{cause.unquoted()}")
+      conductor.Interrupted(_) => Failure.output_lost("interrupted")
+    }
   }
 
   exit_code
+}
+
+// Fails, which abandons the new track, if there's a saved one. This is asked at the end of a
+// render, so that it also keeps a track which another render has saved in the meantime.
+fn keep_saved_track(out: cli.FileOrDash, mute: Str) {
+  if out.path() is some(path) and is_saved_file(path) {
+    fail Failure.track_kept("{mute} played no notes, so {out.text()} was left as it was")
+  }
+}
+
+// A stream that's redirected to a file looks like a link to it, but has been written to already.
+fn is_saved_file(path: Path) -> Bool {
+  if is_stream_name(path.display()) or io.stat(path)?.kind != :file { return false }
+  io.stat_no_follow(path)?.kind != :link or not is_stream_name(file_details.link_target(path))
+}
+
+// This goes by name, since `Disk.save_target` would take a link that it fails to read for a stream.
+fn is_stream_name(name: [u8]) -> Bool {
+  prefixes = ["/dev/stdout", "/dev/stderr", "/dev/fd/", "/proc/self/fd/"]
+  prefixes.any(prefix => name.starts_with(prefix))
 }
 
 // A file is replaced only once it's whole. Standard output isn't buffered, because a buffered write
