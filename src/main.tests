@@ -576,3 +576,40 @@ test "a mute render keeps a track that another render saves while it plays" {
     expect file_names() == ["broken", "duo", "out", "song"]
   })
 }
+
+const lone_return = "a lone carriage return; end each line with LF or CRLF"
+
+// Neither command runs anything, or touches the saved track.
+fn expect_both_to_refuse(message: Str) {
+  write_file("take.wav", "old track")
+  expect run_command("plan duo song") == refusal(message)
+  expect run_command("render duo song -o take.wav") == refusal(message)
+  expect Exec.calls.is_empty() and read_file("take.wav") == "old track"
+  expect file_names() == ["duo", "song", "take.wav"]
+}
+
+test "a carriage return that would hide notes is refused" {
+  on_stage(() => {
+    write_file("song", "tempo 60\r\nerhu: A4:4 | # one\r\rerhu: B4:4 |\n")
+    expect_both_to_refuse("song:2: {lone_return}")
+    write_file("song", "# A tune\rerhu: A4:4 |\r")
+    expect_both_to_refuse("song:1: {lone_return}")
+  })
+}
+
+test "a carriage return that would hide a setting is refused" {
+  on_stage(() => {
+    write_file("duo", "rate 1000\ninstrument pipa\n  command true # plucked\r  ring 1s\n")
+    write_file("song", "pipa: A4:4 |\n")
+    expect_both_to_refuse("duo:3: {lone_return}")
+  })
+}
+
+test "both files may mix LF and CRLF" {
+  on_stage(() => {
+    write_file("duo", "rate 1000\r\ninstrument pipa\r\n  command true # plucked\r\n  ring 1s\n")
+    write_file("song", "# A tune\r\npipa: r:4 | # one\n\r\npipa: B4:4 |\r\n")
+    expect run_command("plan duo song")
+      == CommandResult { stdout: "pipa 1: 1 note\n  measure 2: B4 4000..8000, rings until 9000\n" }
+  })
+}
