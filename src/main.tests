@@ -613,3 +613,40 @@ test "both files may mix LF and CRLF" {
       == CommandResult { stdout: "pipa 1: 1 note\n  measure 2: B4 4000..8000, rings until 9000\n" }
   })
 }
+
+table Ending | text: Str | is_allowed: Bool {
+  lf         | "\n"      | true
+  crlf       | "\r\n"    | true
+  cr         | "\r"      | false
+  cr_crlf    | "\r\r\n"  | false
+}
+
+data LineStyle { has_comment: Bool, is_crlf: Bool }
+
+test "however a file's lines end, all of it is read, or it's refused at the lone CR" (
+  styles: [LineStyle; 7],
+) {
+  (name, original) = each(("duo", duo), ("song", song))
+  lines = original.lines()
+  on_stage(() => {
+    whole = run_command("plan duo song")
+    for odd_line in 0..lines.size {
+      for odd_ending in Ending.all {
+        var text = ""
+        for at, line in lines {
+          usual: Ending = if styles[at].is_crlf { :crlf } else { :lf }
+          ending = if at == odd_line { odd_ending } else { usual }
+          text += "{line}{if styles[at].has_comment { " # a remark" } else { "" }}{ending.text}"
+        }
+
+        write_file(name, text)
+        expect run_command("plan duo song")
+          == if odd_ending.is_allowed {
+            whole
+          } else {
+            refusal("{name}:{odd_line + 1}: {lone_return}")
+          }
+      }
+    }
+  })
+}
