@@ -6,7 +6,7 @@ SPEC.md is a brief, so these were decided without the owner.
 - **When has a note faded?** We take a fixed `ring` time for each instrument, counted from the phrase's written end. It isn't measured from the sound, so the seating is known before anything runs.
 - **When may a ringing note be cut off?** Only when the composer has limited an instrument's copies, and none of them is free.
 - **What follows a failure?** The other copies play on, and the track is saved with the lost notes silent. The copy isn't restarted.
-- **Should an empty track replace a good one?** It does. A score with no notes saves an empty track with exit code 0, and so does one that begins with a comment and ends its lines with a lone CR. We could keep the old file, or refuse a score with no notes.
+- **Should an empty track replace a good one?** It does. A score with no notes saves an empty track with exit code 0. We could keep the old file, or refuse a score with no notes.
 - **May a command exit before its helpers have finished writing?** No. They're killed when it exits, so a script with `synth > >(filter)` can lose its last notes, which is reported. `synth | filter` is safe. We could give helpers a few seconds, but one that never exits would then add those to every run.
 - **Should a score that needs more than the machine has be refused?** It isn't. Every copy starts at once, and keeps a whole note in memory. With a hard limit of 1,024 open files, copies beyond about 335 fail to start, and their notes are reported lost. 160 copies that ring for 10 seconds took 330 MB, and one note of an hour 610 MB. We could check first, or start each copy only when it's needed.
 
@@ -18,8 +18,10 @@ SPEC.md is a brief, so these were decided without the owner.
 5. No more copies of an instrument run than the busiest moment of the score needs.
 6. A failed instrument is reported with exactly the measures that lost sound, and the rest of the track is unharmed.
 7. A render that's refused, or in which an instrument is mute, never changes a track that's already saved.
+8. No note or setting is dropped without a word because of how a line ends.
 
 ## Other rules
+- Lines are counted by LF. A CR at the very end of a file is a lone one too.
 - A note's scored sample is the one nearest to its exact time, and a half goes to the later one. A note or rest shorter than one sample is refused.
 - A ring is a plain decimal, with no sign or exponent, and every digit counts. It's rounded up to a whole sample, so it's never shorter than the ensemble file says.
 - Tuning is equal temperament, with A4 at 440 Hz.

@@ -23,6 +23,8 @@ A new file, standard output, a pipe or a device still gets the damaged track.
 
 The exit code is 0 for a whole track, 1 if notes were lost, 2 for a mistake in the input, and 3 if the output couldn't be written.
 
+In both of the files below, lines end with LF or CRLF. Any other carriage return is refused, even in a comment.
+
 ## The ensemble file
 
     rate 44100      # samples a second (this is the default)

@@ -10,6 +10,12 @@ pub fn mistake(message: Str) -> Mistake { Mistake { message } }
 // Passes on each line with its number, and adds that number to any mistake.
 pub fn each_line(text: Str, handle: fn(Int, Str) fails Mistake | LineMistake) {
   for index, line in text.trim_prefix("\u{feff}").lines() {
+    // An editor may show a new line after a lone CR, where a comment would really run on.
+    if line.has('\r') {
+      message = "a lone carriage return; end each line with LF or CRLF"
+      fail LineMistake { line: index + 1, message }
+    }
+
     handle(index + 1, line) catch Mistake(found) {
       fail LineMistake { line: index + 1, message: found.message }
     }
