@@ -650,3 +650,10 @@ test "however a file's lines end, all of it is read, or it's refused at the lone
     }
   })
 }
+
+test "a score that's yet to be written is refused" {
+  on_stage(() => {
+    write_file("song", "# To be written\ntempo 72\nmeter 2/4\n")
+    expect_both_to_refuse("song: the score has no measures")
+  })
+}
