@@ -77,6 +77,9 @@ fn load(ensemble_file: cli.File, score_file: cli.File) -> Plan {
     }
   }
 
+  // No score gives an empty track.
+  claim if succeeds { result.length > 0 }
+
   orchestra = parse_file(ensemble_file, text => ensemble.parse(text))
   piece = parse_file(score_file, text => score.parse(text, orchestra))
   planned = plan.make(piece, orchestra) catch e { fail Failure.bad_input(e.message) }

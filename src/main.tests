@@ -657,3 +657,31 @@ test "a score that's yet to be written is refused" {
     expect_both_to_refuse("song: the score has no measures")
   })
 }
+
+// Each kind of line that has no notes, and how many measures it adds.
+table ScoreLine | text: Str      | measures: Int {
+  blank         | ""             | 0
+  comment       | "# erhu: A4 |" | 0
+  tempo         | "tempo 60"     | 0
+  meter         | "meter 4/4"    | 0
+  bare_part     | "erhu:"        | 0
+  level         | "pipa: ff"     | 0
+  rest          | "pipa: r:4 |"  | 1
+  unbarred_rest | "erhu: r:4"    | 1
+}
+
+test "a score with no notes gives its measures of silence, or is refused if it has none" {
+  lines = List.filled_by(each(0..=2), _ => each(ScoreLine.all))
+  measures = lines.sum(line => line.measures)
+  on_stage(() => {
+    write_file("song", lines.map(line => line.text).join("\n\n"))
+    if measures == 0 {
+      return expect_both_to_refuse("song: the score has no measures")
+    }
+
+    write_file("take.wav", "old track")
+    expect run_command("plan duo song") == CommandResult {}
+    expect run_command("render duo song --raw -o take.wav") == CommandResult {}
+    expect read_file("take.wav") == track("........").repeat(measures)
+  })
+}
