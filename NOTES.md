@@ -6,7 +6,6 @@ SPEC.md is a brief, so these were decided without the owner.
 - **When has a note faded?** We take a fixed `ring` time for each instrument, counted from the phrase's written end. It isn't measured from the sound, so the seating is known before anything runs.
 - **When may a ringing note be cut off?** Only when the composer has limited an instrument's copies, and none of them is free.
 - **What follows a failure?** The other copies play on, and the track is saved with the lost notes silent. The copy isn't restarted.
-- **Should an empty track replace a good one?** It does. A score with no notes saves an empty track with exit code 0. We could keep the old file, or refuse a score with no notes.
 - **May a command exit before its helpers have finished writing?** No. They're killed when it exits, so a script with `synth > >(filter)` can lose its last notes, which is reported. `synth | filter` is safe. We could give helpers a few seconds, but one that never exits would then add those to every run.
 - **Should a score that needs more than the machine has be refused?** It isn't. Every copy starts at once, and keeps a whole note in memory. With a hard limit of 1,024 open files, copies beyond about 335 fail to start, and their notes are reported lost. 160 copies that ring for 10 seconds took 330 MB, and one note of an hour 610 MB. We could check first, or start each copy only when it's needed.
 

@@ -51,7 +51,7 @@ A command is quoted as in a shell, but no shell runs it. It starts in the curren
 
     erhu:   D5:2 |
 
-Lines in one block play together, like a system on a printed page. A blank line, `tempo` or `meter` starts the next system, and a part that's left out of one rests. Every measure has to be full.
+Lines in one block play together, like a system on a printed page. A blank line, `tempo` or `meter` starts the next system, and a part that's left out of one rests. Every measure has to be full. A score with no measures is refused, while one of rests alone gives a silent track.
 
 | Write | For |
 |-|-|
@@ -81,7 +81,7 @@ ONSET is `slide` if the note carries on from the one before. NEXT is the frequen
 
 ## What's proved and what's tested
 
-The proofs start from the phrases that were read from a score, and cover the plan that both commands use. Reading the two files is only tested, which includes working out each note's sample, which notes a slide joins, and the number that a `ring` spells.
+The proofs start from the phrases that were read from a score, and cover the plan that both commands use. Reading the two files is only tested, which includes refusing a lone carriage return, and working out each note's sample, which notes a slide joins, and the number that a `ring` spells.
 
 **The plan.** Proved:
 - Every note is cued exactly once, on a copy of its own instrument, with its scored samples, pitch and level. Nothing else is cued.
@@ -90,9 +90,10 @@ The proofs start from the phrases that were read from a score, and cover the pla
 - A phrase rings for its instrument's `ring`, rounded up to a whole sample. It's cut short only at a moment when, uncut, more phrases would sound than `copies` allows. The scheduler then cuts the ring that's closest to fading.
 - Each cut has a warning, which is written to standard error before the plan is used.
 - An instrument keeps to its `copies`, and has no more than the phrases that sound together at some moment.
-- A score that has been read is refused a plan only if it holds more notes at once than `copies` allows, or a ring has too many samples to count.
+- No score gives a track with no samples.
+- The scheduler refuses a score only if it holds more notes at once than `copies` allows, or a ring has too many samples to count.
 
-Only tested: the words of a warning, a refusal or the listing, and the lines that are sent to each copy.
+Only tested: that a score with measures isn't taken for an empty one, the words of a warning, a refusal or the listing, and the lines that are sent to each copy.
 
 **The mix.** Proved:
 - Each note that's accepted from a copy goes into the mix once, on its cued sample, with its cued length and its instrument's gain.

@@ -82,6 +82,10 @@ fn load(ensemble_file: cli.File, score_file: cli.File) -> Plan {
 
   orchestra = parse_file(ensemble_file, text => ensemble.parse(text))
   piece = parse_file(score_file, text => score.parse(text, orchestra))
+  if piece.length == 0 {
+    fail Failure.bad_input("{score_file.text()}: the score has no measures")
+  }
+
   planned = plan.make(piece, orchestra) catch e { fail Failure.bad_input(e.message) }
   for warning in planned.warnings() { warn(warning) }
   planned
