@@ -1,13 +1,7 @@
 # Notes
 
 ## Open questions
-SPEC.md is a brief, so these were decided without the owner.
-- **How do the composer's synthesizers take their notes?** We assume that they can be wrapped to read a line for each note, and to write its samples and then `done N`. Without that mark, one sample too many would shift every later note, and nobody could say in which measure.
-- **When has a note faded?** We take a fixed `ring` time for each instrument, counted from the phrase's written end. It isn't measured from the sound, so the seating is known before anything runs.
-- **When may a ringing note be cut off?** Only when the composer has limited an instrument's copies, and none of them is free.
-- **What follows a failure?** The other copies play on, and the track is saved with the lost notes silent. The copy isn't restarted.
-- **May a command exit before its helpers have finished writing?** No. They're killed when it exits, so a script with `synth > >(filter)` can lose its last notes, which is reported. `synth | filter` is safe. We could give helpers a few seconds, but one that never exits would then add those to every run.
-- **Should a score that needs more than the machine has be refused?** It isn't. Every copy starts at once, and keeps a whole note in memory. With a hard limit of 1,024 open files, copies beyond about 335 fail to start, and their notes are reported lost. 160 copies that ring for 10 seconds took 330 MB, and one note of an hour 610 MB. We could check first, or start each copy only when it's needed.
+- **Do Unicode's other line breaks end a line?** We take it that they don't, since files with LF or CRLF are to be read as before. So a form feed, a vertical tab, U+0085, U+2028 or U+2029 in a comment is part of that comment, as is everything up to the next LF. If a composer's editor ends lines with them, they could be refused like a lone CR.
 
 ## Rules that must always hold
 1. Every note begins on its scored sample, however slowly its process runs.
@@ -20,6 +14,12 @@ SPEC.md is a brief, so these were decided without the owner.
 8. No note or setting is dropped without a word because of how a line ends.
 
 ## Other rules
+- A copy reads a line for each note, and writes its samples and then `done N`. Without that mark, one sample too many would shift every later note, and nobody could say in which measure.
+- A note has faded after its instrument's fixed `ring`, counted from the phrase's written end. That isn't measured from the sound, so the seating is known before anything runs.
+- A ring is cut only when the composer has limited an instrument's `copies`, and none of them is free.
+- A copy that fails isn't restarted. The others play on, and its lost notes are silent.
+- A command's helpers are killed when it exits. Any notes that they hadn't written are reported lost.
+- A score isn't checked against the machine's limits. Every copy starts at once, and keeps a whole note in memory.
 - Lines are counted by LF. A CR at the very end of a file is a lone one too.
 - A note's scored sample is the one nearest to its exact time, and a half goes to the later one. A note or rest shorter than one sample is refused.
 - A ring is a plain decimal, with no sign or exponent, and every digit counts. It's rounded up to a whole sample, so it's never shorter than the ensemble file says.

@@ -79,6 +79,14 @@ ONSET is `slide` if the note carries on from the one before. NEXT is the frequen
       echo "done $number"
     done
 
+When a command exits, any helpers that it started are killed. So a script with `synth > >(filter)` can lose its last notes, which is reported. `synth | filter` is safe.
+
+## Large scores
+
+A score isn't checked against the machine's limits, and all copies start at once. About 335 fit a hard limit of 1,024 open files. Any more fail to start, and their notes are reported lost.
+
+An hour of music, with 500,000 notes on 101 copies of a trivial instrument, took about 17 seconds and 180 MB. Each copy's current note is kept whole in memory: 160 copies that ring for 10 seconds took 330 MB, and one note of an hour 610 MB.
+
 ## What's proved and what's tested
 
 The proofs start from the phrases that were read from a score, and cover the plan that both commands use. Reading the two files is only tested, which includes refusing a lone carriage return, and working out each note's sample, which notes a slide joins, and the number that a `ring` spells.
@@ -110,5 +118,3 @@ Only tested: that each copy is started, and its output and its exit are noticed;
 Only tested: telling a saved track from other outputs; that an abandoned render leaves it as it was, with nothing beside it; that mute instruments are taken in the ensemble file's order; noticing a miscount or a silence; that a copy which did nothing wrong isn't failed, even if the render is paused; spelling the measures as `4-6, 12`; that the error is printed; the exit code; and that a signal, a crash or a full disk never puts half a track in place of the old one.
 
 Checked at run time: that each phrase's instrument is in the ensemble, and that each bar line comes after the one before. No proof says that a run ends, or that it can't panic.
-
-An hour of music, with 500,000 notes on 101 copies of a trivial instrument, took about 17 seconds and 180 MB. Each copy's current note is kept whole in memory.
