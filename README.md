@@ -98,7 +98,7 @@ The proofs start from the phrases that were read from a score, and cover the pla
 - A phrase rings for its instrument's `ring`, rounded up to a whole sample. It's cut short only at a moment when, uncut, more phrases would sound than `copies` allows. The scheduler then cuts the ring that's closest to fading.
 - Each cut has a warning, which is written to standard error before the plan is used.
 - An instrument keeps to its `copies`, and has no more than the phrases that sound together at some moment.
-- No score gives a track with no samples.
+- The planned track has at least one sample.
 - The scheduler refuses a score only if it holds more notes at once than `copies` allows, or a ring has too many samples to count.
 
 Only tested: that a score with measures isn't taken for an empty one, the words of a warning, a refusal or the listing, and the lines that are sent to each copy.
@@ -113,8 +113,8 @@ Only tested: that each copy is started, and its output and its exit are noticed;
 **Failures.** Proved:
 - A copy that exits with notes unplayed counts as failed, and nothing that it writes after a fault is mixed.
 - Its error names that copy. The measures that are worked out for the error are exactly those in which a lost note or its ring would have sounded.
-- An instrument counts as mute exactly when no note was accepted from any of its copies. Once one is found, a render to a file is abandoned, unless it then finds no saved track there.
+- The search for a mute instrument finds one exactly when some instrument has copies, and no note was accepted from any of them. A render that's told of one abandons its file, unless it then finds no saved track there.
 
-Only tested: telling a saved track from other outputs; that an abandoned render leaves it as it was, with nothing beside it; that mute instruments are taken in the ensemble file's order; noticing a miscount or a silence; that a copy which did nothing wrong isn't failed, even if the render is paused; spelling the measures as `4-6, 12`; that the error is printed; the exit code; and that a signal, a crash or a full disk never puts half a track in place of the old one.
+Only tested: that the search is made, and the render told; telling a saved track from other outputs; that an abandoned render leaves it as it was, with nothing beside it; that mute instruments are taken in the ensemble file's order; noticing a miscount or a silence; that a copy which did nothing wrong isn't failed, even if the render is paused; spelling the measures as `4-6, 12`; that the error is printed; the exit code; and that a signal, a crash or a full disk never puts half a track in place of the old one.
 
 Checked at run time: that each phrase's instrument is in the ensemble, and that each bar line comes after the one before. No proof says that a run ends, or that it can't panic.
