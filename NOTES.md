@@ -1,17 +1,20 @@
 # Notes
 
 ## Open questions
-- **Do Unicode's other line breaks end a line?** We take it that they don't, since files with LF or CRLF are to be read as before. So a form feed, a vertical tab, U+0085, U+2028 or U+2029 in a comment is part of that comment, as is everything up to the next LF. If a composer's editor ends lines with them, they could be refused like a lone CR.
+None.
 
 ## Rules that must always hold
 1. Every note begins on its scored sample, however slowly its process runs.
 2. No copy of an instrument is asked to sound two notes at once.
-3. A connected phrase never changes process.
-4. A note always gets its written length, and its ring is never cut off without a warning.
-5. No more copies of an instrument run than the busiest moment of the score needs.
-6. A failed instrument is reported with exactly the measures that lost sound, and the rest of the track is unharmed.
+3. Only phrases with a heard note are sent, each whole to one process.
+4. A note that's sent always gets its written length, and its ring is never cut off without a warning.
+5. No more copies of an instrument run than the phrases that are sent need at their busiest moment.
+6. A failed instrument is reported with exactly the measures of the passage that lost sound, and the rest of the track is unharmed.
 7. A render that's refused, or in which an instrument is mute, never changes a track that's already saved.
 8. No note or setting is dropped without a word because of how a line ends.
+9. With instruments whose sound depends only on the phrase, a passage is sample for sample that stretch of the full track, with the parts that weren't chosen silent.
+
+A note is *heard* if its part is chosen, and it or its ring sounds on some sample of the passage. With no options, every note is.
 
 ## Other rules
 - A copy reads a line for each note, and writes its samples and then `done N`. Without that mark, one sample too many would shift every later note, and nobody could say in which measure.
@@ -20,22 +23,27 @@
 - A copy that fails isn't restarted. The others play on, and its lost notes are silent.
 - A command's helpers are killed when it exits. Any notes that they hadn't written are reported lost.
 - A score isn't checked against the machine's limits. Every copy starts at once, and keeps a whole note in memory.
+- Only LF and CRLF end a line. A form feed, a vertical tab, U+0085, U+2028 or U+2029 in a comment is part of that comment, as is the rest of its line.
 - Lines are counted by LF. A CR at the very end of a file is a lone one too.
 - A note's scored sample is the one nearest to its exact time, and a half goes to the later one. A note or rest shorter than one sample is refused.
 - A ring is a plain decimal, with no sign or exponent, and every digit counts. It's rounded up to a whole sample, so it's never shorter than the ensemble file says.
 - Tuning is equal temperament, with A4 at 440 Hz.
 - At an instrument's limit of copies, the ring that's closest to fading is cut. If every copy is still holding a written note, the score is refused before anything runs.
 - A slide between chords joins their notes in the order that they're written, so the chords have to be the same size.
-- The track ends at the last bar line, or when the last ring has faded if that's later. In messages, a ring past the end belongs to the last measure.
+- The full track ends at the last bar line, or when the last ring has faded if that's later. In messages, a ring past the end belongs to the last measure.
 - A note that's only partly written is dropped whole. The measures affected include those where its ring would have sounded.
-- One delivered note keeps an instrument from being mute, even if it's silent.
+- One heard note that's delivered keeps an instrument from being mute, even if it's silent.
 - Whether a track is already saved is decided when a mute render ends, so one that another render saved in the meantime is kept too. If the output can't be written, the render stops with 3, mute or not.
 - `/dev/stdout`, `/dev/stderr`, `/dev/fd/N`, `/proc/self/fd/N` and a link straight to one of them count as devices, even if the shell has redirected them to a file.
-- A copy that fails after its last note, or hasn't exited 5 seconds later, gets only a warning, since the track is whole.
+- A copy that hasn't exited 5 seconds after its last note gets only a warning, since the track is whole.
+- A copy is waited for until it has played all that it was sent, even after the passage has ended. `--timeout` applies to those notes too, and "still waiting" may name a measure outside the passage.
 - A copy that has kept the mix waiting for 10 seconds is named on standard error. Silence is checked about once a second, or ten times in a `--timeout` if that's more often (but a millisecond apart at least). It leaves out time when the copy was held back, and a pause of the render, as by Ctrl-Z, counts for one check at most.
-- A copy whose next note is more than 2^19 samples ahead of the mix is held back, so a slow copy doesn't fill memory with the others' sound.
+- A copy whose next note is more than 2^19 samples ahead of the mix is held back, so a slow copy doesn't fill memory with the others' sound. Notes outside the passage aren't kept, so no copy is held back for one.
 - A mix that's too loud is clipped, with a warning that names the measures.
 - An instrument's standard error is passed through. If standard error can't be written, warnings are lost and the run goes on.
 - A render that's killed outright, as by SIGKILL, leaves a hidden `.saving~` file beside the old track. The next render to that name removes it.
 - An instrument whose name has `~` or `|` can be declared, but a score can't use it.
 - The track may not overwrite the score or the ensemble file. One that's too long for a WAV file's 4 GiB needs `--raw`.
+- An instrument whose phrases are all sent keeps the copies that it has in the full piece. Otherwise they're seated afresh, and a ring that's cut frees its copy at the cut.
+- `--only` accepts a part whose lines have only rests, or only a label. It refuses an instrument that's in the ensemble file and not in the score.
+- A malformed range is refused before the files are read. Then come mistakes in the files, a measure past the last, and the first unknown name, in that order.
