@@ -1,4 +1,5 @@
 import ./ensemble
+import ./helpers { full_plan }
 import ./score
 
 with Exec = exec.FakeExec.new()
@@ -6,7 +7,7 @@ with Exec = exec.FakeExec.new()
 // No process runs during this rest of 40,000 samples, so nothing else makes the mix pause.
 fn long_rest() -> Plan {
   orchestra = ensemble.parse("rate 10000\ninstrument erhu\ncommand erhu")
-  plan.make(score.parse("erhu: r:4", orchestra), orchestra)
+  full_plan(score.parse("erhu: r:4", orchestra), orchestra)
 }
 
 test "a long rest is written a block at a time" {

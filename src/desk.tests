@@ -1,10 +1,11 @@
 import ./ensemble
+import ./helpers { full_plan }
 import ./score
 
 // Has two copies, each with a note of one sample in each of three measures.
 fn duet() -> plan.Plan {
   orchestra = ensemble.parse("rate 1\ninstrument erhu\ncommand erhu")
-  plan.make(score.parse("meter 1/4\nerhu: A4+A5 | B4+B5 | D5+D6", orchestra), orchestra)
+  full_plan(score.parse("meter 1/4\nerhu: A4+A5 | B4+B5 | D5+D6", orchestra), orchestra)
 }
 
 test "what a copy writes after its fault is dropped, even if it's the note that was owed" {

@@ -7,6 +7,7 @@ import ./conductor
 import ./ensemble
 import ./plan { Plan }
 import ./protocol
+import ./schedule { Schedule }
 import ./score
 import ./source { LineMistake }
 import ./synth { Synth, Timbre }
@@ -80,15 +81,19 @@ fn load(ensemble_file: cli.File, score_file: cli.File) -> Plan {
   // No score gives an empty track.
   claim if succeeds { result.length > 0 }
 
+  planned = plan.make(read_schedule(ensemble_file, score_file))
+  for warning in planned.warnings() { warn(warning) }
+  planned
+}
+
+fn read_schedule(ensemble_file: cli.File, score_file: cli.File) -> Schedule {
   orchestra = parse_file(ensemble_file, text => ensemble.parse(text))
   piece = parse_file(score_file, text => score.parse(text, orchestra))
   if piece.length == 0 {
     fail Failure.bad_input("{score_file.text()}: the score has no measures")
   }
 
-  planned = plan.make(piece, orchestra) catch e { fail Failure.bad_input(e.message) }
-  for warning in planned.warnings() { warn(warning) }
-  planned
+  schedule.make(piece, orchestra) catch e { fail Failure.bad_input(e.message) }
 }
 
 fn warn(warning: Str) {

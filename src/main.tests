@@ -2,6 +2,7 @@
 import exec { Script, ScriptStep }
 import file_details
 import server/scenarios { CommandResult, read_file, read_file_bytes, run_command, write_file }
+import ./helpers { full_plan }
 
 with scenarios
 
@@ -366,7 +367,7 @@ test "whichever copies fail, the track lacks just their lost notes, and each err
   conducts: [Conduct; 4],
 ) {
   orchestra = ensemble.parse(duo)
-  planned = plan.make(score.parse(quartet(parts), orchestra), orchestra)
+  planned = full_plan(score.parse(quartet(parts), orchestra), orchestra)
 
   var levels = List.filled(planned.length, 0)
   var messages = planned.warnings().map(warning => "warning: {warning}"), exit_code: u8 = 0
@@ -522,7 +523,7 @@ test "a saved track is replaced just when each instrument delivers a note on som
   mishap = each(Mishap.all)
   chords = "erhu: A4+A5:2 B4+B5\npipa: D3+A3 r E3+B3 r"
   orchestra = ensemble.parse(duo)
-  planned = plan.make(score.parse(chords, orchestra), orchestra)
+  planned = full_plan(score.parse(chords, orchestra), orchestra)
   on_stage(() => {
     write_file("song", chords)
     write_file("saved", "the old track")

@@ -1,12 +1,11 @@
-// Turns a score into a list of notes for each running copy of each instrument.
+// Turns a schedule into a list of notes for each running copy of each instrument.
 part proofs/plan
 
-import ./ensemble { Ensemble, Instrument, Rate }
-import ./fraction { Fraction }
+import ./ensemble { Instrument, Rate }
 import ./measures { Measures }
 import ./notation { Pitch }
-import ./score { Note, Phrase, Score }
-import ./seating { Span }
+import ./schedule { Booking, Schedule, Section, ring_samples }
+import ./score { Note }
 
 // A note as its player is asked for it. It sounds until `end`, which is before `fade` if its ring
 // is cut off.
@@ -59,199 +58,96 @@ pub type Plan {
   // Each cue knows when its ring would have faded, so `end < fade` finds every cut.
   claim every player in @players { knows_its_fades(player, @rate) }
 
-pub data Unplayable { message: Text }
-
-pub fn make(piece: Score, orchestra: Ensemble) -> Plan {
-  require every phrase in piece.phrases { phrase.instrument < orchestra.instruments.size }
-
-  // The phrases that an instrument's copies are cued for are just those that the score gives it. So
-  // every note is cued once, with its own samples, pitch and level, and no phrase is split.
-  claim if succeeds {
-    every section in 0..orchestra.instruments.size {
-      cues_each_once(copies_in(result.players, section), scored_for(piece, section))
-    }
+pub fn make(whole: Schedule) -> Plan {
+  // The phrases that an instrument's copies are cued for are just those that it's booked for. So
+  // every note is cued once, with its own samples, pitch and level, no phrase is split, and each
+  // ring ends where it does in the schedule.
+  claim every index, section in whole.sections {
+    cues_each_once(copies_in(result.players, index), section.bookings)
   }
 
-  // Each copy runs its own instrument. An instrument's copies are numbered in order, keep to its
-  // limit, and are no more than the phrases that sound together at some moment.
-  claim if succeeds {
-    every player in result.players {
-      orchestra.instruments.get(player.section) == player.instrument
-    }
+  // Each copy runs its own instrument, and an instrument's copies are numbered in order.
+  claim every player in result.players {
+    whole.sections.get(player.section)?.instrument == player.instrument
   }
 
-  claim if succeeds {
-    every section in 0..orchestra.instruments.size {
-      copies = copies_in(result.players, section)
-      is_numbered(copies) and demand_on(piece, orchestra, section).needs(copies.size)
-    }
+  claim every index, section in whole.sections {
+    copies = copies_in(result.players, index)
+    is_numbered(copies) and copies.size == section.copies
   }
 
-  // A ring is cut only at a moment when more phrases sound than there may be copies.
-  claim if succeeds {
-    every player in result.players {
-      demand_on(piece, orchestra, player.section).forces_the_cuts_in(player.cues)
-    }
-  }
-
-  // A score is refused only if some instrument can't play it.
-  claim if fails {
-    any section in 0..orchestra.instruments.size {
-      demand_on(piece, orchestra, section).is_unplayable()
-    }
-  }
-
-  claim if succeeds {
-    result.rate == orchestra.rate
-      and result.measures == piece.measures
-      and result.length >= piece.length
-  }
+  claim result.rate == whole.rate
+    and result.measures == whole.measures
+    and result.length == whole.length
 
   var players = List<Player>()
-  for section in 0..orchestra.instruments.size {
-    invariant every player in players {
-      player.section < section and plays_in_section(player, piece, orchestra)
-    }
+  for index, section in whole.sections {
+    invariant every player in players { player.section < index and plays_in(player, whole) }
 
     // A later instrument's copies don't disturb what holds of an earlier one's.
-    invariant every done in 0..section {
-      fills_section(copies_in(players, done), piece, orchestra, done)
+    invariant every done in 0..index {
+      fills_section(copies_in(players, done), whole.sections[done])
     }
 
-    copies = players_for(piece, orchestra, section)
-    prove copies_in(players + copies, section) == copies
-    prove every done in 0..section {
+    copies = players_for(section, index)
+    prove copies_in(players + copies, index) == copies
+    prove every done in 0..index {
       copies_in(players + copies, done) == copies_in(players, done)
     }
 
     players.append(copies)
   }
 
-  length = track_length(piece.length, players)
-  Plan { rate: orchestra.rate, measures: piece.measures, length, players }
+  Plan { rate: whole.rate, measures: whole.measures, length: whole.length, players }
 }
 
-fn track_length(last_bar_line: Size, players: [Player]) -> Size {
-  claim result >= last_bar_line
-  claim every player in players {
-    every cue in player.cues { cue.end <= result }
-  }
+fn players_for(section: Section, index: Size) -> List<Player> {
+  claim result.size == section.copies and is_numbered(result)
+  claim cues_each_once(result, section.bookings)
+  claim every player in result { player.section == index and plays_from(player, section) }
 
-  claim result == last_bar_line or any player in players { player.cues.last()?.end == result }
-
-  var length = last_bar_line
-  for player in players {
-    if player.cues.last() is some(cue) { length = max(length, cue.end) }
-  }
-
-  length
-}
-
-fn players_for(piece: Score, orchestra: Ensemble, section: Size) -> List<Player> {
-  proved require section < orchestra.instruments.size
-  claim if fails { demand_on(piece, orchestra, section).is_unplayable() }
-  claim if succeeds { fills_section(result, piece, orchestra, section) }
-  claim if succeeds {
-    every player in result {
-      player.section == section and plays_in_section(player, piece, orchestra)
-    }
-  }
-
-  spec demand = demand_on(piece, orchestra, section)
-  instrument = orchestra.instruments[section]
-  var phrases = piece.phrases.filter(phrase => phrase.instrument == section)
-  phrases.sort_by(phrase => phrase.start())
-  prove every phrase in phrases {
-    0 <= phrase.release() + demand.ring <= Size.largest() or demand.is_unplayable()
-  }
-
-  spans = phrases.map(phrase => {
-    span_of(phrase, instrument.ring, orchestra.rate)
-      else fail Unplayable { message: "{instrument.name} rings for too many samples to count" }
+  var players = List.filled_by(section.copies, chair => {
+    Player { instrument: section.instrument, section: index, number: chair + 1 }
   })
 
-  prove every at: Int { counts_alike(spans, demand, at) } by {
-    spans_count_as_phrases(spans, phrases, demand, at)
-  }
-
-  seated = seating.assign(spans, instrument.max_copies) catch overbooked {
-    prove demand.phrases.has(phrases[overbooked.phrase])
-    prove demand.held_at(phrases[overbooked.phrase].start()) > demand.max_copies
-    measure = piece.measures.number_at(spans[overbooked.phrase].start)
-    fail Unplayable {
-      message: "measure {measure}: {instrument.name} holds more notes at once than "
-        + "`copies {instrument.max_copies}` allows",
-    }
-  }
-
-  var players =
-    List.filled_by(seated.copies, chair => Player { instrument, section, number: chair + 1 })
-  for index, seat in seated.seats {
-    invariant players.size == seated.copies and is_numbered(players)
-    invariant cues_each_once(players, phrases[..index])
-    invariant every player in players {
-      player.section == section and plays_in_section(player, piece, orchestra)
+  for next, booking in section.bookings {
+    invariant players.size == section.copies and is_numbered(players)
+    invariant cues_each_once(players, section.bookings[..next])
+    invariant every player in players { player.section == index and plays_from(player, section) }
+    invariant every i in next..section.bookings.size {
+      every cue in players[section.chairs[i]].cues { cue.end <= section.bookings[i].phrase.start() }
     }
 
-    invariant every i in index..spans.size {
-      every cue in players[seated.seats[i].chair].cues { cue.end <= spans[i].start }
-    }
-
-    prove spans[index].fade == phrases[index].release() + demand.ring
-    prove seat.end == spans[index].fade or demand.sounding_at(seat.end) > demand.max_copies
+    chair = section.chairs[next]
     spec before = players
-    players[seat.chair].add(phrases[index], seat.end, spans[index].fade)
-    prove knows_its_fades(players[seat.chair], orchestra.rate)
-    prove demand.forces_the_cuts_in(players[seat.chair].cues)
-    proof one_copy_gains_a_phrase(before, seat.chair, players[seat.chair], phrases, index)
+    players[chair].add(booking)
+    proof one_copy_gains_a_phrase(before, chair, players[chair], section.bookings, next)
   }
 
-  proof permutation_map(phrases, scored_for(piece, section), phrase => phrase.notes)
   players
 }
 
-fn span_of(phrase: Phrase, ring: Fraction, rate: Rate) -> Span? {
-  claim match result {
-    some(span) => span.start == phrase.start()
-      and span.release == phrase.release()
-      and span.fade == span.release + ring_samples(ring, rate)
-    none => not (0 <= phrase.release() + ring_samples(ring, rate) <= Size.largest())
-  }
+fn Player.add(edit self, booking: Booking) {
+  proved require every cue in @cues { cue.end <= booking.phrase.start() }
+  claim every cue in @cues { cue.end <= booking.end }
+  claim every cue in @cues { (old @cues).has(cue) or ends_as_booked(cue, booking) }
+  claim phrases_in(@cues) == phrases_in(old @cues) + [as_played(booking)]
 
-  tail = try ring.times_rounded_up(rate)
-  fade = try Size.of(phrase.release() + tail)
-  Span { start: phrase.start(), release: phrase.release(), fade }
-}
-
-fn Player.add(edit self, phrase: Phrase, end: Size, fade: Size) {
-  proved require every cue in @cues { cue.end <= phrase.start() }
-  claim every cue in @cues { cue.end <= end }
-
-  claim every cue in @cues {
-    (old @cues).has(cue)
-      or if cue.slides_to is none {
-        cue.note.release == phrase.release() and cue.end == end and cue.fade == fade
-      } else {
-        cue.end == cue.fade == cue.note.release
-      }
-  }
-
-  claim phrases_in(@cues) == phrases_in(old @cues) + [phrase.notes]
-
-  cues = cues_of(phrase, end, fade)
-  proof adds_one_phrase(@cues, cues, phrase.notes)
+  cues = cues_of(booking)
+  proof adds_one_phrase(@cues, cues, booking.phrase.notes)
   @cues.append(cues)
 }
 
 // Only a phrase's last note rings. Each of the others ends where the next begins.
-fn cues_of(phrase: Phrase, end: Size, fade: Size) -> List<Cue> {
-  List.filled_by(phrase.notes.size, index => {
-    note = phrase.notes[index]
+fn cues_of(booking: Booking) -> List<Cue> {
+  notes = booking.phrase.notes
+  List.filled_by(notes.size, index => {
+    note = notes[index]
     is_slid_into = index > 0
-    if phrase.notes.get(index + 1) is some(next) {
+    if notes.get(index + 1) is some(next) {
       Cue { note, is_slid_into, slides_to: next.pitch, end: note.release, fade: note.release }
     } else {
-      Cue { note, is_slid_into, slides_to: none, end, fade }
+      Cue { note, is_slid_into, slides_to: none, end: booking.end, fade: booking.fade }
     }
   })
 }
@@ -306,72 +202,41 @@ spec fn copies_in(players: [Player], section: Int) -> [Player] {
   players.filter(player => player.section == section)
 }
 
-spec fn scored_for(piece: Score, section: Int) -> [Phrase] {
-  piece.phrases.filter(phrase => phrase.instrument == section)
-}
-
 spec fn is_numbered(copies: [Player]) -> Bool {
   every index, player in copies { player.number == index + 1 }
 }
 
-spec fn cues_each_once(copies: [Player], phrases: [Phrase]) -> Bool {
+spec data Played { notes: List<Note>, end: Int, fade: Int }
+
+spec fn as_played(booking: Booking) -> Played {
+  Played { notes: booking.phrase.notes, end: booking.end, fade: booking.fade }
+}
+
+spec fn cues_each_once(copies: [Player], bookings: [Booking]) -> Bool {
   is_permutation(
     copies.flat_map(player => phrases_in(player.cues)),
-    phrases.map(phrase => phrase.notes),
+    bookings.map(booking => as_played(booking)),
   )
 }
 
 // Reads a copy's cues back into phrases. Each note that isn't slid into begins a new one.
-spec fn phrases_in(cues: [Cue]) -> List<List<Note>> {
+spec fn phrases_in(cues: [Cue]) -> List<Played> {
   cue = cues.last() else return []
   earlier = phrases_in(cues[..cues.size - 1])
   if cue.is_slid_into and earlier.last() is some(open) {
-    earlier[..earlier.size - 1] + [open + [cue.note]]
+    earlier[..earlier.size - 1] + [ending_with(cue, open.notes + [cue.note])]
   } else {
-    earlier + [[cue.note]]
+    earlier + [ending_with(cue, [cue.note])]
   }
 }
 
-// A ring that ends partway through a sample gets all of it.
-spec fn ring_samples(ring: Fraction, rate: Int) -> Int { ring.ceiling_of(rate) }
+spec fn ending_with(last: Cue, notes: [Note]) -> Played {
+  Played { notes, end: last.end, fade: last.fade }
+}
 
 spec fn knows_its_fades(player: Player, rate: Int) -> Bool {
   every cue in player.cues {
     cue.fade - cue.note.release
       == if cue.slides_to is none { ring_samples(player.instrument.ring, rate) } else { 0 }
-  }
-}
-
-// What a score asks of one instrument. `ring` is in samples.
-spec data Demand { phrases: List<Phrase>, ring: Int, max_copies: Int }
-
-spec fn demand_on(piece: Score, orchestra: Ensemble, section: Int) -> Demand {
-  require 0 <= section < orchestra.instruments.size
-
-  instrument = orchestra.instruments[section]
-  ring = ring_samples(instrument.ring, orchestra.rate)
-  Demand { phrases: scored_for(piece, section), ring, max_copies: instrument.max_copies }
-}
-
-spec fn Demand.sounding_at(self, at: Int) -> Int {
-  @phrases.count(phrase => phrase.start() <= at < phrase.release() + @ring)
-}
-
-spec fn Demand.held_at(self, at: Int) -> Int {
-  @phrases.count(phrase => phrase.start() <= at < phrase.release())
-}
-
-spec fn Demand.needs(self, copies: Int) -> Bool {
-  copies <= @max_copies and any at: Size { @sounding_at(at) >= copies }
-}
-
-spec fn Demand.forces_the_cuts_in(self, cues: [Cue]) -> Bool {
-  every cue in cues { cue.end == cue.fade or @sounding_at(cue.end) > @max_copies }
-}
-
-// It holds more written notes at once than it may have copies, or a ring can't be counted.
-spec fn Demand.is_unplayable(self) -> Bool {
-  any phrase in @phrases {
-    @held_at(phrase.start()) > @max_copies or not (0 <= phrase.release() + @ring <= Size.largest())
   }
 }

@@ -1,9 +1,12 @@
+import ./helpers { full_plan }
+import ./schedule { Unplayable }
+
 // At 4 samples a second, so that a beat is 4 samples.
 fn plan_for(text: Str, pipa_settings: Str) -> Plan {
   orchestra = ensemble.parse(
     "rate 4\ninstrument erhu\ncommand erhu\ninstrument pipa\ncommand pipa\n{pipa_settings}"
   )
-  make(score.parse(text, orchestra), orchestra)
+  full_plan(score.parse(text, orchestra), orchestra)
 }
 
 test "a slide stays with its copy, though another has come free" {
@@ -48,7 +51,7 @@ test "every instrument's cuts are warned of, on whichever copy" {
 test "a warning names where the note began and where it's cut, and rounds the loss up" {
   orchestra = ensemble.parse("rate 3\ninstrument pipa\ncommand pipa\nring 2.3s\ncopies 1")
   piece = score.parse("meter 1/4\npipa: r | D3 | r | r | E3", orchestra)
-  expect make(piece, orchestra).warnings()
+  expect full_plan(piece, orchestra).warnings()
     == ["measure 5: pipa 1 cuts off the ringing D3 from measure 2, 334 ms early"]
 }
 
@@ -73,14 +76,14 @@ test "every digit of a ring counts" (rate: Rate, samples: u16, places: Places, i
   ring = "{units / scale}.{"{units % scale}".pad_start(places, '0')}s"
 
   orchestra = ensemble.parse("rate {rate}\ninstrument pipa\ncommand pipa\nring {ring}")
-  cue = make(score.parse("pipa: D3:4", orchestra), orchestra).players[0].cues[0]
+  cue = full_plan(score.parse("pipa: D3:4", orchestra), orchestra).players[0].cues[0]
   expect cue.end - cue.note.release == samples + Int(is_over)
 }
 
 test "a ring that fades just in time leaves its copy free for the next note" {
   // At this tempo a beat is two thirds of a second, or 29,400 samples.
   orchestra = ensemble.parse("instrument pipa\ncommand pipa\nring 0.6666666s")
-  expect make(score.parse("tempo 90\npipa: A4 r A4 r", orchestra), orchestra).players.size == 1
+  expect full_plan(score.parse("tempo 90\npipa: A4 r A4 r", orchestra), orchestra).players.size == 1
 }
 
 test "a ring that loses only its last, partial sample is still warned of" {
@@ -90,7 +93,7 @@ test "a ring that loses only its last, partial sample is still warned of" {
 
 test "a ring that's too long to count is refused" {
   orchestra = ensemble.parse("rate 2000000000\ninstrument gong\ncommand gong\nring 99999999s")
-  expect make(score.parse("gong: C2:4", orchestra), orchestra) fails Unplayable {
+  expect full_plan(score.parse("gong: C2:4", orchestra), orchestra) fails Unplayable {
     message: "gong rings for too many samples to count",
   }
 }

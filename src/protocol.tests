@@ -1,10 +1,11 @@
 import ./ensemble
+import ./helpers { full_plan }
 import ./score
 
 // Has notes at samples 2, 3 and 7, which last for 1, 2 and 2 samples.
 fn soloist() -> Player {
   orchestra = ensemble.parse("rate 1\ninstrument pipa\ncommand pipa\nring 1s\ngain 50")
-  plan.make(score.parse("pipa: r:2 A4:1 ~ A5 | r:3 pp C4:1", orchestra), orchestra).players[0]
+  full_plan(score.parse("pipa: r:2 A4:1 ~ A5 | r:3 pp C4:1", orchestra), orchestra).players[0]
 }
 
 test "each note is a line" {
@@ -14,7 +15,7 @@ test "each note is a line" {
 
 test "a note whose ring is cut is asked only for the part that's left" {
   orchestra = ensemble.parse("rate 1\ninstrument pipa\ncommand pipa\nring 3s\ncopies 1")
-  player = plan.make(score.parse("pipa: A4 r A4 A4", orchestra), orchestra).players[0]
+  player = full_plan(score.parse("pipa: A4 r A4 A4", orchestra), orchestra).players[0]
   expect instructions(player).lines()
     == ["1 attack 440.000 65 1 1 -", "2 attack 440.000 65 1 0 -", "3 attack 440.000 65 1 3 -"]
 }
@@ -22,7 +23,7 @@ test "a note whose ring is cut is asked only for the part that's left" {
 test "each dynamic is sent as its level" {
   orchestra = ensemble.parse("instrument erhu\ncommand erhu")
   piece = score.parse("meter 6/4\nerhu: pp A4 p A4 mp A4 mf A4 f A4 ff A4", orchestra)
-  lines = instructions(plan.make(piece, orchestra).players[0])
+  lines = instructions(full_plan(piece, orchestra).players[0])
   expect lines.lines().map(line => line.words().get(3) else "")
     == ["20", "35", "50", "65", "80", "100"]
 }

@@ -4,7 +4,7 @@ part of plan
 proof fn adds_one_phrase(cues: [Cue], more: [Cue], notes: [Note]) {
   require more.size == notes.size > 0
   require every i, cue in more { cue.note == notes[i] and cue.is_slid_into == (i > 0) }
-  claim phrases_in(cues + more) == phrases_in(cues) + [notes]
+  claim phrases_in(cues + more) == phrases_in(cues) + [ending_with(more[more.size - 1], notes)]
 
   if more.size > 1 {
     adds_one_phrase(cues, more[..more.size - 1], notes[..notes.size - 1])
@@ -15,13 +15,13 @@ proof fn one_copy_gains_a_phrase(
   copies: [Player],
   chair: Int,
   after: Player,
-  phrases: [Phrase],
+  bookings: [Booking],
   next: Int,
 ) {
-  require 0 <= chair < copies.size and 0 <= next < phrases.size
-  require cues_each_once(copies, phrases[..next])
-  require phrases_in(after.cues) == phrases_in(copies[chair].cues) + [phrases[next].notes]
-  claim cues_each_once(copies.with_item_at(chair, after), phrases[..next + 1])
+  require 0 <= chair < copies.size and 0 <= next < bookings.size
+  require cues_each_once(copies, bookings[..next])
+  require phrases_in(after.cues) == phrases_in(copies[chair].cues) + [as_played(bookings[next])]
+  claim cues_each_once(copies.with_item_at(chair, after), bookings[..next + 1])
 
   left = copies[..chair].flat_map(player => phrases_in(player.cues))
   right = copies[chair + 1..].flat_map(player => phrases_in(player.cues))
@@ -31,39 +31,34 @@ proof fn one_copy_gains_a_phrase(
   prove copies.with_item_at(chair, after) == copies[..chair] + [after] + copies[chair + 1..]
   prove copies.with_item_at(chair, after).flat_map(player => phrases_in(player.cues))
     == left + phrases_in(after.cues) + right
-  prove phrases[..next + 1].map(each => each.notes)
-    == phrases[..next].map(each => each.notes) + [phrases[next].notes]
+  prove bookings[..next + 1].map(each => as_played(each))
+    == bookings[..next].map(each => as_played(each)) + [as_played(bookings[next])]
+}
+
+spec fn ends_as_booked(cue: Cue, booking: Booking) -> Bool {
+  if cue.slides_to is none {
+    cue.note.release == booking.phrase.release()
+      and cue.end == booking.end
+      and cue.fade == booking.fade
+  } else {
+    cue.end == cue.fade == cue.note.release and cue.end <= booking.end
+  }
+}
+
+spec fn plays_from(player: Player, section: Section) -> Bool {
+  player.instrument == section.instrument and every cue in player.cues {
+    any booking in section.bookings { ends_as_booked(cue, booking) }
+  }
 }
 
 // All that `make` claims of one copy.
-spec fn plays_in_section(player: Player, piece: Score, orchestra: Ensemble) -> Bool {
-  orchestra.instruments.get(player.section) == player.instrument
-    and knows_its_fades(player, orchestra.rate)
-    and demand_on(piece, orchestra, player.section).forces_the_cuts_in(player.cues)
+spec fn plays_in(player: Player, whole: Schedule) -> Bool {
+  whole.sections.get(player.section)?.instrument == player.instrument
+    and knows_its_fades(player, whole.rate)
+    and every cue in player.cues { cue.end <= whole.length }
 }
 
 // All that it claims of an instrument's copies together.
-spec fn fills_section(copies: [Player], piece: Score, orchestra: Ensemble, section: Int) -> Bool {
-  0 <= section < orchestra.instruments.size
-    and cues_each_once(copies, scored_for(piece, section))
-    and is_numbered(copies)
-    and demand_on(piece, orchestra, section).needs(copies.size)
-}
-
-spec fn counts_alike(spans: [Span], demand: Demand, at: Int) -> Bool {
-  seating.sounding_at(spans, at) == demand.sounding_at(at)
-    and seating.held_at(spans, at) == demand.held_at(at)
-}
-
-proof fn spans_count_as_phrases(spans: [Span], sorted: [Phrase], demand: Demand, at: Int) {
-  require is_permutation(sorted, demand.phrases) and spans.size == sorted.size
-  require every i, span in spans {
-    span.start == sorted[i].start()
-      and span.release == sorted[i].release()
-      and span.fade == span.release + demand.ring
-  }
-
-  claim counts_alike(spans, demand, at)
-
-  prove counts_alike(spans, Demand { ..demand, phrases: sorted }, at)
+spec fn fills_section(copies: [Player], section: Section) -> Bool {
+  cues_each_once(copies, section.bookings) and is_numbered(copies) and copies.size == section.copies
 }
