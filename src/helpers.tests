@@ -1,8 +1,10 @@
 import ./ensemble { Ensemble }
+import ./excerpt { Choice }
 import ./plan { Plan }
 import ./schedule
 import ./score { Score }
 
 pub fn full_plan(piece: Score, orchestra: Ensemble) -> Plan {
-  plan.make(schedule.make(piece, orchestra))
+  whole = schedule.make(piece, orchestra)
+  plan.make(whole, excerpt.choose(whole, Choice {}))
 }

@@ -5,6 +5,7 @@ import io
 import sockets
 import ./conductor
 import ./ensemble
+import ./excerpt { Choice }
 import ./plan { Plan }
 import ./protocol
 import ./schedule { Schedule }
@@ -15,9 +16,12 @@ import ./wav
 
 // Plays a text score on one-note-at-a-time instrument commands, and mixes them into one track.
 type Request =
-  | plan(ensemble: cli.File, score: cli.File)            // list which copy plays each note
-  | render(ensemble: cli.File, score: cli.File, Render)  // run the instruments and mix them
-  | synth(timbre: Timbre)                                // act as a simple erhu, dizi, pipa or ruan
+  // list which copy plays each note
+  | plan(ensemble: cli.File, score: cli.File, Choice)
+  // run the instruments and mix them
+  | render(ensemble: cli.File, score: cli.File, Render, Choice)
+  // act as a simple erhu, dizi, pipa or ruan
+  | synth(timbre: Timbre)
 
 data Render {
   out: cli.FileOrDash,  // where to write the track
@@ -58,11 +62,11 @@ fn stop(exit_code: u8, message: Str) -> u8 {
 
 fn run(request: Request) -> u8 {
   match request {
-    :plan(ensemble_file, score_file) => list(load(ensemble_file, score_file))
-    :render(ensemble_file, score_file, options) => {
+    :plan(ensemble_file, score_file, choice) => list(load(ensemble_file, score_file, choice))
+    :render(ensemble_file, score_file, options, choice) => {
       refuse_to_overwrite(ensemble_file, options.out)
       refuse_to_overwrite(score_file, options.out)
-      render(load(ensemble_file, score_file), options)
+      render(load(ensemble_file, score_file, choice), options)
     }
     :synth(timbre) => act_as_instrument(timbre)
   }
@@ -71,7 +75,7 @@ fn run(request: Request) -> u8 {
 // Every command gets its plan from `load`, so none can cut off a ring without the warning.
 claim never uses plan.make except [load]
 
-fn load(ensemble_file: cli.File, score_file: cli.File) -> Plan {
+fn load(ensemble_file: cli.File, score_file: cli.File, choice: Choice) -> Plan {
   claim if succeeds {
     every warning in result.warnings() {
       any warn(printed) returned _ { printed == warning }
@@ -81,7 +85,9 @@ fn load(ensemble_file: cli.File, score_file: cli.File) -> Plan {
   // No score gives an empty track.
   claim if succeeds { result.length > 0 }
 
-  planned = plan.make(read_schedule(ensemble_file, score_file))
+  whole = read_schedule(ensemble_file, score_file)
+  chosen = excerpt.choose(whole, choice) catch e { fail Failure.bad_input(e.message) }
+  planned = plan.make(whole, chosen)
   for warning in planned.warnings() { warn(warning) }
   planned
 }

@@ -581,10 +581,10 @@ test "a mute render keeps a track that another render saves while it plays" {
 const lone_return = "a lone carriage return; end each line with LF or CRLF"
 
 // Neither command runs anything, or touches the saved track.
-fn expect_both_to_refuse(message: Str) {
+fn expect_both_to_refuse(message: Str, options: Str = "") {
   write_file("take.wav", "old track")
-  expect run_command("plan duo song") == refusal(message)
-  expect run_command("render duo song -o take.wav") == refusal(message)
+  expect run_command("plan duo song {options}") == refusal(message)
+  expect run_command("render duo song -o take.wav {options}") == refusal(message)
   expect Exec.calls.is_empty() and read_file("take.wav") == "old track"
   expect file_names() == ["duo", "song", "take.wav"]
 }
@@ -684,5 +684,89 @@ test "a score with no notes gives its measures of silence, or is refused if it h
     expect run_command("plan duo song") == CommandResult {}
     expect run_command("render duo song --raw -o take.wav") == CommandResult {}
     expect read_file("take.wav") == track("........").repeat(measures)
+  })
+}
+
+// At this rate, a beat is one sample.
+const band = "rate 1\ninstrument erhu\ncommand erhu\ninstrument pipa\ncommand pipa\nring 1s"
+
+const tune = """
+  erhu:   A4:2 ~ B4 ~      | D5 ~ E5 ~  | G5:4 | A4       |
+  erhu.2: r:4              | r:1 C4 r:2 | r:4  | r        |
+  pipa:   D3+A3:1 r:2 E4:1 | r:3 G4:1   | r:4  | r:3 D4:1 |
+  """
+
+fn in_rehearsal(scene: fn()) {
+  scenarios.run(main, autostart: false, files: [("duo", band), ("song", tune)], scene)
+}
+
+test "one part alone is as long as the full track, and plays once however often it's chosen" {
+  in_rehearsal(() => {
+    Exec.register("erhu", Script { steps: [:read_to_end, note(1, "C")] })
+    options = each("--only erhu.2", "--only erhu.2:", "--only erhu.2 --only erhu.2:")
+    expect run_command("render duo song {options} --raw -o -")
+      == CommandResult { stdout: track(".....C...........") }
+    expect Exec.calls.size == 1 and Exec.stdin_of(0) == "1 attack 261.626 65 1 0 -\n"
+  })
+}
+
+test "a ring is cut by a note that isn't played, and only a cut that's sent is warned of" {
+  in_rehearsal(() => {
+    write_file("duo", "rate 1\ninstrument pipa\ncommand pipa\nring 3s\ncopies 1")
+    write_file("song", "pipa: D4:1 r:3 |\npipa.2: r:2 E4:1 r |")
+    expect run_command("plan duo song --only pipa:") == CommandResult {
+      stdout: "pipa 1: 1 note\n  measure 1: D4 0..1, cut off at 2\n",
+      stderr: "warning: measure 1: pipa 1 cuts off the ringing D4 from measure 1, 2000 ms early\n",
+    }
+
+    expect run_command("plan duo song --only pipa.2")
+      == CommandResult { stdout: "pipa 1: 1 note\n  measure 1: E4 2..3, rings until 6\n" }
+  })
+}
+
+test "an instrument that plays all of its phrases keeps its seating, where a chord cuts a ring" {
+  in_rehearsal(() => {
+    write_file("duo", "{band}\ncopies 2")
+    write_file("song", "meter 2/4\npipa: D3 E3+G3")
+    expect run_command("plan duo song {each("", "--only pipa")}").stdout == """
+      pipa 1: 2 notes
+        measure 1: D3 0..1, cut off at 1
+        measure 1: G3 1..2, rings until 3
+      pipa 2: 1 note
+        measure 1: E3 1..2, rings until 3
+
+      """
+  })
+}
+
+test "a name that matches no line of the score is refused as it was typed" {
+  in_rehearsal(() => {
+    write_file("song", "erhu.1: A4:4\nerhu.22: r:4")
+    name = each("erhu.3", "erhu.3:", "erhu:", "erhu.2", "erhu.", "erh", "Erhu", "pipa", ":")
+    expect_both_to_refuse("the score has no part for {name}", "--only erhu --only {name}")
+  })
+}
+
+test "a part with no notes gives silence, and runs nothing" {
+  in_rehearsal(() => {
+    write_file("song", "{each("erhu:\n", "erhu: r:4")}\npipa: D3:4")
+    expect run_command("plan duo song --only erhu") == CommandResult {}
+    expect run_command("render duo song --only erhu --raw -o -")
+      == CommandResult { stdout: track(".....") }
+    expect Exec.calls.is_empty()
+  })
+}
+
+test "what isn't chosen is still checked" {
+  in_rehearsal(() => {
+    options = "--only erhu"
+    write_file("song", "erhu: A4:4 | r\npipa: r:4 | D3:3")
+    expect_both_to_refuse("song:2: measure 2 has 3 of its 4 beats", options)
+    write_file("duo", "{band}\ncopies 1")
+    write_file("song", "erhu: A4:4 | r\npipa: r:4 | D3+A3")
+    expect_both_to_refuse(
+      "measure 2: pipa holds more notes at once than `copies 1` allows",
+      options,
+    )
   })
 }

@@ -2,9 +2,10 @@
 part proofs/plan
 
 import ./ensemble { Instrument, Rate }
+import ./excerpt { Excerpt }
 import ./measures { Measures }
 import ./notation { Pitch }
-import ./schedule { Booking, Schedule, Section, ring_samples }
+import ./schedule { Booking, Schedule, Section, booked_at, ring_samples }
 import ./score { Note }
 
 // A note as its player is asked for it. It sounds until `end`, which is before `fade` if its ring
@@ -58,22 +59,24 @@ pub type Plan {
   // Each cue knows when its ring would have faded, so `end < fade` finds every cut.
   claim every player in @players { knows_its_fades(player, @rate) }
 
-pub fn make(whole: Schedule) -> Plan {
-  // The phrases that an instrument's copies are cued for are just those that it's booked for. So
-  // every note is cued once, with its own samples, pitch and level, no phrase is split, and each
-  // ring ends where it does in the schedule.
+pub fn make(whole: Schedule, chosen: Excerpt) -> Plan {
+  // The phrases that an instrument's copies are cued for are just those with a heard note. So each
+  // of their notes is cued once, with its own samples, pitch and level, no phrase is split, and
+  // each ring ends where it does in the full piece.
   claim every index, section in whole.sections {
-    cues_each_once(copies_in(result.players, index), section.bookings)
+    cues_each_once(copies_in(result.players, index), sent_from(section, chosen))
   }
 
-  // Each copy runs its own instrument, and an instrument's copies are numbered in order.
+  // Each copy runs its own instrument, and an instrument's copies are numbered in order. They're no
+  // more than it has in the full piece, or than the sent phrases that sound together at some
+  // moment.
   claim every player in result.players {
     whole.sections.get(player.section)?.instrument == player.instrument
   }
 
   claim every index, section in whole.sections {
     copies = copies_in(result.players, index)
-    is_numbered(copies) and copies.size == section.copies
+    is_numbered(copies) and are_needed(copies.size, section, chosen)
   }
 
   claim result.rate == whole.rate
@@ -86,10 +89,10 @@ pub fn make(whole: Schedule) -> Plan {
 
     // A later instrument's copies don't disturb what holds of an earlier one's.
     invariant every done in 0..index {
-      fills_section(copies_in(players, done), whole.sections[done])
+      fills_section(copies_in(players, done), whole.sections[done], chosen)
     }
 
-    copies = players_for(section, index)
+    copies = players_for(section.keeping(booking => chosen.hears(booking)), index)
     prove copies_in(players + copies, index) == copies
     prove every done in 0..index {
       copies_in(players + copies, done) == copies_in(players, done)
@@ -200,6 +203,14 @@ pub fn Plan.listing(self) -> Text {
 
 spec fn copies_in(players: [Player], section: Int) -> [Player] {
   players.filter(player => player.section == section)
+}
+
+spec fn sent_from(section: Section, chosen: Excerpt) -> [Booking] {
+  section.bookings.filter(booking => chosen.hears(booking))
+}
+
+spec fn are_needed(copies: Int, section: Section, chosen: Excerpt) -> Bool {
+  copies <= section.copies and any at: Size { booked_at(sent_from(section, chosen), at) >= copies }
 }
 
 spec fn is_numbered(copies: [Player]) -> Bool {

@@ -25,10 +25,31 @@ pub type Section {
         or @bookings[earlier].end <= @bookings[later].phrase.start()
     }
   }
+  // Fewer copies wouldn't do, even with the rings cut as they are.
+  claim any at: Size { booked_at(@bookings, at) >= @copies }
+
+// The same section with only some of its phrases, on as few copies as those need.
+pub fn Section.keeping(self, is_kept: fn(Booking) -> Bool) -> Section {
+  claim result.bookings == @bookings.filter(is_kept)
+  claim result.instrument == @instrument and result.copies <= @copies
+  claim if @bookings.all(is_kept) { result == self }
+
+  // Seating them afresh could swap two copies, where a chord cuts a ring.
+  if @bookings.all(is_kept) { return self }
+
+  // The cuts are settled already, so there's no limit to keep to.
+  bookings = @bookings.filter(is_kept)
+  spans =
+    bookings.map(each => Span { start: each.phrase.start(), release: each.end, fade: each.end })
+  seated = seating.assign(spans, Size.largest()) catch _ { panic("only a limit can be overbooked") }
+  chairs = seated.seats.map(seat => seat.chair)
+  Section { instrument: @instrument, bookings, chairs, copies: seated.copies }
+}
 
 // `length` is the full track's size in samples, including any ring after the last bar line.
 pub type Schedule {
   pub readonly rate: Rate,
+  pub readonly labels: List<Text>,
   pub readonly measures: Measures,
   pub readonly length: Size,
   pub readonly sections: List<Section>,  // In the ensemble's order.
@@ -61,6 +82,7 @@ pub fn make(piece: Score, orchestra: Ensemble) -> Schedule {
 
   claim if succeeds {
     result.rate == orchestra.rate
+      and result.labels == piece.labels
       and result.measures == piece.measures
       and result.length >= piece.length
   }
@@ -69,7 +91,13 @@ pub fn make(piece: Score, orchestra: Ensemble) -> Schedule {
   for index in 0..orchestra.instruments.size { sections.push(book(piece, orchestra, index)) }
 
   length = track_length(piece.length, sections)
-  Schedule { rate: orchestra.rate, measures: piece.measures, length, sections }
+  Schedule {
+    rate: orchestra.rate,
+    labels: piece.labels,
+    measures: piece.measures,
+    length,
+    sections,
+  }
 }
 
 fn track_length(last_bar_line: Size, sections: [Section]) -> Size {
@@ -147,6 +175,10 @@ fn span_of(phrase: Phrase, ring: Fraction, rate: Rate) -> Span? {
 }
 
 // The rest of this file defines the terms that the claims above use.
+
+pub spec fn booked_at(bookings: [Booking], at: Int) -> Int {
+  bookings.count(booking => booking.phrase.start() <= at < booking.end)
+}
 
 spec fn scored_for(piece: Score, section: Int) -> [Phrase] {
   piece.phrases.filter(phrase => phrase.instrument == section)

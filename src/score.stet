@@ -10,9 +10,13 @@ import ./source { LineMistake, mistake }
 
 pub data Note { pitch: Pitch, dynamic: Dynamic, start: Size, release: Size } where start < release
 
-// One note, or several that are joined by slides. `instrument` is its place in the ensemble.
-pub type Phrase { pub readonly instrument: Size, pub readonly notes: List<Note> }
-  where notes.size > 0
+// One note, or several that are joined by slides. `instrument` is its place in the ensemble, and
+// `part` its place in the score's `labels`.
+pub type Phrase {
+  pub readonly instrument: Size,
+  pub readonly part: Size,
+  pub readonly notes: List<Note>,
+} where notes.size > 0
   // A slide leaves no gap between its notes.
   claim every i in 1..@notes.size { @notes[i - 1].release == @notes[i].start }
 
@@ -28,11 +32,16 @@ pub fn Phrase.release(self) -> Size {
   @notes[@notes.size - 1].release
 }
 
-// `length` is the sample at the last bar line.
-pub data Score { phrases: List<Phrase> = [], measures: Measures = Measures.new(), length: Size = 0 }
+pub data Score {
+  phrases: List<Phrase> = [],
+  labels: List<Text> = [],  // One for each part, without its colon.
+  measures: Measures = Measures.new(),
+  length: Size = 0,  // The sample at the last bar line.
+}
 
 // What a part carries from one note to the next, even across systems.
 type Part {
+  index: Size,
   instrument: Size,
   dynamic: Dynamic = :mf,
   beats: Fraction = Fraction.whole(1),
@@ -62,7 +71,8 @@ pub fn parse(text: Str, players: Ensemble) -> Score {
   var reader = Reader { ensemble: players }
   source.each_line(text, (number, line) => reader.read_line(number, line))
   reader.end_system()
-  for _, part in reader.parts {
+  for label, part in reader.parts {
+    reader.score.labels.push(label)
     if part.open_slide is some(line) {
       fail LineMistake { line, message: "a slide has no note to end on" }
     }
@@ -110,7 +120,7 @@ fn Reader.read_part(edit self, label: Str, words: [Str], line: Int) {
     fail mistake("{label} is in this system twice. A blank line starts the next system")
   }
 
-  var part = copy (@parts.get(label) else Part { instrument })
+  var part = copy (@parts.get(label) else Part { index: @parts.size, instrument })
   var position = @system_start
   for word in words {
     match notation.parse_word(word) {
@@ -180,7 +190,7 @@ fn Reader.add_chord(edit self, edit part: Part, notes: [Note]) {
     part.latest_phrases.clear()
     for note in notes {
       part.latest_phrases.push(@score.phrases.size)
-      @score.phrases.push(Phrase { instrument: part.instrument, notes: [note] })
+      @score.phrases.push(Phrase { instrument: part.instrument, part: part.index, notes: [note] })
     }
 
     return

@@ -41,7 +41,7 @@ pub fn assign(spans: [Span], max_copies: Size) -> Seating {
     result.at_peak.size == result.copies and every chair, i in result.at_peak {
       i < spans.size
         and result.seats[i].chair == chair
-        and spans[i].start <= result.peak < spans[i].fade
+        and spans[i].start <= result.peak < result.seats[i].end
     }
   }
 
@@ -81,7 +81,7 @@ pub fn assign(spans: [Span], max_copies: Size) -> Seating {
 
     invariant takes_turns(spans, seats)
     invariant every chair, i in at_peak {
-      i < next and seats[i].chair == chair and spans[i].start <= peak < spans[i].fade
+      i < next and seats[i].chair == chair and spans[i].start <= peak < seats[i].end
     }
 
     invariant sounding_at(spans, peak) >= latest.size
@@ -104,6 +104,7 @@ pub fn assign(spans: [Span], max_copies: Size) -> Seating {
       seats[previous].end = min(spans[previous].fade, span.start)
       seats.push(Seat { chair, end: span.fade })
       latest[chair] = next
+      if span.start == peak { at_peak[chair] = next }
     } else if is_full {
       fail Overbooked { phrase: next }
     } else {

@@ -59,6 +59,8 @@ spec fn plays_in(player: Player, whole: Schedule) -> Bool {
 }
 
 // All that it claims of an instrument's copies together.
-spec fn fills_section(copies: [Player], section: Section) -> Bool {
-  cues_each_once(copies, section.bookings) and is_numbered(copies) and copies.size == section.copies
+spec fn fills_section(copies: [Player], section: Section, chosen: Excerpt) -> Bool {
+  cues_each_once(copies, sent_from(section, chosen))
+    and is_numbered(copies)
+    and are_needed(copies.size, section, chosen)
 }
