@@ -29,7 +29,7 @@ type Conductor {
   processes: Children<Size>,  // Keyed by the index of the desk.
 }
   // However slow a player is, the mix never passes a note that it has yet to deliver.
-  claim every each in @desks { each.allows(@mix.position) }
+  claim every each in @desks { each.passage == @mix.passage and each.allows(@mix.position) }
 
 // Passes the track to `write` as it's mixed, and reports each fault on standard error. With no
 // `timeout`, it waits for a silent player for as long as that takes.
@@ -37,13 +37,13 @@ pub fn perform(planned: Plan, timeout: Duration?, write: fn([u8]) fails io.Error
   var conductor = Conductor {
     plan: planned,
     desks: [],
-    mix: Mixer.new(planned.measures),
+    mix: Mixer.new(planned.measures, planned.passage),
     processes: Children<Size>.new(Size.largest()),
   }
 
   for player in planned.players {
     conductor.start(conductor.desks.size, player)
-    conductor.desks.push(Desk.new(player))
+    conductor.desks.push(Desk.new(player, planned.passage))
   }
 
   loop {
@@ -84,7 +84,8 @@ fn Conductor.start(edit self, key: Size, player: Player) {
 }
 
 fn Conductor.write_what_is_played(edit self, write: fn([u8]) fails io.Error) {
-  played = @desks.filter_map(each => each.awaited_sample()).min() else @plan.length
+  end = @plan.passage.end
+  played = min(@desks.filter_map(each => each.awaited_sample()).min() else end, end)
   while @mix.position < played {
     write(@mix.mix_until(min(@mix.position + block_samples, played)))
     if not tasks.yield_now() { fail Interrupted {} }
@@ -98,8 +99,9 @@ fn check_interval(timeout: Duration?) -> Duration { min(max((timeout else foreve
 // Waits up to `interval` for any process to write or exit. Only this wait counts as a player's
 // silence, so none is blamed for being held back, or for a slow reader of the track.
 fn Conductor.listen(edit self, interval: Duration) {
+  // The mix never gets to a note after the passage, so a player would be held there forever.
   is_ahead = @desks.map(each => {
-    each.awaited_sample() is some(next) and next > @mix.position + lead_samples
+    each.awaited_sample() is some(next) and @mix.position + lead_samples < next < @plan.passage.end
   })
 
   for key, is_held in is_ahead { @processes.pause(key, :output, is_held) }

@@ -1,6 +1,6 @@
 // How one player is getting on: what it has played, what it still owes, and what went wrong.
 import exec
-import ./measures { Measures, Run, includes, name_runs }
+import ./measures { Measures, Passage, Run, includes, name_runs }
 import ./mixer { Mixer, Sound }
 import ./plan { Cue, Player }
 import ./protocol { Listener }
@@ -13,6 +13,7 @@ const notice_time = 10s
 
 pub type Desk {
   pub readonly player: read Player,
+  pub readonly passage: Passage,
   listener: Listener = Listener.new(),
   fault: Text? = none,  // The first thing that it did wrong, such as "exited with code 3".
   has_exited: Bool = false,
@@ -23,7 +24,7 @@ pub type Desk {
   // A player can't leave with notes unplayed and not be blamed.
   claim not @has_exited or @fault is not none or @listener.notes_heard == @player.cues.size
 
-pub fn Desk.new(player: Player) -> Desk { Desk { player } }
+pub fn Desk.new(player: Player, passage: Passage) -> Desk { Desk { player, passage } }
 
 fn Desk.has_failed(self) -> Bool { @fault is not none }
 
@@ -35,9 +36,11 @@ pub fn Desk.unplayed(self) -> [Cue] {
   @player.cues[@listener.notes_heard..]
 }
 
-// The first sample that can't be mixed until this player writes more.
+// The start of the note that this player is to write next, which may be outside the passage.
 pub fn Desk.awaited_sample(self) -> Size? {
-  claim every position: Int { @allows(position) == (position <= (result else position)) }
+  claim every position: Int {
+    @allows(position) == (position <= max(result else position, @passage.start))
+  }
 
   if @has_failed() { none } else { @unplayed().first()?.note.start }
 }
@@ -45,7 +48,7 @@ pub fn Desk.awaited_sample(self) -> Size? {
 // Whether the mix can have got this far without passing a note that this player may still deliver.
 pub spec fn Desk.allows(self, position: Int) -> Bool {
   @fault is not none or every i in @listener.notes_heard..@player.cues.size {
-    position <= @player.cues[i].note.start
+    position <= max(@player.cues[i].note.start, @passage.start)
   }
 }
 
@@ -55,7 +58,7 @@ fn Desk.blame(edit self, fault: Str) {
 
 // Passes each note that this piece of output completes to the mix.
 pub fn Desk.hear(edit self, bytes: [u8], edit mix: Mixer) {
-  proved require @allows(mix.position)
+  proved require mix.passage == @passage and @allows(mix.position)
   claim @allows(mix.position) and mix.position == old mix.position
 
   // Whatever follows a fault is dropped, since the mix has stopped waiting for this player.

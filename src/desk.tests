@@ -10,7 +10,8 @@ fn duet() -> plan.Plan {
 
 test "what a copy writes after its fault is dropped, even if it's the note that was owed" {
   planned = duet()
-  var desk = Desk.new(planned.players[0]), mix = Mixer.new(planned.measures)
+  var desk = Desk.new(planned.players[0], planned.passage)
+  var mix = Mixer.new(planned.measures, planned.passage)
   desk.hear("a\0done 1\n", edit mix)
   desk.add_silence(3s)
   _ = desk.judge_silence(3s, planned.measures)
@@ -28,7 +29,7 @@ test "what a copy writes after its fault is dropped, even if it's the note that 
 
 fn report_after(status: exec.ExitStatus) -> Text? {
   planned = duet()
-  var desk = Desk.new(planned.players[0])
+  var desk = Desk.new(planned.players[0], planned.passage)
   desk.record_exit(status)
   desk.report(planned.measures)
 }
@@ -55,7 +56,8 @@ fn Desk.wait(edit self, time: Duration, planned: plan.Plan) -> Text? {
 
 test "a copy is named once for each silence of 10 seconds" {
   planned = duet()
-  var desk = Desk.new(planned.players[1]), mix = Mixer.new(planned.measures)
+  var desk = Desk.new(planned.players[1], planned.passage)
+  var mix = Mixer.new(planned.measures, planned.passage)
   for number in 1..=3 {
     expect desk.wait(9999ms, planned) is none
     expect desk.wait(1ms, planned) == "still waiting for erhu 2 in measure {number}"
@@ -68,7 +70,8 @@ const all_notes = "a\0done 1\nb\0done 2\nc\0done 3\n"
 
 test "a copy has 5 seconds to exit after its last note" {
   planned = duet()
-  var desk = Desk.new(planned.players[1]), mix = Mixer.new(planned.measures)
+  var desk = Desk.new(planned.players[1], planned.passage)
+  var mix = Mixer.new(planned.measures, planned.passage)
   desk.hear(all_notes, edit mix)
   expect desk.wait(4999ms, planned) is none and not desk.should_be_stopped()
   expect desk.wait(1ms, planned) is none and desk.should_be_stopped()
@@ -78,7 +81,8 @@ test "a copy has 5 seconds to exit after its last note" {
 
 test "a copy that has finished isn't blamed while the others play on" {
   planned = duet()
-  var desk = Desk.new(planned.players[1]), mix = Mixer.new(planned.measures)
+  var desk = Desk.new(planned.players[1], planned.passage)
+  var mix = Mixer.new(planned.measures, planned.passage)
   desk.hear(all_notes, edit mix)
   desk.record_exit(:exited(0))
   expect desk.wait(1h, planned) is none and desk.report(planned.measures) is none

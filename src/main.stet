@@ -82,8 +82,8 @@ fn load(ensemble_file: cli.File, score_file: cli.File, choice: Choice) -> Plan {
     }
   }
 
-  // No score gives an empty track.
-  claim if succeeds { result.length > 0 }
+  // No score or passage gives an empty track.
+  claim if succeeds { result.passage.length() > 0 }
 
   whole = read_schedule(ensemble_file, score_file)
   chosen = excerpt.choose(whole, choice) catch e { fail Failure.bad_input(e.message) }
@@ -187,7 +187,7 @@ fn with_output<E>(out: cli.FileOrDash, fill: fn(fn([u8]) fails io.Error) fails E
 }
 
 fn wav_header(planned: Plan) -> List<u8> {
-  wav.header(planned.rate, planned.length)
+  wav.header(planned.rate, planned.passage.length())
     else fail Failure.bad_input("the track is too long for a WAV file, so use --raw")
 }
 

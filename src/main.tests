@@ -369,7 +369,7 @@ test "whichever copies fail, the track lacks just their lost notes, and each err
   orchestra = ensemble.parse(duo)
   planned = full_plan(score.parse(quartet(parts), orchestra), orchestra)
 
-  var levels = List.filled(planned.length, 0)
+  var levels = List.filled(planned.passage.length(), 0)
   var messages = planned.warnings().map(warning => "warning: {warning}"), exit_code: u8 = 0
   for index, player in planned.players {
     finished = conducts[index].notes_finished(player)
@@ -759,7 +759,7 @@ test "a part with no notes gives silence, and runs nothing" {
 
 test "what isn't chosen is still checked" {
   in_rehearsal(() => {
-    options = "--only erhu"
+    options = each("--only erhu", "--measures 1", "--measures 9 --only dizi")
     write_file("song", "erhu: A4:4 | r\npipa: r:4 | D3:3")
     expect_both_to_refuse("song:2: measure 2 has 3 of its 4 beats", options)
     write_file("duo", "{band}\ncopies 1")
@@ -768,5 +768,110 @@ test "what isn't chosen is still checked" {
       "measure 2: pipa holds more notes at once than `copies 1` allows",
       options,
     )
+  })
+}
+
+test "plan lists the whole of each phrase that sounds in a passage, on the copies that those need" {
+  in_rehearsal(() => {
+    expect run_command("plan duo song --measures 2") == CommandResult {
+      stdout: """
+        erhu 1: 5 notes
+          measure 1: A4 0..2
+          measure 1: ~ B4 2..4
+          measure 2: ~ D5 4..6
+          measure 2: ~ E5 6..8
+          measure 3: ~ G5 8..12
+        erhu 2: 1 note
+          measure 2: C4 5..6
+        pipa 1: 2 notes
+          measure 1: E4 3..4, rings until 5
+          measure 2: G4 7..8, rings until 9
+
+        """,
+    }
+  })
+}
+
+// The erhu's first phrase in the tune. Each sample is its note's place in the phrase.
+fn long_slide() -> List<ScriptStep> {
+  [note(1, "11"), note(2, "22"), note(3, "33"), note(4, "44"), note(5, "5555")]
+}
+
+test "a passage has the slides and rings that carry into it, and stops at its bar line" {
+  in_rehearsal(() => {
+    Exec.register_once("erhu", Script { steps: long_slide() })
+    Exec.register_once("erhu", Script { steps: [note(1, "1")] })
+    Exec.register("pipa", Script { steps: [note(1, "11"), note(2, "11")] })
+    expect run_command("render duo song --measures 2 -o out") == CommandResult {}
+    expect read_file_bytes("out") == concat([wav.header(1, 4) else [], track("dd4e")])
+  })
+}
+
+test "a passage with the last measure runs until the last ring has faded" {
+  in_rehearsal(() => {
+    cast(
+      Script { steps: long_slide() + [note(6, "1111")] },
+      Script { steps: [note(1, "11"), note(2, "11"), note(3, "11")] },
+    )
+    options = "--only erhu: --only pipa --measures {each("2-", "2-4")}"
+    expect run_command("render duo song {options} --raw -o -")
+      == CommandResult { stdout: track("d34ef555111b1") }
+  })
+}
+
+test "a measure past the last is refused" {
+  in_rehearsal(() => {
+    range = each("3-5", "5", "5-", "6-7", "1-99999999999999999999")
+    expect_both_to_refuse("the score ends at measure 4", "--measures {range}")
+  })
+}
+
+test "a malformed range, measure 0 and a range that runs backwards are refused" {
+  in_rehearsal(() => {
+    command = each("plan duo song", "render duo song -o out")
+    ended = run_command("{command} --measures {each("x", "-2", "0", "0-2", "3-2")}")
+    expect ended.exit_code == 2 and ended.stdout == ""
+    expect ended.stderr.contains("such as 5-8, 5 or 5-")
+    expect Exec.calls.is_empty() and file_names() == ["duo", "song"]
+  })
+}
+
+test "only the passage can be too loud" {
+  in_rehearsal(() => {
+    write_file("song", "meter 1/4\npipa: r | A4+A5 | r")
+    Exec.register("pipa", Script { steps: [:stdout("zz!\0done 1\n")] })
+    expect run_command("render duo song --measures 3 -o out") == CommandResult {}
+    expect run_command("render duo song --measures 2- -o out")
+      == CommandResult { stderr: "warning: the mix is too loud, and was clipped in measure 2\n" }
+  })
+}
+
+test "only the passage has to fit in a WAV file" {
+  in_rehearsal(() => {
+    write_file("song", "tempo 1/9999999\nerhu: A4:4\ntempo 60\nerhu: B4")
+    expect run_command("render duo song --measures 1 -o out")
+      == refusal("the track is too long for a WAV file, so use --raw")
+    Exec.register("erhu", Script { steps: [note(1, "ABCD")] })
+    expect run_command("render duo song --measures 2 -o out") == CommandResult {}
+    expect read_file_bytes("out") == concat([wav.header(1, 4) else [], track("ABCD")])
+  })
+}
+
+test "a copy isn't held back for a note that's long after the passage" {
+  in_rehearsal(() => {
+    // The second note lasts 600,000 samples.
+    write_file("song", "meter 1/4\nerhu: A4 ~\ntempo 1/10000\nerhu: B4 ~\ntempo 60\nerhu: D5")
+    steps: List<ScriptStep> = [
+      note(1, "A"),
+      :stdout("BB".repeat(600_000) + "done 2\n"),
+      :sleep(1s),
+      note(3, "D"),
+      :sleep(24h),
+    ]
+    Exec.register("erhu", Script { steps })
+    expect run_command("render duo song --measures 1 --raw -o -") == CommandResult {
+      stdout: track("A"),
+      stderr: "warning: erhu 1 didn't exit after its last note; no measures are affected\n",
+    }
   })
 }

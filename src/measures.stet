@@ -1,13 +1,26 @@
-// Turns samples back into measure numbers, for messages.
+// Turns samples into measure numbers, for messages, and measure numbers into a passage's samples.
 
 // The sample at which each measure after the first begins.
 pub type Measures { pub readonly bar_lines: List<Size> = [] }
+  claim every bar_line in @bar_lines { bar_line > 0 }
   claim every later in 0..@bar_lines.size {
     every earlier in 0..later { @bar_lines[earlier] < @bar_lines[later] }
   }
 
 // Measures that follow one another.
 pub data Run { first: Int, last: Int }
+
+// The samples of the full piece that go into the track.
+pub data Passage { start: Size, end: Size } where start <= end
+
+pub fn Passage.length(self) -> Size { @end - @start }
+
+// Whether a sound has a sample in the passage. `end` is the sample after its last.
+pub fn Passage.overlaps(self, start: Int, end: Int) -> Bool {
+  claim result == any at in start..end { @start <= at < @end }
+
+  max(start, @start) < min(end, @end)
+}
 
 pub fn Measures.new() -> Measures { Measures {} }
 
@@ -27,6 +40,24 @@ pub fn Measures.number_at(self, sample: Int) -> Int {
   claim result == @bar_lines.size + 1 or sample < @bar_lines[result - 1]
 
   @bar_lines.partition_point(bar_line => bar_line <= sample) + 1
+}
+
+// The last measure runs to `length`, which is the end of the full track.
+pub fn Measures.passage(self, run: Run, length: Size) -> Passage {
+  proved require 1 <= run.first <= run.last <= @count()
+  require every bar_line in @bar_lines { bar_line < length }
+
+  // It has just the samples of the full track that are in those measures.
+  claim every at: Size {
+    (result.start <= at < result.end) == (at < length and run.first <= @number_at(at) <= run.last)
+  }
+
+  claim length == 0 or result.start < result.end
+
+  Passage {
+    start: if run.first == 1 { 0 } else { @bar_lines[run.first - 2] },
+    end: if run.last == @count() { length } else { @bar_lines[run.last - 1] },
+  }
 }
 
 // Whether there's such a measure, and it begins before `end` and ends after `start`.

@@ -1,7 +1,7 @@
 // Adds notes together into one track, a block at a time. Only a note's scored sample decides where
 // it goes, so it makes no difference when or in what order the notes arrive.
 import ./ensemble { Gain }
-import ./measures { Measures }
+import ./measures { Measures, Passage }
 
 // The sound of one whole note.
 pub data Sound { start: Size, gain: Gain, samples: List<i16> }
@@ -25,36 +25,38 @@ spec fn is_nearest(low: u8, high: u8, hundredths: Int) -> Bool {
 
 pub type Mixer {
   measures: Measures,
+  pub readonly passage: Passage,
   sounds: List<Sound> = [],
   pub readonly added: ProofOnly<List<Sound>> = proof_only([]),
-  pub readonly position: Size = 0,                // The samples before this one have been mixed.
+  pub readonly position: Size,                    // The next sample to be mixed.
   pub readonly clipped: List<(Size, Size)> = [],  // Each measure's first sample that was too loud.
 }
+  claim @position >= @passage.start
   // A note that has been let go has nothing to add to the rest of the track.
   claim every at: Int {
-    at < @position or total_at(@sounds, at) == total_at(@added, at)
+    not (@position <= at < @passage.end) or total_at(@sounds, at) == total_at(@added, at)
   }
 
-pub fn Mixer.new(take measures: Measures) -> Mixer {
-  claim result.position == 0 and result.added.is_empty()
+pub fn Mixer.new(take measures: Measures, passage: Passage) -> Mixer {
+  claim result.passage == passage and result.position == passage.start and result.added.is_empty()
 
-  Mixer { measures }
+  Mixer { measures, passage, position: passage.start }
 }
 
 pub fn Mixer.add(edit self, take sound: Sound) {
   // A late note would be lost in silence, so this is both proved and checked.
-  proved require sound.start >= @position
-  require sound.start >= @position
+  proved require max(sound.start, @passage.start) >= @position
+  require max(sound.start, @passage.start) >= @position
   claim @added == old @added + [sound] and @position == old @position
 
   @added = proof_only(@added + [sound])
-  @sounds.push(sound)
+  if @passage.overlaps(sound.start, sound.end()) { @sounds.push(sound) }
 }
 
 // Returns the track from `position` up to `end`, as 16-bit little-endian samples. Every note that
 // starts before `end` has to have been added.
 pub fn Mixer.mix_until(edit self, end: Size) -> List<u8> {
-  require end >= @position
+  require @position <= end <= @passage.end
   claim @position == end and @added == old @added
 
   // Each sample comes from every note that was ever added, however long ago.

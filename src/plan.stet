@@ -3,7 +3,7 @@ part proofs/plan
 
 import ./ensemble { Instrument, Rate }
 import ./excerpt { Excerpt }
-import ./measures { Measures }
+import ./measures { Measures, Passage }
 import ./notation { Pitch }
 import ./schedule { Booking, Schedule, Section, booked_at, ring_samples }
 import ./score { Note }
@@ -45,17 +45,14 @@ spec fn leads_to(cue: Cue, next: Cue) -> Bool {
 
 pub fn Player.name(self) -> Text { "{@instrument.name} {@number}" }
 
-// `length` is the track's size in samples, including any ring after the last bar line.
+// Samples keep their numbers from the full piece. Phrases are cued whole, so some of their notes
+// may lie outside the passage.
 pub type Plan {
   pub readonly rate: Rate,
   pub readonly measures: Measures,
-  pub readonly length: Size,
+  pub readonly passage: Passage,
   pub readonly players: List<Player>,
 }
-  // No note runs off the end of the track.
-  claim every player in @players {
-    every cue in player.cues { cue.end <= @length }
-  }
   // Each cue knows when its ring would have faded, so `end < fade` finds every cut.
   claim every player in @players { knows_its_fades(player, @rate) }
 
@@ -79,9 +76,14 @@ pub fn make(whole: Schedule, chosen: Excerpt) -> Plan {
     is_numbered(copies) and are_needed(copies.size, section, chosen)
   }
 
+  // No note runs off the end of the full track.
+  claim every player in result.players {
+    every cue in player.cues { cue.end <= whole.length }
+  }
+
   claim result.rate == whole.rate
     and result.measures == whole.measures
-    and result.length == whole.length
+    and result.passage == chosen.passage
 
   var players = List<Player>()
   for index, section in whole.sections {
@@ -101,7 +103,7 @@ pub fn make(whole: Schedule, chosen: Excerpt) -> Plan {
     players.append(copies)
   }
 
-  Plan { rate: whole.rate, measures: whole.measures, length: whole.length, players }
+  Plan { rate: whole.rate, measures: whole.measures, passage: chosen.passage, players }
 }
 
 fn players_for(section: Section, index: Size) -> List<Player> {
@@ -206,7 +208,10 @@ spec fn copies_in(players: [Player], section: Int) -> [Player] {
 }
 
 spec fn sent_from(section: Section, chosen: Excerpt) -> [Booking] {
-  section.bookings.filter(booking => chosen.hears(booking))
+  section.bookings.filter(booking => {
+    chosen.parts.has(booking.phrase.part)
+      and chosen.passage.overlaps(booking.phrase.start(), booking.end)
+  })
 }
 
 spec fn are_needed(copies: Int, section: Section, chosen: Excerpt) -> Bool {

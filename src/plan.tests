@@ -22,7 +22,7 @@ test "a slide stays with its copy, though another has come free" {
 
 test "a plucked note keeps its copy until it has faded, even past the last bar line" {
   plan = plan_for("pipa: D3 E3 G3 A3", "ring 1s")
-  expect plan.length == 20 and plan.warnings().is_empty()
+  expect plan.passage.length() == 20 and plan.warnings().is_empty()
   expect plan.listing() == """
     pipa 1: 2 notes
       measure 1: D3 0..4, rings until 8
@@ -55,7 +55,7 @@ test "a warning names where the note began and where it's cut, and rounds the lo
     == ["measure 5: pipa 1 cuts off the ringing D3 from measure 2, 334 ms early"]
 }
 
-fn ring_in_samples(ring: Str) -> Int { plan_for("pipa: D3:4", "ring {ring}").length - 16 }
+fn ring_in_samples(ring: Str) -> Int { plan_for("pipa: D3:4", "ring {ring}").passage.length() - 16 }
 
 // A sample is 0.25s, and a ring that ends partway through one gets all of it.
 test ring_in_samples {
