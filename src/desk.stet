@@ -20,9 +20,9 @@ pub type Desk {
   silence: Duration = 0s,  // How long we've waited for it since it last wrote.
   is_silence_noticed: Bool = false,
 }
-  claim @listener.notes_heard <= @player.cues.size
+  claim @listener.notes_delivered <= @player.cues.size
   // A player can't leave with notes unplayed and not be blamed.
-  claim not @has_exited or @fault is not none or @listener.notes_heard == @player.cues.size
+  claim not @has_exited or @fault is not none or @listener.notes_delivered == @player.cues.size
 
 pub fn Desk.new(player: Player, passage: Passage) -> Desk { Desk { player, passage } }
 
@@ -30,11 +30,16 @@ fn Desk.has_failed(self) -> Bool { @fault is not none }
 
 pub fn Desk.should_be_stopped(self) -> Bool { @has_failed() and not @has_exited }
 
-pub fn Desk.unplayed(self) -> [Cue] {
-  claim @player.cues[..@listener.notes_heard] + result == @player.cues
+fn Desk.unplayed(self) -> [Cue] {
+  claim @player.cues[..@listener.notes_delivered] + result == @player.cues
 
-  @player.cues[@listener.notes_heard..]
+  @player.cues[@listener.notes_delivered..]
 }
+
+// Only chosen parts are cued, so a note is heard if it or its ring sounds in the passage.
+fn Desk.is_heard(self, cue: Cue) -> Bool { @passage.overlaps(cue.note.start, cue.end) }
+
+pub fn Desk.lost_notes(self) -> Size { @unplayed().count(cue => @is_heard(cue)) }
 
 // The start of the note that this player is to write next, which may be outside the passage.
 pub fn Desk.awaited_sample(self) -> Size? {
@@ -47,7 +52,7 @@ pub fn Desk.awaited_sample(self) -> Size? {
 
 // Whether the mix can have got this far without passing a note that this player may still deliver.
 pub spec fn Desk.allows(self, position: Int) -> Bool {
-  @fault is not none or every i in @listener.notes_heard..@player.cues.size {
+  @fault is not none or every i in @listener.notes_delivered..@player.cues.size {
     position <= max(@player.cues[i].note.start, @passage.start)
   }
 }
@@ -67,7 +72,11 @@ pub fn Desk.hear(edit self, bytes: [u8], edit mix: Mixer) {
   // The mix gains just the notes that are no longer unplayed, each on its scored sample.
   claim (old mix.added).is_prefix_of(mix.added)
     and mix.added.size - old mix.added.size == old @unplayed().size - @unplayed().size
-    and protocol.are_as_cued(mix.added[old mix.added.size..], @player, old @listener.notes_heard)
+    and protocol.are_as_cued(
+      mix.added[old mix.added.size..],
+      @player,
+      old @listener.notes_delivered,
+    )
 
   if @has_failed() { return }
   @silence = 0s
@@ -115,38 +124,53 @@ pub fn Desk.record_exit(edit self, status: exec.ExitStatus) {
 }
 
 fn Desk.lost_measures(self, measures: Measures) -> List<Run> {
-  // They're just the measures in which an unplayed note would have sounded, rings included.
+  // They're just the measures of the passage in which an unplayed note would have sounded, rings
+  // included.
   claim every number: Int {
-    includes(result, number)
-      == any cue in @unplayed() { measures.overlaps(number, cue.note.start, cue.end) }
+    includes(result, number) == any cue in @unplayed() {
+      (start, end) = (max(cue.note.start, @passage.start), min(cue.end, @passage.end))
+      start < end and measures.overlaps(number, start, end)
+    }
   }
 
-  measures.touched_by(@unplayed().map(cue => (cue.note.start, cue.end)))
+  measures.touched_by(@unplayed().filter_map(cue => @passage.part_of(cue.note.start, cue.end)))
 }
 
 pub fn Desk.report(self, measures: Measures) -> Text? {
   claim (result is not none) == @has_failed()
 
   // The error for lost notes names this copy, and those measures.
-  claim if result is some(text) and not @unplayed().is_empty() {
+  claim if result is some(text) and @lost_notes() > 0 {
     text.starts_with("error: {@player.instrument.name} {@player.number} ")
       and text.ends_with(" lost in {name_runs(@lost_measures(measures))}")
   }
 
+  // With no heard note lost, it's only a warning.
+  claim if result is some(text) and @lost_notes() == 0 {
+    text.starts_with("warning: ") and text.ends_with("; no measures are affected")
+  }
+
   fault = try @fault
-  lost = @unplayed()
-  if lost.is_empty() {
+  lost = @lost_notes()
+  if lost == 0 {
     return "warning: {@player.name()} {fault}; no measures are affected"
   }
 
   affected = name_runs(@lost_measures(measures))
-  "error: {@player.name()} {fault}; {lost.size.with_noun("note", "notes")} lost in {affected}"
+  "error: {@player.name()} {fault}; {lost.with_noun("note", "notes")} lost in {affected}"
 }
 
-// An instrument is mute if none of its copies delivered a note. One with no notes has no copies.
+fn Desk.has_delivered_a_heard_note(self) -> Bool {
+  @player.cues[..@listener.notes_delivered].any(cue => @is_heard(cue))
+}
+
+// An instrument is mute if none of its copies delivered a heard note. One with no heard notes has
+// no copies.
 spec fn is_mute(desks: [Desk], section: Int) -> Bool {
   every desk in desks {
-    desk.player.section != section or desk.listener.notes_heard == 0
+    desk.player.section != section or every i in 0..desk.listener.notes_delivered {
+      not desk.passage.overlaps(desk.player.cues[i].note.start, desk.player.cues[i].end)
+    }
   }
 }
 
@@ -159,7 +183,7 @@ pub fn first_mute_instrument(desks: [Desk]) -> Text? {
   for at, desk in desks {
     invariant every section: Size { heard.has(section) != is_mute(desks[..at], section) }
 
-    if desk.listener.notes_heard > 0 { heard.add(desk.player.section) }
+    if desk.has_delivered_a_heard_note() { heard.add(desk.player.section) }
   }
 
   desks.first_where(desk => not heard.has(desk.player.section))?.player.instrument.name

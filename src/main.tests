@@ -875,3 +875,50 @@ test "a copy isn't held back for a note that's long after the passage" {
     }
   })
 }
+
+test "only heard notes are lost, and only in the passage's measures" {
+  in_rehearsal(() => {
+    cast(Script { code: 7, steps: copy long_slide()[..3] }, Script { code: 7 })
+    expect run_command("render duo song --only erhu: --measures 2 --raw -o -")
+      == damaged("33..", "erhu 1 exited with code 7; 1 note lost in measure 2")
+
+    // One of these notes rings into the passage, and the other out of it.
+    expect run_command("render duo song --only pipa --measures 2 --raw -o -")
+      == damaged("....", "pipa 1 exited with code 7; 2 notes lost in measure 2")
+  })
+}
+
+test "a failure after the last heard note is only a warning" {
+  in_rehearsal(() => {
+    Exec.register_once("erhu", Script { code: 7, steps: copy long_slide()[..4] })
+    Exec.register_once("erhu", Script { steps: [note(1, "1")] })
+    expect run_command("render duo song --only erhu --measures 2-2 --raw -o -") == CommandResult {
+      stdout: track("3d44"),
+      stderr: "warning: erhu 1 exited with code 7; no measures are affected\n",
+    }
+  })
+}
+
+test "notes that lead into the passage don't keep an instrument from being mute" {
+  in_rehearsal(() => {
+    write_file("take.wav", "old track")
+    Exec.register("erhu", Script { code: 7, steps: copy long_slide()[..2] })
+    expect run_command("render duo song --only erhu: --measures 2 -o take.wav") == CommandResult {
+      exit_code: 1,
+      stderr: "error: erhu 1 exited with code 7; 2 notes lost in measure 2\n"
+        + "error: erhu played no notes, so take.wav was left as it was\n",
+    }
+
+    expect read_file("take.wav") == "old track"
+  })
+}
+
+test "an instrument with no heard notes isn't run, so it isn't mute" {
+  in_rehearsal(() => {
+    write_file("song", "erhu: A4:4 | r\npipa: r:4 | D3")
+    write_file("take.wav", "old track")
+    cast(Script { steps: [note(1, "ABCD")] }, Script { runnable: false })
+    expect run_command("render duo song --measures 1 --raw -o take.wav") == CommandResult {}
+    expect read_file("take.wav") == track("ABCD")
+  })
+}

@@ -22,6 +22,10 @@ pub fn Passage.overlaps(self, start: Int, end: Int) -> Bool {
   max(start, @start) < min(end, @end)
 }
 
+pub fn Passage.part_of(self, start: Size, end: Size) -> (Size, Size)? {
+  if @overlaps(start, end) { (max(start, @start), min(end, @end)) } else { none }
+}
+
 pub fn Measures.new() -> Measures { Measures {} }
 
 pub fn Measures.count(self) -> Int { @bar_lines.size + 1 }

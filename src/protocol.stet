@@ -32,7 +32,7 @@ pub table Violation | message: Str {
 }
 
 // Cuts a player's output into notes.
-pub type Listener { pub readonly notes_heard: Size = 0, unfinished: List<u8> = [] }
+pub type Listener { pub readonly notes_delivered: Size = 0, unfinished: List<u8> = [] }
 
 pub fn Listener.new() -> Listener { Listener {} }
 
@@ -50,21 +50,21 @@ pub spec fn are_as_cued(sounds: [Sound], player: Player, first: Int) -> Bool {
 // `sounds`. The notes before a violation still count.
 pub fn Listener.hear(edit self, player: Player, bytes: [u8], edit sounds: List<Sound>) {
   proved require sounds.is_empty()
-  claim @notes_heard == old @notes_heard + sounds.size
-  claim are_as_cued(sounds, player, old @notes_heard)
+  claim @notes_delivered == old @notes_delivered + sounds.size
+  claim are_as_cued(sounds, player, old @notes_delivered)
 
   @unfinished.extend(bytes)
   var used = 0
   while used < @unfinished.size {
-    cue = player.cues.get(@notes_heard) else fail Violation.surplus
+    cue = player.cues.get(@notes_delivered) else fail Violation.surplus
     rest = @unfinished[used..]
     size = 2 * (cue.end - cue.note.start)
-    mark = end_mark(@notes_heard + 1)
+    mark = end_mark(@notes_delivered + 1)
     if rest.size < size + mark.size { break }
     if not rest[size..].starts_with(mark) { fail Violation.miscount }
 
     sounds.push(sound_of(player, cue, rest[..size]))
-    @notes_heard += 1
+    @notes_delivered += 1
     used += size + mark.size
   }
 
