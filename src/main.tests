@@ -922,3 +922,140 @@ test "an instrument with no heard notes isn't run, so it isn't mute" {
     expect read_file("take.wav") == track("ABCD")
   })
 }
+
+type Measure = Int where 1 <= it <= 5
+
+// A choice from a `quartet`, in which each part has a pitch of its own. These methods are a slow
+// model of what's heard, a sample at a time.
+data Pick { ends: [Measure; 2], parts: [Bool; 4] }
+
+fn Pick.run(self) -> (Int, Int) { (min(@ends[0], @ends[1]), max(@ends[0], @ends[1])) }
+
+fn Pick.has_sample(self, at: Int) -> Bool { @run().0 <= min(at / 2 + 1, 5) <= @run().1 }
+
+fn Pick.heard_samples(self, cue: plan.Cue) -> List<Int> {
+  if @parts.has(true) and not @parts[cue.note.pitch / 12 - 1] { return [] }
+  List.filled_by(cue.end - cue.note.start, i => cue.note.start + i).filter(at => @has_sample(at))
+}
+
+fn Pick.names(self) -> List<Text> {
+  var names = List<Text>()
+  for part, name in ["erhu.0", "erhu.1:", "pipa.2", "pipa.3:"] {
+    if @parts[part] { names.push(name) }
+  }
+
+  names
+}
+
+fn Pick.options(self) -> Text {
+  "--measures {@run().0}-{@run().1}" + @names().map(name => " --only {name}").join("")
+}
+
+// The plans for the full piece, and for this choice.
+fn Pick.plans(self, text: Str, band_text: Str) -> (Plan, Plan) {
+  orchestra = ensemble.parse(band_text)
+  piece = score.parse(text, orchestra)
+  whole = schedule.make(piece, orchestra)
+  choice = Choice { measures: excerpt.Range { first: @run().0, last: @run().1 }, only: @names() }
+  (full_plan(piece, orchestra), plan.make(whole, excerpt.choose(whole, choice)))
+}
+
+fn phrases_of(players: [plan.Player]) -> List<List<plan.Cue>> {
+  var phrases = List<List<plan.Cue>>()
+  for cue in players.flat_map(player => player.cues) {
+    if not cue.is_slid_into { phrases.push([]) }
+    phrases[phrases.size - 1].push(cue)
+  }
+
+  phrases.sorted_by(cues => (cues[0].note.start, cues[0].note.pitch))
+}
+
+test "just the phrases with a heard note are sent, as in the full piece, to as few copies as can be" (
+  parts: [[Beat; 5]; 4],
+  pick: Pick,
+) {
+  (full, planned) = pick.plans(quartet(parts), "{duo}\nring 2.5s\ncopies {each(2, 3, 9)}")
+  for section in 0..2 {
+    sent = phrases_of(full.players.filter(player => player.section == section))
+      .filter(cues => cues.any(cue => not pick.heard_samples(cue).is_empty()))
+    copies = planned.players.filter(player => player.section == section)
+    expect phrases_of(copies) == sent
+
+    sounding = List.filled_by(full.passage.end, at => {
+      sent.count(cues => cues.any(cue => cue.note.start <= at < cue.end))
+    })
+
+    expect copies.size == sounding.max()
+  }
+}
+
+// Plays the first `count` notes, with a sound that doesn't depend on the copy, and then exits.
+fn crash_after(count: Int, player: plan.Player) -> Script {
+  var steps: List<ScriptStep> = [:read_to_end]
+  for index, cue in player.cues.first_items(count) {
+    var letters = ""
+    for at in cue.note.start..cue.end { letters.push(u8(level(cue.note.pitch, cue.end, at))) }
+    steps.push(note(index + 1, letters))
+  }
+
+  Script { code: 7, steps }
+}
+
+type Delivered = Int where 0 <= it <= 5
+
+test "a passage lacks just its lost notes, and each report is exact" (
+  parts: [[Beat; 5]; 4],
+  pick: Pick,
+  delivered: [Delivered; 4],
+) {
+  (full, planned) = pick.plans(quartet(parts), duo)
+  var levels = List.filled(full.passage.end, 0), exit_code: u8 = 0, is_audible = [false; 2]
+  var messages = planned.warnings().map(warning => "warning: {warning}")
+  for index, player in planned.players {
+    var is_lost = [false; 5], lost = 0
+    for cue_index, cue in player.cues {
+      samples = pick.heard_samples(cue)
+      if samples.is_empty() { continue }
+      if cue_index < delivered[index] {
+        is_audible[player.section] = true
+        for at in samples { levels[at] += level(cue.note.pitch, cue.end, at) }
+      } else {
+        lost += 1
+        for at in samples { is_lost[min(at / 2, 4)] = true }
+      }
+    }
+
+    fault = "{player.name()} exited with code 7"
+    if lost == 0 {
+      messages.push("warning: {fault}; no measures are affected")
+    } else {
+      messages.push(
+        "error: {fault}; {lost.with_noun("note", "notes")} lost in {name_measures(is_lost)}"
+      )
+      exit_code = 1
+    }
+  }
+
+  var expected = List<u8>()
+  for at, each in levels {
+    if pick.has_sample(at) { expected.put_le16(u16(each)) }
+  }
+
+  has_mute = planned.players.any(player => not is_audible[player.section])
+  on_stage(() => {
+    write_file("song", quartet(parts))
+    write_file("saved", "the old track")
+    [as_new, over_saved] = ["new", "saved"].map(out => {
+      for index, player in planned.players {
+        Exec.register_once(player.instrument.name, crash_after(delivered[index], player))
+      }
+
+      run_command("render duo song {pick.options()} --raw -o {out}")
+    }) else panic("there are two renders")
+
+    expect as_new.exit_code == exit_code and over_saved.exit_code == exit_code
+    expect as_new.stderr.lines().map(line => "{line}").sorted() == messages.sorted()
+    expect read_file_bytes("new") == expected
+    expect read_file_bytes("saved") == if has_mute { copy "the old track".bytes } else { expected }
+  })
+}

@@ -38,6 +38,28 @@ diff /dev/null err
 expect_exit 0 orchestra render "$examples/quartet.ensemble" "$examples/jasmine.score" -o -
 cmp first.wav out
 
+# Its measures laid end to end give the whole track, with all parts or with some, and with cut rings.
+sed 's/copies 4/copies 2/' "$examples/quartet.ensemble" > cramped
+render_raw() {
+  expect_exit 0 orchestra render cramped "$examples/jasmine.score" --raw -o - "$@"
+}
+
+for parts in '' '--only ruan --only erhu:'; do
+  : > joined
+  for range in 1 2 3 4-6 7 8 9 10 11 12 13 14-; do
+    render_raw $parts --measures $range
+    cat out >> joined
+  done
+  render_raw $parts
+  expect_text err 'cuts off the ringing'
+  cmp joined out
+done
+
+# Choosing those parts is the same as silencing the others.
+sed -i 's/gain 50/gain 0/; s/ring 0.8s/&\ngain 0/' cramped
+render_raw
+cmp joined out
+
 # With a mute instrument, a saved track is kept, and every other kind of output gets the damaged one.
 sed 's/orchestra synth erhu/orchestro synth erhu/' "$examples/quartet.ensemble" > misspelled
 render_mute() {
