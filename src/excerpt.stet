@@ -55,6 +55,18 @@ pub fn choose(whole: Schedule, choice: Choice) -> Excerpt {
     }
   }
 
+  claim if succeeds {
+    are_just_those_named(result.parts, whole.labels, choice.only)
+  }
+
+  // A choice is refused just when it has a measure or a name that the score doesn't.
+  claim fails
+    == (choice.measures.first > whole.measures.count()
+      or (choice.measures.last is some(last) and last > whole.measures.count())
+      or any name in choice.only {
+        not any label in whole.labels { is_name_for(name, label) }
+      })
+
   passage = whole.measures.passage(find_measures(whole.measures, choice.measures), whole.length)
   Excerpt { passage, parts: find_parts(whole.labels, choice.only) }
 }
@@ -74,6 +86,8 @@ fn find_measures(measures: Measures, range: Range) -> Run {
 }
 
 fn find_parts(labels: [Text], names: [Text]) -> Set<Size> {
+  claim if succeeds { are_just_those_named(result, labels, names) }
+
   if names.first_where(name => not labels.any(label => is_name_for(name, label))) is some(name) {
     fail NotInScore { message: "the score has no part for {name}" }
   }
@@ -89,4 +103,10 @@ fn find_parts(labels: [Text], names: [Text]) -> Set<Size> {
 fn is_name_for(name: Str, label: Str) -> Bool {
   if name.strip_suffix(":") is some(exact) { return exact == label }
   name == label or name == label.cut('.').0
+}
+
+spec fn are_just_those_named(parts: Set<Size>, labels: [Text], names: [Text]) -> Bool {
+  every part in 0..labels.size {
+    parts.has(part) == (names.is_empty() or any name in names { is_name_for(name, labels[part]) })
+  }
 }

@@ -42,6 +42,10 @@ pub fn Section.keeping(self, is_kept: fn(Booking) -> Bool) -> Section {
   spans =
     bookings.map(each => Span { start: each.phrase.start(), release: each.end, fade: each.end })
   seated = seating.assign(spans, Size.largest()) catch _ { panic("only a limit can be overbooked") }
+  proof every_copy_is_needed(bookings, seated)
+  proof no_more_sound_than_copies(self, seated.peak)
+  prove booked_at(bookings, seated.peak) <= booked_at(@bookings, seated.peak)
+
   chairs = seated.seats.map(seat => seat.chair)
   Section { instrument: @instrument, bookings, chairs, copies: seated.copies }
 }
@@ -156,6 +160,11 @@ fn book(piece: Score, orchestra: Ensemble, section: Size) -> Section {
   bookings = List.filled_by(phrases.size, i => {
     Booking { phrase: phrases[i], end: seated.seats[i].end, fade: spans[i].fade }
   })
+
+  prove bookings.map(booking => booking.phrase) == phrases
+  proof every_copy_is_needed(bookings, seated)
+  prove demand.needs(seated.copies)
+  prove demand.forces_the_cuts_in(bookings)
 
   chairs = seated.seats.map(seat => seat.chair)
   Section { instrument, bookings, chairs, copies: seated.copies }

@@ -84,6 +84,7 @@ pub fn assign(spans: [Span], max_copies: Size) -> Seating {
       i < next and seats[i].chair == chair and spans[i].start <= peak < seats[i].end
     }
 
+    invariant latest.is_empty() or peak <= spans[next - 1].start
     invariant sounding_at(spans, peak) >= latest.size
     invariant every i, seat in seats {
       seat.end == spans[i].fade
@@ -148,13 +149,13 @@ spec fn cuts_the_faintest(spans: [Span], seats: [Seat]) -> Bool {
 }
 
 // Different phrases that pass a test each add one to its count.
-proof fn count_at_least(spans: [Span], picks: [Int], passes: fn(Span) -> Bool) {
-  require picks.all_distinct(i => i), every i in picks { 0 <= i < spans.size }
-  claim if every i in picks { passes(spans[i]) } { spans.count(passes) >= picks.size }
+pub proof fn count_at_least<T: Exact>(items: [T], picks: [Int], passes: fn(T) -> Bool) {
+  require picks.all_distinct(i => i), every i in picks { 0 <= i < items.size }
+  claim if every i in picks { passes(items[i]) } { items.count(passes) >= picks.size }
 
-  indexes = range_list(0, spans.size)
-  passing = indexes.filter(i => passes(spans[i]))
-  if every i in picks { passes(spans[i]) } {
+  indexes = range_list(0, items.size)
+  passing = indexes.filter(i => passes(items[i]))
+  if every i in picks { passes(items[i]) } {
     prove every i in picks { passing.has(i) } by { prove indexes[i] == i }
     pigeonhole(picks, i => i, passing)
   }

@@ -18,3 +18,31 @@ proof fn spans_count_as_phrases(spans: [Span], sorted: [Phrase], demand: Demand,
 
   prove counts_alike(spans, Demand { ..demand, phrases: sorted }, at)
 }
+
+proof fn every_copy_is_needed(bookings: [Booking], seated: seating.Seating) {
+  require seated.seats.size == bookings.size and seated.at_peak.size == seated.copies
+  require every chair, i in seated.at_peak {
+    i < bookings.size
+      and seated.seats[i].chair == chair
+      and bookings[i].phrase.start() <= seated.peak < bookings[i].end
+  }
+
+  claim booked_at(bookings, seated.peak) >= seated.copies
+  claim any at: Size { booked_at(bookings, at) >= seated.copies }
+
+  seating.count_at_least(
+    bookings,
+    seated.at_peak,
+    each => each.phrase.start() <= seated.peak < each.end,
+  )
+}
+
+// The phrases that sound at one moment are all on different copies.
+proof fn no_more_sound_than_copies(section: Section, at: Int) {
+  claim booked_at(section.bookings, at) <= section.copies
+
+  bookings = section.bookings
+  sounding =
+    range_list(0, bookings.size).filter(i => bookings[i].phrase.start() <= at < bookings[i].end)
+  pigeonhole_in_range(sounding, i => section.chairs.get(i) else -1, 0, section.copies)
+}
