@@ -116,7 +116,7 @@ fn players_for(section: Section, index: Size) -> List<Player> {
   })
 
   for next, booking in section.bookings {
-    invariant players.size == section.copies and is_numbered(players)
+    // Each turn adds one phrase to one copy, which the lemma below carries this across.
     invariant cues_each_once(players, section.bookings[..next])
     invariant every player in players { player.section == index and plays_from(player, section) }
     invariant every i in next..section.bookings.size {

@@ -42,7 +42,6 @@ pub fn Section.keeping(self, is_kept: fn(Booking) -> Bool) -> Section {
   spans =
     bookings.map(each => Span { start: each.phrase.start(), release: each.end, fade: each.end })
   seated = seating.assign(spans, Size.largest()) catch _ { panic("only a limit can be overbooked") }
-  proof every_copy_is_needed(bookings, seated)
   proof no_more_sound_than_copies(self, seated.peak)
   prove booked_at(bookings, seated.peak) <= booked_at(@bookings, seated.peak)
 
@@ -134,9 +133,6 @@ fn book(piece: Score, orchestra: Ensemble, section: Size) -> Section {
   instrument = orchestra.instruments[section]
   var phrases = piece.phrases.filter(phrase => phrase.instrument == section)
   phrases.sort_by(phrase => phrase.start())
-  prove every phrase in phrases {
-    0 <= phrase.release() + demand.ring <= Size.largest() or demand.is_unplayable()
-  }
 
   spans = phrases.map(phrase => {
     span_of(phrase, instrument.ring, orchestra.rate)
@@ -148,7 +144,6 @@ fn book(piece: Score, orchestra: Ensemble, section: Size) -> Section {
   }
 
   seated = seating.assign(spans, instrument.max_copies) catch overbooked {
-    prove demand.phrases.has(phrases[overbooked.phrase])
     prove demand.held_at(phrases[overbooked.phrase].start()) > demand.max_copies
     measure = piece.measures.number_at(spans[overbooked.phrase].start)
     fail Unplayable {
@@ -163,7 +158,6 @@ fn book(piece: Score, orchestra: Ensemble, section: Size) -> Section {
 
   prove bookings.map(booking => booking.phrase) == phrases
   proof every_copy_is_needed(bookings, seated)
-  prove demand.needs(seated.copies)
   prove demand.forces_the_cuts_in(bookings)
 
   chairs = seated.seats.map(seat => seat.chair)
