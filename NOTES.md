@@ -46,4 +46,5 @@ A note is *heard* if its part is chosen, and it or its ring sounds on some sampl
 - The track may not overwrite the score or the ensemble file. One that's too long for a WAV file's 4 GiB needs `--raw`.
 - An instrument whose phrases are all sent keeps the copies that it has in the full piece. Otherwise they're seated afresh, and a ring that's cut frees its copy at the cut.
 - `--only` accepts a part whose lines have only rests, or only a label. It refuses an instrument that's in the ensemble file and not in the score.
+- If `--measures` is given twice, the later one counts.
 - A malformed range is refused before the files are read. Then come mistakes in the files, a measure past the last, and the first unknown name, in that order.

@@ -615,6 +615,16 @@ test "both files may mix LF and CRLF" {
   })
 }
 
+test "Unicode's other line breaks don't end a comment" {
+  on_stage(() => {
+    whole = run_command("plan duo song")
+    mark = each("\u{b}", "\u{c}", "\u{85}", "\u{2028}", "\u{2029}")
+    write_file("duo", "{duo} # a remark{mark}ring 9s")
+    write_file("song", "# a remark{mark}tempo 30\n{song}")
+    expect run_command("plan duo song") == whole
+  })
+}
+
 table Ending | text: Str | is_allowed: Bool {
   lf         | "\n"      | true
   crlf       | "\r\n"    | true
@@ -819,6 +829,13 @@ test "a passage with the last measure runs until the last ring has faded" {
   })
 }
 
+test "of two passages, the later one counts" {
+  in_rehearsal(() => {
+    expect run_command("plan duo song --measures 1 --measures 4")
+      == run_command("plan duo song --measures 4")
+  })
+}
+
 test "a measure past the last is refused" {
   in_rehearsal(() => {
     range = each("3-5", "5", "5-", "6-7", "1-99999999999999999999")
@@ -896,6 +913,20 @@ test "a failure after the last heard note is only a warning" {
       stdout: track("3d44"),
       stderr: "warning: erhu 1 exited with code 7; no measures are affected\n",
     }
+  })
+}
+
+test "a slow note after the passage is waited for, up to any timeout" {
+  in_rehearsal(() => {
+    var steps = long_slide()
+    steps.insert(4, :sleep(1m))
+    Exec.register("erhu", Script { steps })
+    (timeout, message) = each(
+      ("", "still waiting for erhu 1 in measure 3"),
+      ("--timeout 3s", "warning: erhu 1 wrote nothing for 3s; no measures are affected"),
+    )
+    expect run_command("render duo song --only erhu: --measures 2 --raw -o - {timeout}")
+      == CommandResult { stdout: track("3344"), stderr: "{message}\n" }
   })
 }
 
