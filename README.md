@@ -15,7 +15,7 @@ If a copy fails, the others play on, and the track is saved without the notes th
 
     error: pipa 2 exited with code 7; 9 notes lost in measures 4-6, 12
 
-An instrument is *mute* if the score gives it notes and all of them are lost, on all of its copies. If one is, and `-o` names a regular file that already exists, or a link to one, that file is kept. The last error names the first mute instrument in the ensemble file:
+An instrument is *mute* if it has notes in the track and all of them are lost, on all of its copies. If one is, and `-o` names a regular file that already exists, or a link to one, that file is kept. The last error names the first mute instrument in the ensemble file:
 
     error: erhu played no notes, so take.wav was left as it was
 
@@ -24,6 +24,27 @@ A new file, standard output, a pipe or a device still gets the damaged track.
 The exit code is 0 for a whole track, 1 if notes were lost, 2 for a mistake in the input, and 3 if the output couldn't be written.
 
 In both of the files below, lines end with LF or CRLF. Any other carriage return is refused, even in a comment.
+
+## A passage, or some of the parts
+
+    orchestra render examples/quartet.ensemble examples/jasmine.score --measures 5-8 --only erhu -o tmp/erhu.wav
+
+`plan` and `render` take these options, alone or together:
+
+| Write | For |
+|-|-|
+| `--measures 5-8` | a passage, with both ends included |
+| `--measures 5`, `--measures 5-` | one measure, or from there to the last |
+| `--only erhu` | all of an instrument's parts |
+| `--only erhu:`, `--only erhu.2:`, `--only erhu.2` | one part |
+
+Repeat `--only` for more parts. It never changes the track's length, so parts that are saved separately line up. The track runs from the passage's opening bar line to its closing one, with no fade, or to the end of the full track if the passage has the last measure. Clipping and a WAV file's limit go by this track.
+
+A note is *heard* if its part is chosen, and it or its ring sounds in the passage. Each phrase with a heard note is sent whole, and no other is. A ring ends where it does in the full piece, with a warning if it's cut, even by a note that isn't played. So if an instrument's sound depends only on the phrase, you get just the samples that those parts have in the full track.
+
+The phrases that are sent get as few copies as they need, numbered from 1, and `plan` and all messages name those copies. Measures and samples keep their numbers from the full piece. If a copy fails, only heard notes count as lost, and only the passage's measures are named. If it had no heard note left, that's only a warning.
+
+The whole of both files is still checked. A malformed range, a measure that the score doesn't have, and a name that matches none of its lines are refused too.
 
 ## The ensemble file
 
@@ -89,32 +110,41 @@ An hour of music, with 500,000 notes on 101 copies of a trivial instrument, took
 
 ## What's proved and what's tested
 
-The proofs start from the phrases that were read from a score, and cover the plan that both commands use. Reading the two files is only tested, which includes refusing a lone carriage return, and working out each note's sample, which notes a slide joins, and the number that a `ring` spells.
+The proofs start from the phrases that were read from a score, and cover the plan that both commands use. Reading the two files is only tested, which includes refusing a lone carriage return, and working out each note's sample, which part it's in, which notes a slide joins, and the number that a `ring` spells.
+
+**The full piece,** which is scheduled whatever the options. Proved:
+- Every phrase is seated exactly once, on a copy of its own instrument.
+- A phrase rings for its instrument's `ring`, rounded up to a whole sample. It's cut short only at a moment when, uncut, more phrases would sound than `copies` allows. The scheduler then cuts the ring that's closest to fading.
+- The scheduler refuses a score only if it holds more notes at once than `copies` allows, or a ring has too many samples to count.
+
+**The choice.** Proved:
+- A passage has exactly the samples of the full track that are in its measures, whichever parts are chosen, and has at least one.
+- The chosen parts are those that some name matches, or all if there's no name.
+- A well-formed choice is refused exactly when it has a measure past the last, or a name that matches no part.
+
+Only tested: reading a range, and which labels a name matches.
 
 **The plan.** Proved:
-- Every note is cued exactly once, on a copy of its own instrument, with its scored samples, pitch and level. Nothing else is cued.
+- The phrases that are cued are exactly those of the chosen parts that sound in the passage. Each of their notes is cued once, on a copy of its own instrument, with its scored samples, pitch and level, and each ring ends where it does in the full piece.
 - A phrase's notes follow one another on one copy, and both ends of each slide are marked.
-- No copy's notes overlap, each gets its written length, and none runs past the end of the track.
-- A phrase rings for its instrument's `ring`, rounded up to a whole sample. It's cut short only at a moment when, uncut, more phrases would sound than `copies` allows. The scheduler then cuts the ring that's closest to fading.
-- Each cut has a warning, which is written to standard error before the plan is used.
-- An instrument keeps to its `copies`, and has no more than the phrases that sound together at some moment.
-- The planned track has at least one sample.
-- The scheduler refuses a score only if it holds more notes at once than `copies` allows, or a ring has too many samples to count.
+- No copy's notes overlap, each gets its written length, and none runs past the end of the full track.
+- Each cut in a cued phrase has a warning, which is written to standard error before the plan is used. The plan has no other warnings.
+- An instrument keeps to its `copies`, and has no more than the cued phrases that sound together at some moment.
 
 Only tested: that a score with measures isn't taken for an empty one, the words of a warning, a refusal or the listing, and the lines that are sent to each copy.
 
 **The mix.** Proved:
 - Each note that's accepted from a copy goes into the mix once, on its cued sample, with its cued length and its instrument's gain.
-- However slow a copy is, the mix never passes a note that it still owes, unless it has failed.
-- Each mixed sample is the sum of all the accepted notes that sound there, rounded and clipped to 16 bits. A note is kept until all of it is mixed, and no longer.
+- However slow a copy is, no sample is mixed that falls in a note which it still owes, unless it has failed.
+- Each mixed sample is the sum of all the accepted notes that sound there, rounded and clipped to 16 bits. A note is kept until all that it has in the passage is mixed, and is let go once the mix has passed its end.
 
-Only tested: that each copy is started, and its output and its exit are noticed; that correct output is accepted, and its bytes read as the right samples; that every block reaches the file, up to the end of the track; the WAV header; the warning for clipping; and that a copy which is far ahead is held back.
+Only tested: that each copy is started, and its output and its exit are noticed; that correct output is accepted, and its bytes read as the right samples; that every block reaches the file, up to the end of the track; the WAV header; the warning for clipping; that a copy which is far ahead is held back; that notes outside the passage aren't kept; and that passages laid end to end give the full track.
 
 **Failures.** Proved:
 - A copy that exits with notes unplayed counts as failed, and nothing that it writes after a fault is mixed.
-- Its error names that copy. The measures that are worked out for the error are exactly those in which a lost note or its ring would have sounded.
-- The search for a mute instrument finds one exactly when some instrument has copies, and no note was accepted from any of them. A render that's told of one abandons its file, unless it then finds no saved track there.
+- If it's counted as having lost notes, its report is an error that names that copy, and otherwise a warning. The measures that are worked out for the error are exactly those of the passage in which an unplayed note or its ring would have sounded.
+- The search for a mute instrument finds one exactly when some instrument has copies, and no heard note was accepted from any of them. A render that's told of one abandons its file, unless it then finds no saved track there.
 
-Only tested: that the search is made, and the render told; telling a saved track from other outputs; that an abandoned render leaves it as it was, with nothing beside it; that mute instruments are taken in the ensemble file's order; noticing a miscount or a silence; that a copy which did nothing wrong isn't failed, even if the render is paused; spelling the measures as `4-6, 12`; that the error is printed; the exit code; and that a signal, a crash or a full disk never puts half a track in place of the old one.
+Only tested: counting the heard notes that were lost; that the search is made, and the render told; telling a saved track from other outputs; that an abandoned render leaves it as it was, with nothing beside it; that mute instruments are taken in the ensemble file's order; noticing a miscount or a silence; that a copy which did nothing wrong isn't failed, even if the render is paused; spelling the measures as `4-6, 12`; that the error is printed; the exit code; and that a signal, a crash or a full disk never puts half a track in place of the old one.
 
-Checked at run time: that each phrase's instrument is in the ensemble, and that each bar line comes after the one before. No proof says that a run ends, or that it can't panic.
+Checked at run time: that each phrase's instrument is in the ensemble, and that each bar line comes after the one before, and before the end of the track. No proof says that a run ends, or that it can't panic.
