@@ -4,15 +4,17 @@
 None.
 
 ## Rules that must always hold
-1. Every note begins on its scored sample, however slowly its process runs.
+1. Every note begins on its scored sample, however slowly its process runs, and after any restart. None is played twice.
 2. No copy of an instrument is asked to sound two notes at once.
-3. Only phrases with a heard note are sent, each whole to one process.
+3. Only phrases with a heard note are sent, each whole. A phrase never changes process, even at a restart.
 4. A note that's sent always gets its written length, and its ring is never cut off without a warning.
 5. No more copies of an instrument run than the phrases that are sent need at their busiest moment.
 6. A failed instrument is reported with exactly the measures of the passage that lost sound, and the rest of the track is unharmed.
 7. A render that's refused, or in which an instrument is mute, never changes a track that's already saved.
 8. No note or setting is dropped without a word because of how a line ends.
 9. With instruments whose sound depends only on the phrase, a passage is sample for sample that stretch of the full track, with the parts that weren't chosen silent.
+10. Each heard note is either in the track, or counted as lost in exactly one error.
+11. No copy is restarted more often than `--restarts` allows.
 
 A note is *heard* if its part is chosen, and it or its ring sounds on some sample of the passage. With no options, every note is.
 
@@ -20,7 +22,11 @@ A note is *heard* if its part is chosen, and it or its ring sounds on some sampl
 - A copy reads a line for each note, and writes its samples and then `done N`. Without that mark, one sample too many would shift every later note, and nobody could say in which measure.
 - A note has faded after its instrument's fixed `ring`, counted from the phrase's written end. That isn't measured from the sound, so the seating is known before anything runs.
 - A ring is cut only when the composer has limited an instrument's `copies`, and none of them is free.
-- A copy that fails isn't restarted. The others play on, and its lost notes are silent.
+- The note that a process failed on is the first that it hadn't delivered, whatever it was working on. Any that it wrote after a miscount or a timeout are dropped, and a new process is asked for them afresh.
+- A new process begins with the copy's next phrase, by rule 3. So a failure in a slide or a tie loses the rest of that phrase too, in the same error. The phrase's earlier notes stay in the track.
+- A copy is restarted as soon as its old process has ended, and never sooner. The mix waits for it, and its silence is counted from zero.
+- An exit with code 0 while notes are owed, a shell's 126 or 127, and a try at using the terminal are all failures that get a restart.
+- If a restart's command can't start, the warning of that restart is followed by an error for all of the copy's remaining notes, and it isn't tried again.
 - A command's helpers are killed when it exits. Any notes that they hadn't written are reported lost.
 - A score isn't checked against the machine's limits. Every copy starts at once, and keeps a whole note in memory.
 - Only LF and CRLF end a line. A form feed, a vertical tab, U+0085, U+2028 or U+2029 in a comment is part of that comment, as is the rest of its line.
@@ -46,5 +52,5 @@ A note is *heard* if its part is chosen, and it or its ring sounds on some sampl
 - The track may not overwrite the score or the ensemble file. One that's too long for a WAV file's 4 GiB needs `--raw`.
 - An instrument whose phrases are all sent keeps the copies that it has in the full piece. Otherwise they're seated afresh, and a ring that's cut frees its copy at the cut.
 - `--only` accepts a part whose lines have only rests, or only a label. It refuses an instrument that's in the ensemble file and not in the score.
-- If `--measures` is given twice, the later one counts.
+- If `--measures` or `--restarts` is given twice, the later one counts.
 - A malformed range is refused before the files are read. Then come mistakes in the files, a measure past the last, and the first unknown name, in that order.
