@@ -20,9 +20,9 @@ pub type Desk {
   silence: Duration = 0s,  // How long we've waited for it since it last wrote.
   is_silence_noticed: Bool = false,
 }
-  claim @listener.notes_delivered <= @player.cues.size
+  claim @listener.next <= @player.cues.size
   // A player can't leave with notes unplayed and not be blamed.
-  claim not @has_exited or @fault is not none or @listener.notes_delivered == @player.cues.size
+  claim not @has_exited or @fault is not none or @listener.next == @player.cues.size
 
 pub fn Desk.new(player: Player, passage: Passage) -> Desk { Desk { player, passage } }
 
@@ -31,9 +31,9 @@ fn Desk.has_failed(self) -> Bool { @fault is not none }
 pub fn Desk.should_be_stopped(self) -> Bool { @has_failed() and not @has_exited }
 
 fn Desk.unplayed(self) -> [Cue] {
-  claim @player.cues[..@listener.notes_delivered] + result == @player.cues
+  claim @player.cues[..@listener.next] + result == @player.cues
 
-  @player.cues[@listener.notes_delivered..]
+  @player.cues[@listener.next..]
 }
 
 // Only chosen parts are cued, so a note is heard if it or its ring sounds in the passage.
@@ -52,7 +52,7 @@ pub fn Desk.awaited_sample(self) -> Size? {
 
 // Whether the mix can have got this far without passing a note that this player may still deliver.
 pub spec fn Desk.allows(self, position: Int) -> Bool {
-  @fault is not none or every i in @listener.notes_delivered..@player.cues.size {
+  @fault is not none or every i in @listener.next..@player.cues.size {
     position <= max(@player.cues[i].note.start, @passage.start)
   }
 }
@@ -72,11 +72,7 @@ pub fn Desk.hear(edit self, bytes: [u8], edit mix: Mixer) {
   // The mix gains just the notes that are no longer unplayed, each on its scored sample.
   claim (old mix.added).is_prefix_of(mix.added)
     and mix.added.size - old mix.added.size == old @unplayed().size - @unplayed().size
-    and protocol.are_as_cued(
-      mix.added[old mix.added.size..],
-      @player,
-      old @listener.notes_delivered,
-    )
+    and protocol.are_as_cued(mix.added[old mix.added.size..], @player, old @listener.next)
 
   if @has_failed() { return }
   @silence = 0s
@@ -161,14 +157,14 @@ pub fn Desk.report(self, measures: Measures) -> Text? {
 }
 
 fn Desk.has_delivered_a_heard_note(self) -> Bool {
-  @player.cues[..@listener.notes_delivered].any(cue => @is_heard(cue))
+  @player.cues[..@listener.next].any(cue => @is_heard(cue))
 }
 
 // An instrument is mute if none of its copies delivered a heard note. One with no heard notes has
 // no copies.
 spec fn is_mute(desks: [Desk], section: Int) -> Bool {
   every desk in desks {
-    desk.player.section != section or every i in 0..desk.listener.notes_delivered {
+    desk.player.section != section or every i in 0..desk.listener.next {
       not desk.passage.overlaps(desk.player.cues[i].note.start, desk.player.cues[i].end)
     }
   }

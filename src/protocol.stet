@@ -10,10 +10,10 @@ pub const rate_variable = "ORCHESTRA_RATE"
 
 pub fn end_mark(number: Int) -> Text { "done {number}\n" }
 
-// All of a player's input.
-pub fn instructions(player: Player) -> Text {
+// All the input of a process that plays a player's cues from `first` on.
+pub fn instructions(player: Player, first: Size = 0) -> Text {
   var text = ""
-  for index, cue in player.cues {
+  for index, cue in player.cues[first..] {
     note = cue.note
     onset = if cue.is_slid_into { "slide" } else { "attack" }
     next = cue.slides_to.map(pitch => hertz(pitch)) else "-"
@@ -31,10 +31,15 @@ pub table Violation | message: Str {
   surplus           | "went on writing after its last note"
 }
 
-// Cuts a player's output into notes.
-pub type Listener { pub readonly notes_delivered: Size = 0, unfinished: List<u8> = [] }
+// Cuts one process's output into notes.
+pub type Listener {
+  pub readonly first: Size,  // The cue that the process knows as note 1.
+  pub readonly next: Size,   // The cue after the last that it has delivered.
+  unfinished: List<u8> = [],
+}
+  claim @first <= @next
 
-pub fn Listener.new() -> Listener { Listener {} }
+pub fn Listener.new(first: Size = 0) -> Listener { Listener { first, next: first } }
 
 // Whether these are the sounds of a player's cues from `first` on, each on its scored sample.
 pub spec fn are_as_cued(sounds: [Sound], player: Player, first: Int) -> Bool {
@@ -50,21 +55,21 @@ pub spec fn are_as_cued(sounds: [Sound], player: Player, first: Int) -> Bool {
 // `sounds`. The notes before a violation still count.
 pub fn Listener.hear(edit self, player: Player, bytes: [u8], edit sounds: List<Sound>) {
   proved require sounds.is_empty()
-  claim @notes_delivered == old @notes_delivered + sounds.size
-  claim are_as_cued(sounds, player, old @notes_delivered)
+  claim @next == old @next + sounds.size and @first == old @first
+  claim are_as_cued(sounds, player, old @next)
 
   @unfinished.extend(bytes)
   var used = 0
   while used < @unfinished.size {
-    cue = player.cues.get(@notes_delivered) else fail Violation.surplus
+    cue = player.cues.get(@next) else fail Violation.surplus
     rest = @unfinished[used..]
     size = 2 * (cue.end - cue.note.start)
-    mark = end_mark(@notes_delivered + 1)
+    mark = end_mark(@next - @first + 1)
     if rest.size < size + mark.size { break }
     if not rest[size..].starts_with(mark) { fail Violation.miscount }
 
     sounds.push(sound_of(player, cue, rest[..size]))
-    @notes_delivered += 1
+    @next += 1
     used += size + mark.size
   }
 

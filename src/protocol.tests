@@ -62,3 +62,17 @@ test "output after the last note costs no note" {
   (sounds, violation) = listen("aadone 1\nbbbbdone 2\nccccdone 3\n!", each(1, 99))
   expect sounds.size == 3 and violation == :surplus
 }
+
+test "a process that begins partway numbers its notes from 1, and they keep their samples" {
+  player = soloist()
+  expect instructions(player, 2) == "1 attack 261.626 20 1 1 -\n"
+
+  var listener = Listener.new(2), sounds = List<Sound>()
+  listener.hear(player, "a\0b\0done 1\n", edit sounds)
+  expect sounds == [Sound { start: 7, gain: 50, samples: [97, 98] }]
+}
+
+test "a process that begins partway can't use the numbers of the whole part" {
+  var listener = Listener.new(2), sounds = List<Sound>()
+  expect listener.hear(soloist(), "a\0b\0done 3\n", edit sounds) fails :miscount
+}
