@@ -58,7 +58,7 @@ pub fn perform(planned: Plan, timeout: Duration?, write: fn([u8]) fails io.Error
     io.print_error("warning: the mix is too loud, and was clipped in {clipped}")
   }
 
-  if conductor.desks.all(each => each.lost_notes() == 0) { return :complete }
+  if not conductor.desks.any(each => each.has_lost_notes()) { return :complete }
   :notes_lost(desk.first_mute_instrument(conductor.desks))
 }
 

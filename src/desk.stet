@@ -11,11 +11,19 @@ const exit_time = 5s
 // How long a process may write nothing before the user is told who's holding things up.
 const notice_time = 10s
 
+// The cues that a restart passed over. The new process began with `to`.
+data Gap { from: Size, to: Size }
+
 pub type Desk {
   pub readonly player: read Player,
   pub readonly passage: Passage,
+  pub readonly max_restarts: Size,
+  gaps: List<Gap> = [],  // One for each restart so far.
+
+  // The rest is about the player's latest process.
   listener: Listener = Listener.new(),
-  fault: Text? = none,  // The first thing that it did wrong, such as "exited with code 3".
+  fault: Text? = none,    // The first thing that it did wrong, such as "exited with code 3".
+  reentry: Size? = none,  // After a fault, the cue at which a new process will take over.
   has_exited: Bool = false,
   silence: Duration = 0s,  // How long we've waited for it since it last wrote.
   is_silence_noticed: Bool = false,
@@ -23,23 +31,58 @@ pub type Desk {
   claim @listener.next <= @player.cues.size
   // A player can't leave with notes unplayed and not be blamed.
   claim not @has_exited or @fault is not none or @listener.next == @player.cues.size
+  claim @gaps.size <= @max_restarts
+  // No note is in two gaps, or is asked for again once it's in one.
+  claim every later, gap in @gaps {
+    gap.from < gap.to <= @listener.first
+      and every earlier in 0..later { @gaps[earlier].to <= gap.from }
+  }
+  // A restart skips the note that failed, and never hands over a phrase that has begun.
+  claim if @reentry is some(at) {
+    @fault is not none
+      and @gaps.size < @max_restarts
+      and @listener.next < at < @player.cues.size
+      and not @player.cues[at].is_slid_into
+  }
 
-pub fn Desk.new(player: Player, passage: Passage) -> Desk { Desk { player, passage } }
+pub fn Desk.new(player: Player, passage: Passage, max_restarts: Size = 0) -> Desk {
+  Desk { player, passage, max_restarts }
+}
 
 fn Desk.has_failed(self) -> Bool { @fault is not none }
 
 pub fn Desk.should_be_stopped(self) -> Bool { @has_failed() and not @has_exited }
 
+// The notes that the latest process hasn't delivered, apart from any that a new one will take over.
 fn Desk.unplayed(self) -> [Cue] {
-  claim @player.cues[..@listener.next] + result == @player.cues
+  claim @player.cues[..@listener.next] + result + @player.cues[(@reentry else @player.cues.size)..]
+    == @player.cues
 
-  @player.cues[@listener.next..]
+  @player.cues[@listener.next..(@reentry else @player.cues.size)]
 }
 
 // Only chosen parts are cued, so a note is heard if it or its ring sounds in the passage.
 fn Desk.is_heard(self, cue: Cue) -> Bool { @passage.overlaps(cue.note.start, cue.end) }
 
-pub fn Desk.lost_notes(self) -> Size { @unplayed().count(cue => @is_heard(cue)) }
+fn Desk.lost_notes(self) -> Size { @unplayed().count(cue => @is_heard(cue)) }
+
+// Whether any of the player's processes delivered this cue.
+fn Desk.has_delivered(self, index: Int) -> Bool {
+  index < @listener.next and not @gaps.any(gap => gap.from <= index < gap.to)
+}
+
+pub fn Desk.has_lost_notes(self) -> Bool {
+  for index, cue in @player.cues {
+    if @is_heard(cue) and not @has_delivered(index) { return true }
+  }
+
+  false
+}
+
+// The player may still deliver any cue from this one on, by its latest process or a new one.
+fn Desk.first_owed(self) -> Size {
+  if @has_failed() { @reentry else @player.cues.size } else { @listener.next }
+}
 
 // The start of the note that this player is to write next, which may be outside the passage.
 pub fn Desk.awaited_sample(self) -> Size? {
@@ -47,18 +90,47 @@ pub fn Desk.awaited_sample(self) -> Size? {
     @allows(position) == (position <= max(result else position, @passage.start))
   }
 
-  if @has_failed() { none } else { @unplayed().first()?.note.start }
+  @player.cues.get(@first_owed())?.note.start
 }
 
 // Whether the mix can have got this far without passing a note that this player may still deliver.
 pub spec fn Desk.allows(self, position: Int) -> Bool {
-  @fault is not none or every i in @listener.next..@player.cues.size {
+  every i in @first_owed()..@player.cues.size {
     position <= max(@player.cues[i].note.start, @passage.start)
   }
 }
 
 fn Desk.blame(edit self, fault: Str) {
-  if @fault is none { @fault = fault }
+  if @has_failed() { return }
+  reentry = @find_reentry()
+  @fault = fault
+  @reentry = reentry
+}
+
+// A phrase can't change process, so the soonest that a new one can come in is the next phrase.
+fn Desk.find_reentry(self) -> Size? {
+  if @gaps.size == @max_restarts { return none }
+  for at in @listener.next + 1..@player.cues.size {
+    if @player.cues[at].is_slid_into { continue }
+    return if @player.cues[at..].any(cue => @is_heard(cue)) { at } else { none }
+  }
+
+  none
+}
+
+// Moves on to a new process, if one is due, and returns the cue that it has to begin with.
+pub fn Desk.restart(edit self) -> Size? {
+  if not @has_exited { return none }
+  first = try @reentry
+  self = Desk {
+    player: @player,
+    passage: @passage,
+    max_restarts: @max_restarts,
+    gaps: @gaps + [Gap { from: @listener.next, to: first }],
+    listener: Listener.new(first),
+  }
+
+  first
 }
 
 // Passes each note that this piece of output completes to the mix.
@@ -66,12 +138,12 @@ pub fn Desk.hear(edit self, bytes: [u8], edit mix: Mixer) {
   proved require mix.passage == @passage and @allows(mix.position)
   claim @allows(mix.position) and mix.position == old mix.position
 
-  // Whatever follows a fault is dropped, since the mix has stopped waiting for this player.
+  // Whatever follows a fault is dropped, since the mix has stopped waiting for this process.
   claim if old @has_failed() { identical(self, old self) and identical(mix, old mix) }
 
-  // The mix gains just the notes that are no longer unplayed, each on its scored sample.
+  // The mix gains just the notes that are newly delivered, each on its scored sample.
   claim (old mix.added).is_prefix_of(mix.added)
-    and mix.added.size - old mix.added.size == old @unplayed().size - @unplayed().size
+    and mix.added.size - old mix.added.size == @listener.next - old @listener.next
     and protocol.are_as_cued(mix.added[old mix.added.size..], @player, old @listener.next)
 
   if @has_failed() { return }
@@ -116,6 +188,7 @@ pub fn Desk.record_exit(edit self, status: exec.ExitStatus) {
     :needs_terminal => @blame("tried to use the terminal")
   }
 
+  if status is :not_runnable | :failed(_) { @reentry = none }
   @has_exited = true
 }
 
@@ -157,7 +230,11 @@ pub fn Desk.report(self, measures: Measures) -> Text? {
 }
 
 fn Desk.has_delivered_a_heard_note(self) -> Bool {
-  @player.cues[..@listener.next].any(cue => @is_heard(cue))
+  for index, cue in @player.cues {
+    if @is_heard(cue) and @has_delivered(index) { return true }
+  }
+
+  false
 }
 
 // An instrument is mute if none of its copies delivered a heard note. One with no heard notes has
@@ -165,7 +242,8 @@ fn Desk.has_delivered_a_heard_note(self) -> Bool {
 spec fn is_mute(desks: [Desk], section: Int) -> Bool {
   every desk in desks {
     desk.player.section != section or every i in 0..desk.listener.next {
-      not desk.passage.overlaps(desk.player.cues[i].note.start, desk.player.cues[i].end)
+      not desk.has_delivered(i)
+        or not desk.passage.overlaps(desk.player.cues[i].note.start, desk.player.cues[i].end)
     }
   }
 }

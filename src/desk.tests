@@ -87,3 +87,37 @@ test "a copy that has finished isn't blamed while the others play on" {
   desk.record_exit(:exited(0))
   expect desk.wait(1h, planned) is none and desk.report(planned.measures) is none
 }
+
+test "the mix waits for a restart from the fault on, and the new process starts with a clean slate" {
+  planned = duet()
+  var desk = Desk.new(planned.players[0], planned.passage, max_restarts: 1)
+  var mix = Mixer.new(planned.measures, planned.passage)
+  desk.hear("a\0do", edit mix)
+  desk.add_silence(3s)
+  _ = desk.judge_silence(3s, planned.measures)
+  expect desk.awaited_sample() == 1 and desk.should_be_stopped() and desk.restart() is none
+
+  desk.hear("ne 1\nb\0done 2\n", edit mix)
+  desk.record_exit(:canceled)
+  expect desk.report(planned.measures)
+    == "error: erhu 1 wrote nothing for 3s; 1 note lost in measure 1"
+  expect desk.restart() == 1
+
+  desk.add_silence(2999ms)
+  _ = desk.judge_silence(3s, planned.measures)
+  desk.hear("B\0done 1\nC\0done 2\n", edit mix)
+  desk.record_exit(:exited(0))
+  expect mix.mix_until(3) == "\0\0B\0C\0"
+  expect desk.report(planned.measures) is none and desk.restart() is none and desk.has_lost_notes()
+}
+
+test "however a copy ends, it's restarted unless it couldn't start" (status: exec.ExitStatus) {
+  planned = duet()
+  var desk = Desk.new(planned.players[0], planned.passage, max_restarts: 1)
+  desk.record_exit(status)
+  if status is :not_runnable | :failed(_) {
+    expect desk.awaited_sample() is none and desk.restart() is none
+  } else {
+    expect desk.awaited_sample() == 1 and desk.restart() == 1
+  }
+}
