@@ -32,8 +32,14 @@ type Conductor {
   claim every each in @desks { each.passage == @mix.passage and each.allows(@mix.position) }
 
 // Passes the track to `write` as it's mixed, and reports each fault on standard error. With no
-// `timeout`, it waits for a silent player for as long as that takes.
-pub fn perform(planned: Plan, timeout: Duration?, write: fn([u8]) fails io.Error) -> Outcome {
+// `timeout`, it waits for a silent player for as long as that takes. `max_restarts` is for each
+// player.
+pub fn perform(
+  planned: Plan,
+  timeout: Duration?,
+  max_restarts: Size,
+  write: fn([u8]) fails io.Error,
+) -> Outcome {
   var conductor = Conductor {
     plan: planned,
     desks: [],
@@ -42,8 +48,8 @@ pub fn perform(planned: Plan, timeout: Duration?, write: fn([u8]) fails io.Error
   }
 
   for player in planned.players {
-    conductor.start(conductor.desks.size, player)
-    conductor.desks.push(Desk.new(player, planned.passage))
+    conductor.start(conductor.desks.size, player, first: 0)
+    conductor.desks.push(Desk.new(player, planned.passage, max_restarts))
   }
 
   loop {
@@ -62,9 +68,9 @@ pub fn perform(planned: Plan, timeout: Duration?, write: fn([u8]) fails io.Error
   :notes_lost(desk.first_mute_instrument(conductor.desks))
 }
 
-// The whole part is queued at once and the input then closed, so a command that buffers either of
-// its streams can't deadlock with us.
-fn Conductor.start(edit self, key: Size, player: Player) {
+// Every cue from `first` on is queued at once and the input then closed, so a command that buffers
+// either of its streams can't deadlock with us.
+fn Conductor.start(edit self, key: Size, player: Player, first: Size) {
   options = exec.Start {
     input: :pipe,
     output: :pipe,
@@ -79,7 +85,7 @@ fn Conductor.start(edit self, key: Size, player: Player) {
   }
 
   // If the process didn't start, its exit event says so.
-  _ = @processes.send(key, protocol.instructions(player))
+  _ = @processes.send(key, protocol.instructions(player, first))
   @processes.close(key)
 }
 
@@ -132,7 +138,15 @@ fn Conductor.handle(edit self, event: children.Event<Size>) {
     :exited(key, result) => {
       @desks[key].record_exit(result.status)
       if @desks[key].report(@plan.measures) is some(message) { io.print_error(message) }
+      if @desks[key].restart() is some(first) { @start_again(key, first) }
     }
     :error(_, _) | :writable(_) => {}
   }
+}
+
+fn Conductor.start_again(edit self, key: Size, first: Size) {
+  player = @plan.players[key]
+  measure = @plan.measures.number_at(player.cues[first].note.start)
+  io.print_error("warning: {player.name()} was restarted in measure {measure}")
+  @start(key, player, first)
 }

@@ -12,13 +12,13 @@ fn long_rest() -> Plan {
 
 test "a long rest is written a block at a time" {
   var sizes = List<Int>()
-  expect perform(long_rest(), none, bytes => sizes.push(bytes.size / 2)) == :complete
+  expect perform(long_rest(), none, 0, bytes => sizes.push(bytes.size / 2)) == :complete
   expect sizes == [16_384, 16_384, 7232]
 }
 
 test "a run can be interrupted during a long rest" {
   var blocks = 0
-  expect tasks.within(1s, () => perform(long_rest(), none, _ => {
+  expect tasks.within(1s, () => perform(long_rest(), none, 0, _ => {
     blocks += 1
     _ = tasks.sleep(2s)
   })) fails Interrupted {}

@@ -24,15 +24,20 @@ type Request =
   | synth(timbre: Timbre)
 
 data Render {
-  out: cli.FileOrDash,  // where to write the track
-  raw: Bool,            // write only the samples, with no WAV header
-  timeout: Timeout?,    // give up on a copy that writes nothing for this long
+  out: cli.FileOrDash,     // where to write the track
+  raw: Bool,               // write only the samples, with no WAV header
+  timeout: Timeout?,       // give up on a copy that writes nothing for this long
+  restarts: Restarts = 0,  // start each copy that fails again, up to N times
 }
 
 type Timeout = Duration where it > 0s
+type Restarts = Int where 0 <= it <= 100
 
 Request is cli.Cli
-Render is cli.Cli { out as "-o --out FILE", timeout as "--timeout DURATION" }
+
+Render is cli.Cli {
+  out as "-o --out FILE", timeout as "--timeout DURATION", restarts as "--restarts N"
+}
 
 // Why a run stopped, with the message for the user.
 type Failure = track_kept(Text) | bad_input(Text) | output_lost(Text)
@@ -133,7 +138,7 @@ fn refuse_to_overwrite(input: cli.File, out: cli.FileOrDash) {
 fn render(planned: Plan, options: Render) -> u8 {
   // With a mute instrument, a render goes through only if it found no saved track in the way.
   claim if succeeds and options.out.path() is some(path) {
-    after conductor.perform(_, _, _) returned :notes_lost(some(_)) {
+    after conductor.perform(_, _, _, _) returned :notes_lost(some(_)) {
       is_saved_file(path) returned false
     }
   }
@@ -142,7 +147,7 @@ fn render(planned: Plan, options: Render) -> u8 {
   var exit_code: u8 = 0
   with_output(options.out, write => {
     write(header)
-    if conductor.perform(planned, options.timeout, write) is :notes_lost(mute) {
+    if conductor.perform(planned, options.timeout, options.restarts, write) is :notes_lost(mute) {
       exit_code = 1
       if mute is some(name) { keep_saved_track(options.out, name) }
     }

@@ -1090,3 +1090,163 @@ test "a passage lacks just its lost notes, and each report is exact" (
     expect read_file_bytes("saved") == if has_mute { copy "the old track".bytes } else { expected }
   })
 }
+
+const high_notes = "pipa: A4:1 B4 E5 A4 | B4 E5 D5:2 | A4:4 |"
+
+// A pipa with no ring plays this score. Each process that's started follows the next script.
+fn in_solo(text: Str, processes: [Script], scene: fn()) {
+  solo = "rate 1\ninstrument pipa\ncommand pipa"
+  scenarios.run(main, autostart: false, files: [("duo", solo), ("song", text)], () => {
+    for script in processes { Exec.register_once("pipa", script) }
+    scene()
+  })
+}
+
+// Writes a note for each word, and then exits.
+fn plays(notes: Str, code: Int = 0) -> Script {
+  var steps: List<ScriptStep> = [:read_to_end]
+  for index, letters in notes.words().list() { steps.push(note(index + 1, letters)) }
+  Script { code, steps }
+}
+
+fn restarted(letters: Str, lines: [Str]) -> CommandResult {
+  CommandResult { exit_code: 1, stdout: track(letters), stderr: "{lines.join("\n")}\n" }
+}
+
+test "a restarted copy loses just the note that it failed on, and numbers its notes from 1" {
+  in_solo(high_notes, [plays("1 2", code: 7), plays("1 2", code: 7), plays("11 2222")], () => {
+    options = each("--restarts 2", "--restarts 100", "--restarts 0 --restarts 2")
+    expect run_command("render duo song {options} --raw -o -") == restarted("12.12.112222", [
+      "error: pipa 1 exited with code 7; 1 note lost in measure 1",
+      "warning: pipa 1 was restarted in measure 1",
+      "error: pipa 1 exited with code 7; 1 note lost in measure 2",
+      "warning: pipa 1 was restarted in measure 2",
+    ])
+    expect Exec.stdin_of(2) == "1 attack 587.330 65 2 0 -\n2 attack 440.000 65 4 0 -\n"
+  })
+}
+
+test "a copy that has used up its restarts loses the rest of its notes" {
+  in_solo(high_notes, [plays("1 2", code: 7), plays("1 2", code: 7)], () => {
+    expect run_command("render duo song --restarts 1 --raw -o -") == restarted("12.12.......", [
+      "error: pipa 1 exited with code 7; 1 note lost in measure 1",
+      "warning: pipa 1 was restarted in measure 1",
+      "error: pipa 1 exited with code 7; 3 notes lost in measures 2-3",
+    ])
+    expect Exec.calls.size == 2
+  })
+}
+
+test "by default, as with 0, no copy is restarted" {
+  in_solo(high_notes, [plays("1 2", code: 7)], () => {
+    expect run_command("render duo song {each("", "--restarts 0")} --raw -o -")
+      == damaged("12..........", "pipa 1 exited with code 7; 6 notes lost in measures 1-3")
+  })
+}
+
+test "each copy has its own restarts, and keeps its name" {
+  late = Script { code: 7, steps: [:sleep(1s)] }
+  processes = [plays("", code: 7), late, plays("111"), plays("111")]
+  in_solo("pipa: E5:1 A4:3 |\npipa.2: E5:1 B4:3 |", processes, () => {
+    expect run_command("render duo song --restarts 1 --raw -o -") == restarted(".bbb", [
+      "error: pipa 1 exited with code 7; 1 note lost in measure 1",
+      "warning: pipa 1 was restarted in measure 1",
+      "error: pipa 2 exited with code 7; 1 note lost in measure 1",
+      "warning: pipa 2 was restarted in measure 1",
+    ])
+  })
+}
+
+test "a copy is restarted within a passage" {
+  in_solo(high_notes, [plays("1", code: 7), plays("11")], () => {
+    expect run_command("render duo song --restarts 1 --measures 2 --raw -o -")
+      == restarted("1.11", [
+        "error: pipa 1 exited with code 7; 1 note lost in measure 2",
+        "warning: pipa 1 was restarted in measure 2",
+      ])
+  })
+}
+
+test "a copy that times out is restarted, in the measure of its next note" {
+  hangs = Script { steps: [note(1, "11"), :sleep(30s)] }
+  in_solo("pipa: A4:2 E5 | r:4 | B4:4 |", [hangs, plays("1111")], () => {
+    ended = run_command("render duo song --restarts 1 --timeout 2s --raw -o -")
+    expect ended == restarted("11......1111", [
+      "error: pipa 1 wrote nothing for 2s; 1 note lost in measure 1",
+      "warning: pipa 1 was restarted in measure 3",
+    ])
+  })
+}
+
+test "the error before a restart names the measures of the lost note's ring" {
+  in_solo("pipa: r:3 E5:1 | r A4 r:2 |", [plays("", code: 7), plays("11")], () => {
+    write_file("duo", band)
+    expect run_command("render duo song --restarts 1 --raw -o -") == restarted(".....11.", [
+      "error: pipa 1 exited with code 7; 1 note lost in measures 1-2",
+      "warning: pipa 1 was restarted in measure 2",
+    ])
+  })
+}
+
+test "a command that couldn't start isn't restarted" {
+  in_solo(high_notes, [Script { runnable: false }], () => {
+    expect run_command("render duo song --restarts 3 --raw -o -") == damaged(
+      "............",
+      "pipa 1 couldn't start (pipa: not a program); 8 notes lost in measures 1-3",
+    )
+  })
+}
+
+test "a restart that can't start is the last" {
+  in_solo(high_notes, [plays("1 2", code: 7), Script { runnable: false }], () => {
+    expect run_command("render duo song --restarts 3 --raw -o -") == restarted("12..........", [
+      "error: pipa 1 exited with code 7; 1 note lost in measure 1",
+      "warning: pipa 1 was restarted in measure 1",
+      "error: pipa 1 couldn't start (pipa: not a program); 5 notes lost in measures 1-3",
+    ])
+  })
+}
+
+test "a failure in a slide or a tie loses the rest of the phrase, which never changes process" {
+  in_solo("pipa: A4:2 ~ E5 ~ | E5 ~ D5 | B4 ~ A4 |", [plays("AA", code: 7), plays("BB CC")], () => {
+    expect run_command("render duo song --restarts 1 --raw -o -") == restarted("AA......BBCC", [
+      "error: pipa 1 exited with code 7; 3 notes lost in measures 1-2",
+      "warning: pipa 1 was restarted in measure 3",
+    ])
+    expect Exec.stdin_of(1) == "1 attack 493.883 65 2 0 440.000\n2 slide 440.000 65 2 0 -\n"
+  })
+}
+
+test "a copy with no heard note left to play isn't restarted" {
+  (ending, options) = each(("", ""), ("B4:4 |", "--measures 1"))
+  in_solo("pipa: A4:2 E5:1 ~ D5 | {ending}", [plays("AA", code: 7)], () => {
+    expect run_command("render duo song --restarts 1 {options} --raw -o -")
+      == damaged("AA..", "pipa 1 exited with code 7; 2 notes lost in measure 1")
+    expect Exec.calls.size == 1
+  })
+}
+
+test "an instrument is mute only if none of its processes delivered a heard note" {
+  // The first note only leads into the passage.
+  (first, second, saved) = each(
+    ("AAAA BB", "", track("BB..")),
+    ("AAAA", "D", track("...D")),
+    ("", "D", track("...D")),
+    ("AAAA", "", "old track"),
+  )
+  in_solo("pipa: A4:4 ~ | B4:2 ~ C5:1 D5 |", [plays(first), plays(second)], () => {
+    write_file("take.wav", "old track")
+    expect run_command("render duo song --restarts 1 --measures 2 --raw -o take.wav").exit_code == 1
+    expect read_file("take.wav") == saved and Exec.calls.size == 2
+  })
+}
+
+test "only render takes --restarts, and only a whole number from 0 to 100" {
+  in_solo(high_notes, [], () => {
+    count = each("-1", "101", "1.5", "1e1", "0x1", "two", "99999999999999999999", "")
+    ended = run_command("render duo song -o out --restarts {count}")
+    expect ended.exit_code == 2 and ended.stderr.contains("--restarts")
+    expect run_command("plan duo song --restarts 1").exit_code == 2
+    expect Exec.calls.is_empty() and file_names() == ["duo", "song"]
+  })
+}
