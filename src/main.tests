@@ -1250,3 +1250,170 @@ test "only render takes --restarts, and only a whole number from 0 to 100" {
     expect Exec.calls.is_empty() and file_names() == ["duo", "song"]
   })
 }
+
+// Gives each part of a `quartet` an instrument of its own, so that a fake process gets the right
+// script whichever copy is restarted first.
+fn as_soloists(text: Str) -> Text { text.replace("erhu.1", "dizi.1").replace("pipa.3", "ruan.3") }
+
+const soloists = "rate 2\ninstrument erhu\ncommand erhu\ninstrument dizi\ncommand dizi\n"
+  + "instrument pipa\ncommand pipa\nring 1s\ncopies 1\n"
+  + "instrument ruan\ncommand ruan\nring 2.5s\ncopies 1"
+
+// A slow model of a render with restarts, which goes a note at a time.
+data Take { levels: List<Int>, is_damaged: Bool = false, has_mute: Bool = false }
+
+// Plays one copy, whose processes behave as `conducts` say, and registers a script for each.
+// Returns its messages, in order.
+fn Take.play(
+  edit self,
+  player: plan.Player,
+  pick: Pick,
+  restarts: Int,
+  conducts: [Conduct],
+) -> List<Text> {
+  var cues = phrases_of([player])
+    .filter(phrase => phrase.any(cue => not pick.heard_samples(cue).is_empty()))
+    .flat_map(phrase => phrase)
+  var messages = List<Text>(), is_audible = false
+  if cues.is_empty() { return messages }
+  for used, conduct in conducts {
+    var steps: List<ScriptStep> = [:read_to_end], number = 1
+    (mishap, after) = conduct.mishap else (Mishap.quits, 0)
+    while not cues.is_empty() and (conduct.mishap is none or number <= after) {
+      cue = cues.remove(0)
+      var letters = ""
+      for at in cue.note.start..cue.end { letters.push(u8(level(used, number, at))) }
+      for at in pick.heard_samples(cue) {
+        @levels[at] += level(used, number, at)
+        is_audible = true
+      }
+
+      steps += [:sleep(conduct.pause.time), note(number, letters)]
+      number += 1
+    }
+
+    if cues.is_empty() {
+      Exec.register_once(player.instrument.name, Script { steps })
+      break
+    }
+
+    Exec.register_once(player.instrument.name, ending_in(mishap, steps))
+    var is_lost = [false; 5], lost = 0
+    loop {
+      samples = pick.heard_samples(cues.remove(0))
+      if not samples.is_empty() { lost += 1 }
+      for at in samples { is_lost[min(at / 2, 4)] = true }
+      if cues.is_empty() or (used < restarts and not cues[0].is_slid_into) { break }
+    }
+
+    fault = "{player.name()} {mishap.words}"
+    if lost == 0 {
+      messages.push("warning: {fault}; no measures are affected")
+    } else {
+      messages.push(
+        "error: {fault}; {lost.with_noun("note", "notes")} lost in {name_measures(is_lost)}"
+      )
+      @is_damaged = true
+    }
+
+    if cues.is_empty() { break }
+    messages.push("warning: {player.name()} was restarted in measure {cues[0].note.start / 2 + 1}")
+  }
+
+  if not is_audible { @has_mute = true }
+  messages
+}
+
+fn ending_in(mishap: Mishap, steps: [ScriptStep]) -> Script {
+  match mishap {
+    :crashes => Script { code: 7, steps: steps + [:stdout("x")] }
+    :quits => Script { steps }
+    :miscounts => Script { steps: steps + [:stdout("x".repeat(99)), :sleep(24h)] }
+    :hangs => Script { steps: steps + [:sleep(24h)] }
+  }
+}
+
+type FewRestarts = Int where 0 <= it <= 3
+
+test "with restarts, each heard note is on its sample once, or is lost in just one error" (
+  parts: [[Beat; 5]; 4],
+  excerpted: Pick?,
+  restarts: FewRestarts,
+  conducts: [[Conduct; 4]; 4],
+) {
+  pick = excerpted else Pick { ends: [1, 5], parts: [false; 4] }
+  text = as_soloists(quartet(parts))
+  orchestra = ensemble.parse(soloists)
+  full = full_plan(score.parse(text, orchestra), orchestra)
+  on_stage(() => {
+    write_file("duo", soloists)
+    write_file("song", text)
+    write_file("out", "the old track")
+    var model = Take { levels: List.filled(full.passage.end, 0) }
+    messages =
+      full.players.map(player => model.play(player, pick, restarts, conducts[player.section]))
+
+    options = "{as_soloists(pick.options())} --restarts {restarts} --timeout 3s"
+    ended = run_command("render duo song {options} --raw -o out")
+    expect ended.exit_code == if model.is_damaged { 1 } else { 0 }
+    for index, player in full.players {
+      own = ended.stderr.lines().filter(line => line.cut(' ').1?.starts_with(player.name()) == true)
+      expect own.map(line => "{line}") == messages[index]
+    }
+
+    var expected = List<u8>()
+    for at, each in model.levels {
+      if pick.has_sample(at) { expected.put_le16(u16(each)) }
+    }
+
+    expect read_file_bytes("out")
+      == if model.has_mute { copy "the old track".bytes } else { expected }
+  })
+}
+
+test "whatever fails around a restart, each note is in the saved track or in one error" {
+  in_solo("meter 1/4\npipa: A4 | B4 | D5 | E5", [], () => {
+    Exec.register("pipa", plays("A", code: 7))
+    var ended = CommandResult {}
+    simulate(() => {
+      ended = run_command("render duo song --restarts 2 --raw -o out")
+    })
+
+    expect Exec.calls.size <= 3 and ended.exit_code != 0
+    saved = read_file("out") else {
+      expect ended.exit_code > 1
+      return
+    }
+
+    // If standard error fails as well, only the exit code can tell of the loss.
+    if Stderr.write.calls.any(call => call.result is :failed(_)) { return }
+    var letters = ["A"; 4]
+    for line in ended.stderr.lines().filter(line => line.contains(" lost in ")) {
+      run = excerpt.Range.read(line.words().last() else "") else panic("it ends with its measures")
+      last = run.last else panic("the range is closed")
+      expect line.contains("; {last - run.first + 1} note")
+      for measure in run.first..=last {
+        expect letters[measure - 1] == "A"
+        letters[measure - 1] = "."
+      }
+    }
+
+    expect saved == track(letters.join(""))
+  })
+}
+
+test "a new process that's held back for a slower copy is neither blamed nor forgotten" {
+  on_stage(() => {
+    // The pipa's second note comes after 600,000 samples of rest.
+    first = "erhu: A4 B4 D5:2\npipa: D3 r:3"
+    write_file("song", "{first}\ntempo 1/1250\nerhu: r:4\ntempo 60\npipa: D3:1 r:3")
+    Exec.register("erhu", dawdle(erhu_notes(), [:long; 3]))
+    Exec.register_once("pipa", ending_in(:miscounts, []))
+    Exec.register_once("pipa", Script { steps: [:sleep(7s), note(1, "wxyz")] })
+    ended = run_command("render duo song --raw -o - --timeout 3s --restarts 1")
+    expect ended == restarted("ABCDEFGH" + ".".repeat(600_000) + "wxyz....", [
+      "error: pipa 1 {Mishap.miscounts.words}; 1 note lost in measure 1",
+      "warning: pipa 1 was restarted in measure 3",
+    ])
+  })
+}
