@@ -33,6 +33,10 @@ for line in sys.stdin:
     if habit == "crashes" and number == "3":
         print("a string broke", file=sys.stderr, flush=True)
         os.kill(os.getpid(), 9)
+    if habit.endswith("-high") and hertz == "880.000":
+        if habit == "dies-high":
+            os.kill(os.getpid(), 9)
+        sound += b"xx"
     sys.stdout.buffer.write(sound[101:] + f"done {number}\\n".encode())
     if habit == "tallies":
         with open("tally", "a") as tally:
@@ -102,6 +106,27 @@ def test_a_crash_loses_only_the_unfinished_notes():
     assert errors.startswith("a string broke\n")
     assert errors.endswith("error: erhu 1 exited with code 137; 2 notes lost in measures 3, 5\n")
     expect_track([440, 880] + [0] * 9, PIPA_SECONDS)
+
+
+def test_copies_that_fail_together_are_each_restarted_at_their_next_phrase():
+    song = "meter 2/4\npipa: A5+A5 ~ A4+A4 | r:2 | A2+A3:1 r | A5+A5 r | A2+A3 r | A5+A5 r | A2+A3 r"
+    for habit, fault in [
+        ("dies-high", "was killed by signal 9"),
+        ("miscounts-high", "didn't write the samples that it was asked for, followed by `done`"),
+    ]:
+        code, errors = finish(start("buffers", "--restarts", "2", song=song, pipa_habit=habit))
+        assert code == 1
+        for name in ["pipa 1", "pipa 2"]:
+            assert [line for line in errors.splitlines() if name in line] == [
+                f"error: {name} {fault}; 2 notes lost in measures 1-2",
+                f"warning: {name} was restarted in measure 3",
+                f"error: {name} {fault}; 1 note lost in measure 4",
+                f"warning: {name} was restarted in measure 5",
+                f"error: {name} {fault}; 2 notes lost in measures 6-7",
+            ], errors
+        expect_track([0, 0, 0, 0, 330, 330, 0, 0, 330, 330, 0, 0, 0, 0])
+        assert len(started_pids()) == 6
+        wait_until(lambda: not any(Path("/proc", pid).exists() for pid in started_pids()))
 
 
 def test_a_part_that_overfills_both_pipes():
