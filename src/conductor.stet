@@ -133,6 +133,12 @@ fn Conductor.stop_failed_players(edit self, timeout: Duration?) {
 }
 
 fn Conductor.handle(edit self, event: children.Event<Size>) {
+  // Each new process is one that a desk has counted, and begins where that desk expects.
+  claim Conductor.start.calls.size <= 1
+  claim before Conductor.start(_, _, _, first) {
+    last Desk.restart returned some(due) and due == first
+  }
+
   match event {
     :output(key, bytes) => @desks[key].hear(bytes, edit @mix)
     :exited(key, result) => {

@@ -71,6 +71,7 @@ fn Desk.has_delivered(self, index: Int) -> Bool {
   index < @listener.next and not @gaps.any(gap => gap.from <= index < gap.to)
 }
 
+// This is asked once the player's last process has exited.
 pub fn Desk.has_lost_notes(self) -> Bool {
   for index, cue in @player.cues {
     if @is_heard(cue) and not @has_delivered(index) { return true }
@@ -95,9 +96,10 @@ pub fn Desk.awaited_sample(self) -> Size? {
 
 // Whether the mix can have got this far without passing a note that this player may still deliver.
 pub spec fn Desk.allows(self, position: Int) -> Bool {
-  every i in @first_owed()..@player.cues.size {
-    position <= max(@player.cues[i].note.start, @passage.start)
-  }
+  (@fault is not none and @reentry is none)
+    or every i in (@reentry else @listener.next)..@player.cues.size {
+      position <= max(@player.cues[i].note.start, @passage.start)
+    }
 }
 
 fn Desk.blame(edit self, fault: Str) {
@@ -109,6 +111,9 @@ fn Desk.blame(edit self, fault: Str) {
 
 // A phrase can't change process, so the soonest that a new one can come in is the next phrase.
 fn Desk.find_reentry(self) -> Size? {
+  claim if result is some(at) { @can_reenter_at(at) }
+  claim every at in 0..(result else @player.cues.size) { not @can_reenter_at(at) }
+
   if @gaps.size == @max_restarts { return none }
   for at in @listener.next + 1..@player.cues.size {
     if @player.cues[at].is_slid_into { continue }
@@ -118,8 +123,32 @@ fn Desk.find_reentry(self) -> Size? {
   none
 }
 
+spec fn Desk.can_reenter_at(self, at: Int) -> Bool {
+  @gaps.size < @max_restarts
+    and @listener.next < at < @player.cues.size
+    and not @player.cues[at].is_slid_into
+    and any i in at..@player.cues.size { @is_heard(@player.cues[i]) }
+}
+
 // Moves on to a new process, if one is due, and returns the cue that it has to begin with.
 pub fn Desk.restart(edit self) -> Size? {
+  claim result == if old @has_exited { old @reentry } else { none }
+  claim if result is none { identical(self, old self) }
+  claim @player == old @player and @passage == old @passage and @max_restarts == old @max_restarts
+
+  // The notes that weren't delivered are split between the old process's report and the new
+  // process.
+  claim if result is some(first) {
+    @gaps.size == old @gaps.size + 1
+      and @listener.first == first
+      and @unplayed() == @player.cues[first..]
+      and old @unplayed() + @unplayed() == @player.cues[old @listener.next..]
+  }
+
+  // No loss or delivery is forgotten, and the mix is waiting for the same note.
+  claim every index: Int { @has_delivered(index) == (old self).has_delivered(index) }
+  claim @first_owed() == old @first_owed()
+
   if not @has_exited { return none }
   first = try @reentry
   self = Desk {
@@ -145,6 +174,11 @@ pub fn Desk.hear(edit self, bytes: [u8], edit mix: Mixer) {
   claim (old mix.added).is_prefix_of(mix.added)
     and mix.added.size - old mix.added.size == @listener.next - old @listener.next
     and protocol.are_as_cued(mix.added[old mix.added.size..], @player, old @listener.next)
+
+  // Those notes are on record as delivered, and none of them was before.
+  claim @gaps == old @gaps and every index in old @listener.next..@listener.next {
+    @has_delivered(index) and not (old self).has_delivered(index)
+  }
 
   if @has_failed() { return }
   @silence = 0s
@@ -176,6 +210,7 @@ pub fn Desk.judge_silence(edit self, timeout: Duration?, measures: Measures) -> 
 
 pub fn Desk.record_exit(edit self, status: exec.ExitStatus) {
   claim @has_exited
+  claim if status is :not_runnable | :failed(_) { @reentry is none }
 
   program = @player.instrument.command[0]
   match status {
@@ -242,7 +277,7 @@ fn Desk.has_delivered_a_heard_note(self) -> Bool {
 spec fn is_mute(desks: [Desk], section: Int) -> Bool {
   every desk in desks {
     desk.player.section != section or every i in 0..desk.listener.next {
-      not desk.has_delivered(i)
+      (any gap in desk.gaps { gap.from <= i < gap.to })
         or not desk.passage.overlaps(desk.player.cues[i].note.start, desk.player.cues[i].end)
     }
   }
