@@ -25,6 +25,15 @@ The exit code is 0 for a whole track, 1 if notes were lost, 2 for a mistake in t
 
 In both of the files below, lines end with LF or CRLF. Any other carriage return is refused, even in a comment.
 
+## Restarting a copy
+
+With `render --restarts N`, each copy may be started again up to N times, from 0 (the default) to 100. A copy that fails by an exit, a signal, a miscount or `--timeout` then loses only the note that it failed on, and any that a slide or a tie joins on after it, since a phrase never changes process. The new process keeps the copy's name, and begins with its next phrase:
+
+    error: pipa 1 exited with code 7; 1 note lost in measure 2
+    warning: pipa 1 was restarted in measure 3
+
+Each error has just what that failure lost, and the exit code is still 1. A copy isn't restarted if it has used up its restarts, its command couldn't start, or it would have no heard note to play. It then loses all of its remaining notes.
+
 ## A passage, or some of the parts
 
     orchestra render examples/quartet.ensemble examples/jasmine.score --measures 5-8 --only erhu -o tmp/erhu.wav
@@ -100,11 +109,13 @@ ONSET is `slide` if the note carries on from the one before. NEXT is the frequen
       echo "done $number"
     done
 
+Each process's notes are numbered from 1, even after a restart. Flush the output after each `done`: a process is taken to have failed on the first note that didn't arrive, so one that buffers can spend several restarts on one bad note.
+
 When a command exits, any helpers that it started are killed. So a script with `synth > >(filter)` can lose its last notes, which is reported. `synth | filter` is safe.
 
 ## Large scores
 
-A score isn't checked against the machine's limits, and all copies start at once. About 335 fit a hard limit of 1,024 open files. Any more fail to start, and their notes are reported lost.
+A score isn't checked against the machine's limits, and all copies start at once. About 335 fit a hard limit of 1,024 open files. Any more fail to start, and their notes are reported lost. Running copies hold more files than new ones, so above about 200 a restart may fail to start in the same way.
 
 An hour of music, with 500,000 notes on 101 copies of a trivial instrument, took about 17 seconds and 180 MB. Each copy's current note is kept whole in memory: 160 copies that ring for 10 seconds took 330 MB, and one note of an hour 610 MB.
 
@@ -135,16 +146,24 @@ Only tested: that a score with measures isn't taken for an empty one, the words 
 
 **The mix.** Proved:
 - Each note that's accepted from a copy goes into the mix once, on its cued sample, with its cued length and its instrument's gain.
-- However slow a copy is, no sample is mixed that falls in a note which it still owes, unless it has failed.
+- However slow a copy is, no sample is mixed that falls in a note which it still owes, or which a restart is due to play. A copy that has failed owes no others.
 - Each mixed sample is the sum of all the accepted notes that sound there, rounded and clipped to 16 bits. A note is kept until all that it has in the passage is mixed, and is let go once the mix has passed its end.
 
 Only tested: that each copy is started, and its output and its exit are noticed; that correct output is accepted, and its bytes read as the right samples; that every block reaches the file, up to the end of the track; the WAV header; the warning for clipping; that a copy which is far ahead is held back; that notes outside the passage aren't kept; and that passages laid end to end give the full track.
 
 **Failures.** Proved:
-- A copy that exits with notes unplayed counts as failed, and nothing that it writes after a fault is mixed.
-- If it's counted as having lost notes, its report is an error that names that copy, and otherwise a warning. The measures that are worked out for the error are exactly those of the passage in which an unplayed note or its ring would have sounded.
+- A copy that exits with notes unplayed counts as failed, and nothing that a process writes after its fault is mixed.
+- If it's counted as having lost notes, its report is an error that names that copy, and otherwise a warning. The measures that are worked out for the error are exactly those of the passage in which an unplayed note or its ring would have sounded, leaving out the notes that a restart takes over.
 - The search for a mute instrument finds one exactly when some instrument has copies, and no heard note was accepted from any of them. A render that's told of one abandons its file, unless it then finds no saved track there.
 
 Only tested: counting the heard notes that were lost; that the search is made, and the render told; telling a saved track from other outputs; that an abandoned render leaves it as it was, with nothing beside it; that mute instruments are taken in the ensemble file's order; noticing a miscount or a silence; that a copy which did nothing wrong isn't failed, even if the render is paused; spelling the measures as `4-6, 12`; that the error is printed; the exit code; and that a signal, a crash or a full disk never puts half a track in place of the old one.
+
+**Restarts.** Proved:
+- No copy is granted more restarts than its limit, or one before its old process has exited, or one when its command couldn't start. An exit leads to at most one new process, and only if a restart was granted.
+- The note that's chosen for a restart is the first after the failed one that begins a phrase. There's none exactly when the restarts are used up, or no such phrase has a heard note.
+- The notes that a failed process hadn't delivered are split between those that its report is worked out from and those that the new process owes, with none in both or in neither.
+- No note is accepted twice, or after a restart has passed over it. What's proved of the mix and of mute instruments holds across restarts too.
+
+Only tested: that the limit is the one in `--restarts`; that a restart which is due is made; the lines that the new process is sent, and their numbers; the warning; and that the printed errors count each lost note once.
 
 Checked at run time: that each phrase's instrument is in the ensemble, and that each bar line comes after the one before, and before the end of the track. No proof says that a run ends, or that it can't panic.
