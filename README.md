@@ -121,7 +121,10 @@ An hour of music, with 500,000 notes on 101 copies of a trivial instrument, took
 
 ## What's proved and what's tested
 
-The proofs start from the phrases that were read from a score, and cover the plan that both commands use. Reading the two files is only tested, which includes refusing a lone carriage return, and working out each note's sample, which part it's in, which notes a slide joins, and the number that a `ring` spells.
+The proofs start from the phrases that were read from a score, and cover the plan that both commands use. They rely on three jobs that are only tested:
+- **Reading the two files.** That includes refusing a lone carriage return, and working out each note's sample, which part it's in, which notes a slide joins, and the number that a `ring` spells.
+- **Connecting the steps.** Each step has to get the options that you gave, each process its own copy's command and notes, and each copy its own process's output and exit.
+- **Keeping each copy's record** of delivered notes and used restarts intact, when it exits or falls silent. What's proved of failures and restarts goes by that record.
 
 **The full piece,** which is scheduled whatever the options. Proved:
 - Every phrase is seated exactly once, on a copy of its own instrument.
@@ -142,28 +145,31 @@ Only tested: reading a range, and which labels a name matches.
 - Each cut in a cued phrase has a warning, which is written to standard error before the plan is used. The plan has no other warnings.
 - An instrument keeps to its `copies`, and has no more than the cued phrases that sound together at some moment.
 
-Only tested: that a score with measures isn't taken for an empty one, the words of a warning, a refusal or the listing, and the lines that are sent to each copy.
+Only tested: that a score with measures isn't taken for an empty one; the words of a warning, a refusal or the listing; and the lines that are sent to each copy.
 
 **The mix.** Proved:
 - Each note that's accepted from a copy goes into the mix once, on its cued sample, with its cued length and its instrument's gain.
-- However slow a copy is, no sample is mixed that falls in a note which it still owes, or which a restart is due to play. A copy that has failed owes no others.
+- However slow a copy is, the mix waits for each note that it still owes. After a failure, it owes only those that a restart is due to play.
 - Each mixed sample is the sum of all the accepted notes that sound there, rounded and clipped to 16 bits. A note is kept until all that it has in the passage is mixed, and is let go once the mix has passed its end.
 
-Only tested: that each copy is started, and its output and its exit are noticed; that correct output is accepted, and its bytes read as the right samples; that every block reaches the file, up to the end of the track; the WAV header; the warning for clipping; that a copy which is far ahead is held back; that notes outside the passage aren't kept; and that passages laid end to end give the full track.
+Only tested: that each copy is started; that correct output is accepted, and its bytes read as the right samples; that every block reaches the file, up to the end of the track; the WAV header; the warning for clipping; that a copy which is far ahead is held back; that notes outside the passage aren't kept; and that passages laid end to end give the full track.
 
 **Failures.** Proved:
-- A copy that exits with notes unplayed counts as failed, and nothing that a process writes after its fault is mixed.
-- If it's counted as having lost notes, its report is an error that names that copy, and otherwise a warning. The measures that are worked out for the error are exactly those of the passage in which an unplayed note or its ring would have sounded, leaving out the notes that a restart takes over.
+- A copy that exits before all of its notes are on record as delivered counts as failed. Once a process has failed, nothing more that it writes is mixed.
+- A failed copy's report is an error that names it, or a warning if no notes are counted as lost.
+- The error's measures are exactly those of the passage in which an unplayed note or its ring would have sounded, leaving out the notes that a restart takes over.
 - The search for a mute instrument finds one exactly when some instrument has copies, and no heard note was accepted from any of them. A render that's told of one abandons its file, unless it then finds no saved track there.
 
 Only tested: counting the heard notes that were lost; that the search is made, and the render told; telling a saved track from other outputs; that an abandoned render leaves it as it was, with nothing beside it; that mute instruments are taken in the ensemble file's order; noticing a miscount or a silence; that a copy which did nothing wrong isn't failed, even if the render is paused; spelling the measures as `4-6, 12`; that the error is printed; the exit code; and that a signal, a crash or a full disk never puts half a track in place of the old one.
 
 **Restarts.** Proved:
-- No copy is granted more restarts than its limit, or one before its old process has exited, or one when its command couldn't start. An exit leads to at most one new process, and only if a restart was granted.
-- The note that's chosen for a restart is the first after the failed one that begins a phrase. There's none exactly when the restarts are used up, or no such phrase has a heard note.
-- The notes that a failed process hadn't delivered are split between those that its report is worked out from and those that the new process owes, with none in both or in neither.
+- Each restart adds one to the copy's count, which never passes its limit.
+- A copy isn't restarted before its old process has exited, or if its command couldn't start. An exit leads to at most one new process.
+- A restart begins at the start of a phrase, after the note that failed.
+- The search for that phrase finds the earliest. It finds none exactly when the restarts are used up, or no later phrase has a heard note.
+- Each note that a failed process hadn't delivered goes either to its report or to the new process, and never to both.
 - No note is accepted twice, or after a restart has passed over it. What's proved of the mix and of mute instruments holds across restarts too.
 
-Only tested: that the limit is the one in `--restarts`; that a restart which is due is made; the lines that the new process is sent, and their numbers; the warning; and that the printed errors count each lost note once.
+Only tested: that the count is never reset, so that no copy is restarted more than N times in all; that a restart which is due is made, at the phrase that the search found; that the new process's notes are numbered from 1; the warning; and that the printed errors count each lost note once.
 
 Checked at run time: that each phrase's instrument is in the ensemble, and that each bar line comes after the one before, and before the end of the track. No proof says that a run ends, or that it can't panic.
