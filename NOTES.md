@@ -15,6 +15,8 @@ None.
 9. With instruments whose sound depends only on the phrase, a passage is sample for sample that stretch of the full track, with the parts that weren't chosen silent.
 10. Each heard note is either in the track, or counted as lost in exactly one error.
 11. No copy is restarted more often than `--restarts` allows.
+12. The track never overwrites the score, the ensemble file, or a regular file that a word of a command names when the render starts.
+13. No setting of the ensemble file replaces an earlier one.
 
 A note is *heard* if its part is chosen, and it or its ring sounds on some sample of the passage. With no options, every note is.
 
@@ -49,7 +51,11 @@ A note is *heard* if its part is chosen, and it or its ring sounds on some sampl
 - An instrument's standard error is passed through. If standard error can't be written, warnings are lost and the run goes on.
 - A render that's killed outright, as by SIGKILL, leaves a hidden `.saving~` file beside the old track. The next render to that name removes it.
 - An instrument whose name has `~` or `|` can be declared, but a score can't use it.
-- The track may not overwrite the score or the ensemble file. One that's too long for a WAV file's 4 GiB needs `--raw`.
+- A track that's too long for a WAV file's 4 GiB needs `--raw`.
+- If several words of the commands name the output, the error gives the first in the ensemble file. It comes after any mistake in the files or the options.
+- A word that can't be a path, or leads through a folder that you can't search, names no file. If a word can't be looked up for another reason, such as a failing disk, a render over an existing file stops with 2.
+- A repeated setting is refused as a repeat, whatever its value, even if the first was a `command` with no words.
+- On a part's line, a comment that begins like `#F4` is refused before any other mistake on that line. Only the `#` that starts the comment counts.
 - An instrument whose phrases are all sent keeps the copies that it has in the full piece. Otherwise they're seated afresh, and a ring that's cut frees its copy at the cut.
 - `--only` accepts a part whose lines have only rests, or only a label. It refuses an instrument that's in the ensemble file and not in the score.
 - If `--measures` or `--restarts` is given twice, the later one counts.
