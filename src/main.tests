@@ -606,6 +606,15 @@ test "a carriage return that would hide a setting is refused" {
   })
 }
 
+test "a sharp that would hide the rest of its line is refused" {
+  on_stage(() => {
+    write_file("song", "erhu: B4:4\n\nerhu: A4:4 | #C5:4 | G4:4 |\n")
+    expect_both_to_refuse(
+      "song:3: a sharp goes after its letter, as in F#4; for a comment, put a space after the #"
+    )
+  })
+}
+
 test "both files may mix LF and CRLF" {
   on_stage(() => {
     write_file("duo", "rate 1000\r\ninstrument pipa\r\n  command true # plucked\r\n  ring 1s\n")

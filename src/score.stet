@@ -84,7 +84,7 @@ pub fn parse(text: Str, players: Ensemble) -> Score {
 fn Reader.read_line(edit self, number: Int, line: Str) {
   if line.is_blank() { return @end_system() }
   spaced = line.replace("~", " ~ ").replace("|", " | ")
-  words = source.words_before_comment(spaced)
+  (words, comment) = source.cut_comment(spaced)
   match words {
     [] => {}
     ["tempo", value] => {
@@ -98,10 +98,19 @@ fn Reader.read_line(edit self, number: Int, line: Str) {
     [first, ..] => {
       label = first.strip_suffix(":")
         else fail mistake("expected a line such as `tempo 72`, `meter 2/4` or `erhu: A4 B4 |`")
+      if comment is some(word) and is_misplaced_sharp(word) {
+        fail mistake(
+          "a sharp goes after its letter, as in F#4; for a comment, put a space after the #"
+        )
+      }
+
       @read_part(label, words[1..], number)
     }
   }
 }
+
+// Numbered notation puts the sharp first. Read as a comment, it would hide the rest of the line.
+fn is_misplaced_sharp(word: Str) -> Bool { word.bytes is ['#', 'A'..='G', '0'..='9', ..] }
 
 fn parse_meter(text: Str) -> Fraction? {
   if not text.contains("/") { return none }

@@ -105,6 +105,44 @@ test "a slide needs a note at each end" {
   expect refusal("erhu: A4:4 ~\n\npipa: A4:4\n\nerhu: B4") == "5: a slide can't skip a system"
 }
 
+const misplaced_sharp =
+  "a sharp goes after its letter, as in F#4; for a comment, put a space after the #"
+
+test "a sharp before its letter is refused anywhere on a part's line" {
+  before = each(" ", " A4:4 | ", " A4:4 |", " A4:4\t", " A4:2 ", " A4:2~", " A4:9 ")
+  after = each("", ":4 | G4:4 |", "+A4", " is too high")
+  expect refusal("erhu: B4:4\n\nerhu:{before}#F4{after}") == "3: {misplaced_sharp}"
+}
+
+test "a comment on a part's line is refused just when it begins with A to G and a digit" {
+  for first in u8(' ')..=u8('~') {
+    for second in u8(' ')..=u8('~') {
+      is_note = "ABCDEFG".has(first) and "0123456789".has(second)
+      expect refusal("erhu: A4:4 | #{Char(first)}{Char(second)}")
+        == if is_note { "1: {misplaced_sharp}" } else { "accepted" }
+    }
+  }
+}
+
+test "any other comment may look like a note" {
+  text = """
+    #A4 is 440 Hz
+    tempo 120 #A4
+    tempo 60
+    meter 2/4 #A4
+    meter 4/4
+    erhu: A4:4 | # F4 comes later, or #F4
+      #G4:4 |
+
+    erhu: F#4:4 | #Fine
+
+    erhu: G4:4 #2nd ending
+    pipa: r:4 ##F4
+    pipa.2: r:4 #F
+    """
+  expect phrases(text) == ["A4 0-48", "F#4 48-96", "G4 96-144"]
+}
+
 test "a damaged score is read or refused" (position: u16, replacement: Char?) {
   text = "tempo 72\nmeter 2/4\nerhu: p A4 ~ F#4 | r:2 | # end\npipa.1: D3+A3:1/2*4 | Bb3:2\n"
   at = Int(position) % text.size

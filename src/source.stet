@@ -22,11 +22,16 @@ pub fn each_line(text: Str, handle: fn(Int, Str) fails Mistake | LineMistake) {
   }
 }
 
-// A # begins a comment only at the start of a word, since it's also a sharp.
-pub fn words_before_comment(line: Str) -> List<Str> {
-  var words = line.words().list()
-  if words.find_where(word => word.starts_with("#")) is some(comment) { words.truncate(comment) }
-  words
+// Returns the words before any comment, and that comment's first word. A # begins a comment only at
+// the start of a word, since it's also a sharp.
+pub fn cut_comment(line: Str) -> (List<Str>, Str?) {
+  var words = List<Str>()
+  for word in line.words() {
+    if word.starts_with("#") { return (words, word) }
+    words.push(word)
+  }
+
+  (words, none)
 }
 
-expect words_before_comment(" F#4 G4  # a remark") == ["F#4", "G4"]
+expect cut_comment(" F#4 G4  # a remark") is (["F#4", "G4"], some("#"))
