@@ -24,11 +24,14 @@ pub fn Ensemble.find(self, name: Str) -> Size? {
   @instruments.find_where(instrument => instrument.name == name)
 }
 
+// What a file may give only once. A repeat usually means that an `instrument` line is missing.
+type Setting = rate | of_instrument(name: Text, keyword: Text)
+
 pub fn parse(text: Str) -> Ensemble {
-  var ensemble = Ensemble {}, declared_on = List<Int>()
+  var ensemble = Ensemble {}, declared_on = List<Int>(), given = Set<Setting>()
   source.each_line(text, (number, line) => {
     words = shlex.split(line, skip_comments: true) else fail mistake("a quote is left open")
-    if not words.is_empty() { ensemble.apply(words[0], words[1..]) }
+    if not words.is_empty() { ensemble.apply(words[0], words[1..], edit given) }
     declared_on.grow_to(ensemble.instruments.size, number)
   })
 
@@ -41,9 +44,10 @@ pub fn parse(text: Str) -> Ensemble {
   ensemble
 }
 
-fn Ensemble.apply(edit self, keyword: Str, values: [Text]) {
+fn Ensemble.apply(edit self, keyword: Str, values: [Text], edit given: Set<Setting>) {
   match keyword {
     "rate" => {
+      if not given.add(:rate) { fail mistake("rate is given twice") }
       @rate = Rate.of(whole_number(keyword, values)) else fail mistake("the rate is out of range")
     }
     "instrument" => {
@@ -57,7 +61,12 @@ fn Ensemble.apply(edit self, keyword: Str, values: [Text]) {
     }
     else => {
       if @instruments.is_empty() { fail mistake("expected rate or instrument, not {keyword}") }
-      @instruments[@instruments.size - 1].apply(keyword, values)
+      edit instrument = @instruments[@instruments.size - 1]
+      if not given.add(:of_instrument(instrument.name, keyword)) {
+        fail mistake("{keyword} is given twice for {instrument.name}")
+      }
+
+      instrument.apply(keyword, values)
     }
   }
 }

@@ -41,3 +41,26 @@ test "a mistake is reported with its line" {
   expect refusal("instrument a\nring {each("1", "-1s", "nans", "1e99s")}")
     == "2: ring takes a time in seconds, such as 1.5s"
 }
+
+test "any setting is refused on the line that repeats it, even with the same value" {
+  settings = "command a\nring 0s\ncopies 2\ngain 100"
+  text = "instrument erhu\nrate 44100\n{settings}\ninstrument pipa\n{settings}"
+  expect refusal(text) == "accepted"
+
+  lines = text.lines()
+  for first, line in lines {
+    keyword = line.cut(' ').0
+    if keyword == "instrument" { continue }
+    section = if first < 6 { (" for erhu", 6) } else { (" for pipa", lines.size) }
+    (owner, end) = if keyword == "rate" { ("", lines.size) } else { section }
+    for at in first + 1..=end {
+      expect refusal("{lines[..at].join("\n")}\n{line}\n{lines[at..].join("\n")}")
+        == "{at + 1}: {keyword} is given twice{owner}"
+    }
+  }
+}
+
+test "a repeat is refused as one, whatever the values" {
+  expect refusal("rate 1\nrate fast") == "2: rate is given twice"
+  expect refusal("instrument a\ncommand\ncommand a") == "3: command is given twice for a"
+}

@@ -615,6 +615,18 @@ test "a sharp that would hide the rest of its line is refused" {
   })
 }
 
+test "a repeated setting is refused" {
+  on_stage(() => {
+    write_file(
+      "duo",
+      "instrument erhu\n  command erhu\n# instrument pipa\n  command pipa\n  ring 1s",
+    )
+    expect_both_to_refuse("duo:4: command is given twice for erhu")
+    write_file("duo", "rate 1\ninstrument erhu\n  command erhu\nrate 1\n")
+    expect_both_to_refuse("duo:4: rate is given twice")
+  })
+}
+
 test "both files may mix LF and CRLF" {
   on_stage(() => {
     write_file("duo", "rate 1000\r\ninstrument pipa\r\n  command true # plucked\r\n  ring 1s\n")
@@ -1014,7 +1026,8 @@ test "just the phrases with a heard note are sent, as in the full piece, to as f
   parts: [[Beat; 5]; 4],
   pick: Pick,
 ) {
-  (full, planned) = pick.plans(quartet(parts), "{duo}\nring 2.5s\ncopies {each(2, 3, 9)}")
+  ringing = duo.replace("ring 1s", "ring 2.5s").replace("copies 2", "copies {each(2, 3, 9)}")
+  (full, planned) = pick.plans(quartet(parts), ringing)
   for section in 0..2 {
     sent = phrases_of(full.players.filter(player => player.section == section))
       .filter(cues => cues.any(cue => not pick.heard_samples(cue).is_empty()))
