@@ -93,6 +93,8 @@ expect_damaged - out
 expect_damaged /dev/stdout out
 ln -s /dev/stdout stream
 expect_damaged stream out
+ln -s stream link-to-stream
+expect_damaged link-to-stream out
 expect_damaged /dev/fd/3 third 3> third
 ln -s unborn.wav dangling
 expect_damaged dangling unborn.wav
