@@ -1,0 +1,77 @@
+#!/usr/bin/env python3
+"""Runs the built program, $PROGRAM, with real links, streams and folders as its output."""
+import itertools
+import os
+import subprocess
+from pathlib import Path
+
+LOSS = b"error: erhu 1 exited with code 1; 1 note lost in measure 1\n"
+SILENCE = bytes(352_800)
+OLD = b"the old track"
+
+
+def render(out, command="false"):
+    """Renders one note. A shell reads `out`, so it may end with a redirection."""
+    Path("band").write_text(f"instrument erhu\ncommand {command}\n")
+    Path("tune").write_text("erhu: A4:4\n")
+    line = f'set -o pipefail; "$PROGRAM" render band tune --raw -o {out}'
+    ended = subprocess.run(["bash", "-c", line], capture_output=True, timeout=60)
+    return ended.returncode, ended.stderr
+
+
+def kept(out):
+    return f"error: erhu played no notes, so {out} was left as it was\n".encode()
+
+
+def links_to(target):
+    """Yields each chain of up to three links, which are absolute, relative or via a linked folder."""
+    if not os.path.lexists("root"):
+        os.symlink("/", "root")
+    spellings = [os.path.abspath, os.path.relpath, lambda path: "root" + os.path.abspath(path)]
+    for length in [1, 2, 3]:
+        for chain in itertools.product(spellings, repeat=length):
+            names = [target] + [f"link{number}" for number in range(length)]
+            for spell, to, name in zip(chain, names, names[1:]):
+                Path(name).unlink(missing_ok=True)
+                os.symlink(spell(to), name)
+            yield names[-1]
+
+
+def test_a_stream_gets_all_of_a_mute_track_however_links_lead_to_it():
+    for stream, redirection, expected in [
+        ("/dev/stdout", "> take", (SILENCE, LOSS)),
+        ("/dev/stdout", ">> take", (OLD + SILENCE, LOSS)),
+        ("/dev/stdout", "| cat > take", (SILENCE, LOSS)),
+        ("/dev/fd/1", ">> take", (OLD + SILENCE, LOSS)),
+        ("/proc/self/fd/1", ">> take", (OLD + SILENCE, LOSS)),
+        ("/dev/stderr", "2>> take", (OLD + LOSS + SILENCE, b"")),
+        ("/dev/fd/3", "3>&1 > /dev/null | cat > take", (SILENCE, LOSS)),
+    ]:
+        for out in itertools.chain([stream, "/" + stream, os.path.relpath(stream)], links_to(stream)):
+            Path("take").write_bytes(OLD)
+            code, errors = render(f"{out} {redirection}")
+            assert code == 1 and (Path("take").read_bytes(), errors) == expected, (stream, out, errors)
+
+
+def test_a_file_gets_none_of_a_mute_track_however_links_lead_to_it():
+    Path("take").write_bytes(OLD)
+    for out in itertools.chain(["take", "/dev/.." + os.path.abspath("take")], links_to("take")):
+        assert render(out) == (1, LOSS + kept(out)), out
+        assert Path("take").read_bytes() == OLD
+
+
+def test_the_file_behind_standard_output_is_a_stream_only_through_a_link():
+    Path("take").write_bytes(OLD)
+    assert render("take >> take") == (1, LOSS + kept("take"))
+    assert Path("take").read_bytes() == OLD
+    os.symlink("take", "link")
+    assert render("link >> take") == (1, LOSS)
+    assert Path("take").read_bytes() == OLD + SILENCE
+
+
+for name, test in list(globals().items()):
+    if name.startswith("test_"):
+        os.mkdir(name)
+        os.chdir(name)
+        test()
+        os.chdir("..")
