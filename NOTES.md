@@ -17,6 +17,7 @@ None.
 11. No copy is restarted more often than `--restarts` allows.
 12. The track never overwrites the score, the ensemble file, or a regular file that a word of a command names when the render starts.
 13. No setting of the ensemble file replaces an earlier one.
+14. An output that "was left as it was" got no bytes.
 
 A note is *heard* if its part is chosen, and it or its ring sounds on some sample of the passage. With no options, every note is.
 
@@ -42,7 +43,8 @@ A note is *heard* if its part is chosen, and it or its ring sounds on some sampl
 - A note that's only partly written is dropped whole. The measures affected include those where its ring would have sounded.
 - One heard note that's delivered keeps an instrument from being mute, even if it's silent.
 - Whether a track is already saved is decided when a mute render ends, so one that another render saved in the meantime is kept too. If the output can't be written, the render stops with 3, mute or not.
-- `/dev/stdout`, `/dev/stderr`, `/dev/fd/N`, `/proc/self/fd/N` and a link straight to one of them count as devices, even if the shell has redirected them to a file.
+- `/dev/stdout`, `/dev/stderr` and `/dev/fd/N` are streams even if the shell has redirected them to a file. So is any link that leads to standard output or error, or to the file that one of those is redirected to. That file's own name isn't.
+- Another descriptor that's redirected to a file can be written only as `/dev/fd/N`, and only if the file is empty. Through a link, the render stops with 3 before anything runs.
 - A copy that hasn't exited 5 seconds after its last note gets only a warning, since the track is whole.
 - A copy is waited for until it has played all that it was sent, even after the passage has ended. `--timeout` applies to those notes too, and "still waiting" may name a measure outside the passage.
 - A copy that has kept the mix waiting for 10 seconds is named on standard error. Silence is checked about once a second, or ten times in a `--timeout` if that's more often (but a millisecond apart at least). It leaves out time when the copy was held back, and a pause of the render, as by Ctrl-Z, counts for one check at most.

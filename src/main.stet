@@ -6,6 +6,7 @@ import sockets
 import ./conductor
 import ./ensemble
 import ./excerpt { Choice }
+import ./output { Output }
 import ./plan { Plan }
 import ./protocol
 import ./schedule { Schedule }
@@ -137,19 +138,26 @@ fn refuse_to_overwrite(input: cli.File, out: cli.FileOrDash) {
 
 fn render(planned: Plan, options: Render) -> u8 {
   // With a mute instrument, a render goes through only if it found no saved track in the way.
-  claim if succeeds and options.out.path() is some(path) {
+  claim if succeeds {
     after conductor.perform(_, _, _, _) returned :notes_lost(some(_)) {
-      is_saved_file(path) returned false
+      is_saved_file returned false
     }
   }
 
   header = if options.raw { List<u8>() } else { wav_header(planned) }
   var exit_code: u8 = 0
-  with_output(options.out, write => {
+  out = output.open(options.out.path()) catch e { fail Failure.output_lost("{e.unquoted()}") }
+  out.write(write => {
     write(header)
     if conductor.perform(planned, options.timeout, options.restarts, write) is :notes_lost(mute) {
       exit_code = 1
-      if mute is some(name) { keep_saved_track(options.out, name) }
+
+      // Failing abandons the new track.
+      if mute is some(name) and is_saved_file(out) {
+        fail Failure.track_kept(
+          "{name} played no notes, so {options.out.text()} was left as it was"
+        )
+      }
     }
   }) catch e {
     fail match e {
@@ -162,34 +170,7 @@ fn render(planned: Plan, options: Render) -> u8 {
   exit_code
 }
 
-// Fails, which abandons the new track, if there's a saved one. This is asked at the end of a
-// render, so that it also keeps a track which another render has saved in the meantime.
-fn keep_saved_track(out: cli.FileOrDash, mute: Str) {
-  if out.path() is some(path) and is_saved_file(path) {
-    fail Failure.track_kept("{mute} played no notes, so {out.text()} was left as it was")
-  }
-}
-
-// A stream that's redirected to a file looks like a link to it, but has been written to already.
-fn is_saved_file(path: Path) -> Bool {
-  if is_stream_name(path.display()) or io.stat(path)?.kind != :file { return false }
-  io.stat_no_follow(path)?.kind != :link or not is_stream_name(file_details.link_target(path))
-}
-
-// This goes by name, since `Disk.save_target` would take a link that it fails to read for a stream.
-fn is_stream_name(name: [u8]) -> Bool {
-  prefixes = ["/dev/stdout", "/dev/stderr", "/dev/fd/", "/proc/self/fd/"]
-  prefixes.any(prefix => name.starts_with(prefix))
-}
-
-// A file is replaced only once it's whole. Standard output isn't buffered, because a buffered write
-// to a stalled reader couldn't be interrupted.
-fn with_output<E>(out: cli.FileOrDash, fill: fn(fn([u8]) fails io.Error) fails E | io.Error) {
-  match out.path() {
-    some(path) => io.save_or_print(path, fill)
-    none => fill(bytes => io.write_stdout(bytes))
-  }
-}
+fn is_saved_file(out: Output) -> Bool { out is :file(path) and io.stat(path)?.kind == :file }
 
 fn wav_header(planned: Plan) -> List<u8> {
   wav.header(planned.rate, planned.passage.length())
