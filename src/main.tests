@@ -578,6 +578,39 @@ test "a mute render keeps a track that another render saves while it plays" {
   })
 }
 
+test "a mute render keeps a track whose folder is renamed while it plays" {
+  on_stage(() => {
+    write_file("takes/a.wav", "the old track")
+    cast(Script { code: 7, steps: [:sleep(2s)] }, Script { steps: pipa_notes() })
+
+    mute = scenarios.start_command("render duo song -o takes/a.wav")
+    scenarios.wait(1s)
+    io.rename("takes", "keep")
+    expect mute.wait_for_exit(1m) == 1
+    expect read_file_bytes("keep/a.wav") == "the old track".bytes
+    expect mute.stderr()
+      .ends_with("error: erhu played no notes, so takes/a.wav was left as it was\n")
+    expect file_names() == ["duo", "keep/a.wav", "song"]
+  })
+}
+
+test "a mute render keeps a track that's saved while it syncs its own" {
+  on_stage(() => {
+    cast(Script { code: 7 }, Script { steps: pipa_notes() })
+    scenarios.set_disk_fault(:slow(10s))
+    mute = scenarios.start_command("render duo song -o new.wav")
+    scenarios.wait_for(10m, () => {
+      file_names().any(name => read_file_bytes(name) == wav_file(" . ...wxyz....  "))
+    })
+
+    expect read_file_bytes("new.wav") is none
+    write_file("new.wav", "the good track")
+    expect mute.wait_for_exit(10m) == 1
+    expect read_file_bytes("new.wav") == "the good track".bytes
+    expect mute.stderr().ends_with("error: erhu played no notes, so new.wav was left as it was\n")
+  })
+}
+
 const lone_return = "a lone carriage return; end each line with LF or CRLF"
 
 // Neither command runs anything, or touches the saved track.

@@ -69,6 +69,24 @@ def test_the_file_behind_standard_output_is_a_stream_only_through_a_link():
     assert Path("take").read_bytes() == OLD + SILENCE
 
 
+def test_a_saved_track_is_kept_when_its_folder_or_link_is_moved():
+    for number, (out, command, saved) in enumerate([
+        ("takes/a.wav", "mv takes keep", "keep/a.wav"),
+        ("latest", "rm latest", "takes/a.wav"),
+        ("latest", "ln -sf b.wav latest", "takes/a.wav"),
+        ("latest", "rm latest; ln -s latest latest", "takes/a.wav"),
+    ]):
+        os.makedirs(f"{number}/takes")
+        os.chdir(f"{number}")
+        Path("takes/a.wav").write_bytes(OLD)
+        os.symlink("takes/a.wav", "latest")
+        ended = render(out, f"sh -c '{command}; false'")
+        assert Path(saved).read_bytes() == OLD, command
+        assert ended == (1, LOSS + kept(out)), ended
+        assert os.listdir(Path(saved).parent) == ["a.wav"]
+        os.chdir("..")
+
+
 for name, test in list(globals().items()):
     if name.startswith("test_"):
         os.mkdir(name)
