@@ -1,6 +1,7 @@
 // These tests run the real main on a simulated machine.
 import exec { Script, ScriptStep }
 import file_details
+import sim
 import server/scenarios { CommandResult, read_file, read_file_bytes, run_command, write_file }
 import ./helpers { full_plan }
 
@@ -608,6 +609,97 @@ test "a mute render keeps a track that's saved while it syncs its own" {
     expect mute.wait_for_exit(10m) == 1
     expect read_file_bytes("new.wav") == "the good track".bytes
     expect mute.stderr().ends_with("error: erhu played no notes, so new.wav was left as it was\n")
+  })
+}
+
+// What the composer or another program may do around takes/a.wav, which `latest` links to. `shelf`
+// is a link to its folder.
+type Meddling =
+  | saves_track
+  | moves_track
+  | moves_folder
+  | swaps_folder
+  | removes_link
+  | points_link_at_free_name
+  | points_link_at_track
+  | points_folder_link_elsewhere
+
+fn Meddling.happen(self) {
+  match self {
+    :saves_track => io.copy_file("others/a.wav", "takes/a.wav")
+    :moves_track => if io.exists("takes/a.wav") { io.rename("takes/a.wav", "takes/b.wav") }
+    :moves_folder => io.rename("takes", "keep")
+    :swaps_folder => expect io.swap("takes", "others")
+    :removes_link => io.remove("latest")
+    :points_link_at_free_name => repoint("latest", "free.wav")
+    :points_link_at_track => repoint("latest", "others/a.wav")
+    :points_folder_link_elsewhere => repoint("shelf", ".")
+  }
+}
+
+fn repoint(link: Path, target: Path) {
+  io.remove(link)
+  file_details.make_symlink(target, link)
+}
+
+fn count_files(contents: [u8]) -> Int {
+  file_names().count(name => read_file_bytes(name) == contents)
+}
+
+test "a mute render replaces no track, whatever is moved or saved at whichever moment" {
+  (out, meddling) = (each("takes/a.wav", "latest", "shelf/a.wav"), each(Meddling.all))
+  (is_saved, operation) = (each(false, true), each(1..=50))
+  on_stage(() => {
+    io.make_folders("takes")
+    write_file("others/a.wav", "a good track")
+    if is_saved { write_file("takes/a.wav", "a good track") }
+    file_details.make_symlink("takes/a.wav", "latest")
+    file_details.make_symlink("takes", "shelf")
+    cast(Script { code: 7 }, Script { steps: pipa_notes() })
+
+    (ended, good_tracks) = sim.pause_at_file_operation(
+      operation,
+      1m,
+      () => run_command("render duo song -o {out}"),
+      _ => {
+        meddling.happen() catch e { panic("{e}") }
+        count_files("a good track")
+      },
+    )
+
+    if operation == 50 { expect good_tracks is none }  // So no moment was left out.
+    good = count_files("a good track")
+    expect good == (good_tracks else if is_saved { 2 } else { 1 })
+
+    // The damaged track is saved whole, or else the last error says why it isn't.
+    saved = count_files(wav_file(" . ...wxyz....  "))
+    expect file_names().size == ["duo", "song"].size + good + saved
+    if good_tracks is none {
+      expect saved == if is_saved { 0 } else { 1 }
+    }
+
+    if Exec.calls.is_empty() {
+      expect ended.exit_code == 3 and saved == 0 and good_tracks is not none
+      return
+    }
+
+    loss = "error: erhu 1 exited with code 7; 3 notes lost in measures 1, 4\n"
+    kept = if saved == 0 {
+      "error: erhu played no notes, so {out} was left as it was\n"
+    } else {
+      ""
+    }
+
+    expect ended == CommandResult { exit_code: 1, stderr: loss + kept }
+  })
+}
+
+test "a mute render and a good one to the same new name act as if they took turns" {
+  on_stage(() => {
+    write_file("broken", duo.replace("command erhu", "command erho"))
+    Exec.register("erho", Script { code: 7 })
+    cast(Script { steps: erhu_notes() }, Script { steps: pipa_notes() })
+    scenarios.check_concurrent("render broken song -o out", "render duo song -o out")
   })
 }
 
