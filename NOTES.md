@@ -10,7 +10,7 @@ None.
 4. A note that's sent always gets its written length, and its ring is never cut off without a warning.
 5. No more copies of an instrument run than the phrases that are sent need at their busiest moment.
 6. A failed instrument is reported with exactly the measures of the passage that lost sound, and the rest of the track is unharmed.
-7. A render that's refused, or in which an instrument is mute, never changes a track that's already saved.
+7. A render that's refused, or in which an instrument is mute, never changes a saved track, whatever is moved or saved meanwhile.
 8. No note or setting is dropped without a word because of how a line ends.
 9. With instruments whose sound depends only on the phrase, a passage is sample for sample that stretch of the full track, with the parts that weren't chosen silent.
 10. Each heard note is either in the track, or counted as lost in exactly one error.
@@ -42,9 +42,11 @@ A note is *heard* if its part is chosen, and it or its ring sounds on some sampl
 - The full track ends at the last bar line, or when the last ring has faded if that's later. In messages, a ring past the end belongs to the last measure.
 - A note that's only partly written is dropped whole. The measures affected include those where its ring would have sounded.
 - One heard note that's delivered keeps an instrument from being mute, even if it's silent.
-- Whether a track is already saved is decided when a mute render ends, so one that another render saved in the meantime is kept too. If the output can't be written, the render stops with 3, mute or not.
+- A track is saved in the folder, and under the name, that `-o` led to when the render began, even if that folder or a link has been moved since.
+- A mute render saves only if that name is free at the moment of saving, and `-o` hasn't come to lead to another regular file. Otherwise the output "was left as it was".
+- If the output can't be written, as when its folder is removed meanwhile, the render stops with 3, mute or not. So does a mute render to a free name on a machine without /proc.
 - `/dev/stdout`, `/dev/stderr` and `/dev/fd/N` are streams even if the shell has redirected them to a file. So is any link that leads to standard output or error, or to the file that one of those is redirected to. That file's own name isn't.
-- Another descriptor that's redirected to a file can be written only as `/dev/fd/N`, and only if the file is empty. Through a link, the render stops with 3 before anything runs.
+- Another descriptor that's redirected to a file can be written only as `/dev/fd/N`, and only if the file is empty. With a link to it, or to `/dev/null`, the render stops with 3 before anything runs.
 - A copy that hasn't exited 5 seconds after its last note gets only a warning, since the track is whole.
 - A copy is waited for until it has played all that it was sent, even after the passage has ended. `--timeout` applies to those notes too, and "still waiting" may name a measure outside the passage.
 - A copy that has kept the mix waiting for 10 seconds is named on standard error. Silence is checked about once a second, or ten times in a `--timeout` if that's more often (but a millisecond apart at least). It leaves out time when the copy was held back, and a pause of the render, as by Ctrl-Z, counts for one check at most.

@@ -7,3 +7,4 @@ limits src/main.stet
   // The composer's ensemble file names the commands.
   may run anything
   only src/conductor may use exec.any_program
+  only src/output may use file_details.resolve_link

@@ -1,6 +1,6 @@
 // The command line: reads the files, and turns what happens into messages and an exit code.
 import cli
-import file_details
+import file_changes
 import io
 import sockets
 import ./conductor
@@ -136,41 +136,35 @@ fn refuse_to_overwrite(input: cli.File, out: cli.FileOrDash) {
   }
 }
 
+// Only `commit` can replace a file. `rename_new` needs a free name, and the other is for devices.
+claim never uses Fs.rename except [
+  file_changes.PendingFile.commit,
+  io.Folder.rename_new,
+  io.save_or_print,
+]
+
 fn render(planned: Plan, options: Render) -> u8 {
-  // With a mute instrument, a render goes through only if it found no saved track in the way.
-  claim if succeeds {
-    after conductor.perform(_, _, _, _) returned :notes_lost(some(_)) {
-      is_saved_file returned false
-    }
+  // A file is replaced only after a performance in which no instrument was mute.
+  claim before file_changes.PendingFile.commit(_) {
+    last conductor.perform returned outcome and outcome is :complete | :notes_lost(none)
   }
 
   header = if options.raw { List<u8>() } else { wav_header(planned) }
-  var exit_code: u8 = 0
-  out = output.open(options.out.path()) catch e { fail Failure.output_lost("{e.unquoted()}") }
-  out.write(write => {
+  outcome = output.open(options.out.path()).write(write => {
     write(header)
-    if conductor.perform(planned, options.timeout, options.restarts, write) is :notes_lost(mute) {
-      exit_code = 1
-
-      // Failing abandons the new track.
-      if mute is some(name) and is_saved_file(out) {
-        fail Failure.track_kept(
-          "{name} played no notes, so {options.out.text()} was left as it was"
-        )
-      }
-    }
+    conductor.perform(planned, options.timeout, options.restarts, write)
   }) catch e {
     fail match e {
-      Failure(failure) => failure
+      output.TrackKept(kept) => Failure.track_kept(
+        "{kept.mute} played no notes, so {options.out.text()} was left as it was"
+      )
       io.Error(cause) => Failure.output_lost("{cause.unquoted()}")
       conductor.Interrupted(_) => Failure.output_lost("interrupted")
     }
   }
 
-  exit_code
+  if outcome is :complete { 0 } else { 1 }
 }
-
-fn is_saved_file(out: Output) -> Bool { out is :file(path) and io.stat(path)?.kind == :file }
 
 fn wav_header(planned: Plan) -> List<u8> {
   wav.header(planned.rate, planned.passage.length())

@@ -626,7 +626,10 @@ type Meddling =
 
 fn Meddling.happen(self) {
   match self {
-    :saves_track => io.copy_file("others/a.wav", "takes/a.wav")
+    :saves_track => {
+      Meddling.moves_track.happen()  // So that a track which got there first is still counted.
+      io.copy_file("others/a.wav", "takes/a.wav")
+    }
     :moves_track => if io.exists("takes/a.wav") { io.rename("takes/a.wav", "takes/b.wav") }
     :moves_folder => io.rename("takes", "keep")
     :swaps_folder => expect io.swap("takes", "others")

@@ -1,8 +1,14 @@
 // Where the track goes. A file is replaced only once the track is whole, and anything else gets the
 // bytes as they're mixed.
+import file_changes { PendingFile, SaveOptions }
+import file_details
 import io
+import ./conductor { Outcome }
 
-pub type Output = standard | device(Path) | stream(io.File) | file(Path)
+// A file's `path` is as it was typed, and `target` is where that led when the output was opened.
+pub type Output = standard | device(Path) | stream(io.File) | file(path: Path, target: Path)
+
+pub data TrackKept { mute: Text }
 
 // No name or `stat` tells a link to a redirected stream from a link to a file, so this tries to
 // open it as a stream. That waits for a named pipe's reader, and changes nothing.
@@ -11,7 +17,7 @@ pub fn open(out: Path?) -> Output {
   if is_device_name(path) { return :device(path) }
   match Disk.open(:path(path), :to_stream, :default) {
     :ok(handle) => :stream(io.File.of(handle, path.display()))
-    :failed(:invalid | :missing) => :file(path)
+    :failed(:invalid | :missing) => :file(path, follow_links(path))
     :failed(reason) => fail io.error(path, reason)
   }
 }
@@ -25,12 +31,73 @@ fn is_device_name(path: Path) -> Bool {
 
 expect is_device_name("/dev/fd/3") and not is_device_name("/dev/shm/take.wav")
 
-pub fn Output.write<E>(self, fill: fn(fn([u8]) fails io.Error) fails E | io.Error) {
+fn follow_links(path: Path) -> Path {
+  file_details.resolve_link(path) catch io.Error { reason: :denied, .. } {
+    fail io.Error { path: "{path} (it's a link that this program can't follow)", reason: :denied }
+  }
+}
+
+// Passes on the bytes that `perform` writes, and returns its outcome. Fails with `TrackKept` if an
+// instrument was mute, and a saved track is in the way.
+pub fn Output.write<E>(
+  self,
+  perform: fn(fn([u8]) fails io.Error) -> Outcome fails E | io.Error,
+) -> Outcome {
   match self {
     // This isn't buffered, because a buffered write to a stalled reader couldn't be interrupted.
-    :standard => fill(bytes => io.write_stdout(bytes))
-    :device(path) => io.save_or_print(path, fill)
-    :stream(stream) => fill(bytes => stream.add(bytes))
-    :file(path) => io.save_with(path, fill)
+    :standard => perform(bytes => io.write_stdout(bytes))
+    :device(path) => {
+      var outcome = Outcome.complete
+      io.save_or_print(path, add => { outcome = perform(add) })
+      outcome
+    }
+    :stream(stream) => perform(bytes => stream.add(bytes))
+    :file(path, target) => save(path, target, perform)
   }
+}
+
+// The folder is held open, so every step is about the same place, whatever is moved meanwhile.
+fn save<E>(
+  path: Path,
+  target: Path,
+  perform: fn(fn([u8]) fails io.Error) -> Outcome fails E | io.Error,
+) -> Outcome {
+  file_details.with_parent(target, (folder, name) => {
+    if name.is_empty() { fail io.error(path, :invalid) }
+    file_changes.with_uncommitted_file_in(folder, name, SaveOptions { mode: 0o666 }, draft => {
+      var size: Size = 0
+      outcome = perform(bytes => {
+        draft.file.write_at(size, bytes) catch reason { fail folder.error(name, reason) }
+        size += bytes.size
+      })
+
+      match outcome {
+        :complete | :notes_lost(none) => draft.commit()
+        :notes_lost(some(mute)) => {
+          // Looking first saves syncing a track for nothing. By now, `path` may lead somewhere
+          // else.
+          is_taken = folder.exists(name) or io.stat(path)?.kind == :file
+          if is_taken or not commit_if_free(draft, folder, name) { fail TrackKept { mute } }
+        }
+      }
+
+      outcome
+    })
+  })
+}
+
+// Only the rename itself can tell that the name is still free. What `commit` may replace is fixed
+// before the track is played, so this renames the draft's hidden file instead.
+fn commit_if_free(draft: PendingFile, folder: io.Folder, name: Str) -> Bool {
+  hidden = match FileInfo.real_path_of(draft.file) {
+    :ok(path) => path.cut_last('/').1 else panic("a real path is absolute")
+    :failed(reason) => fail folder.error(name, reason)
+  }
+
+  folder.rename_new(hidden, name) catch e {
+    if e.reason is :exists { return false }
+    fail folder.error(name, e.reason)
+  }
+
+  true
 }
