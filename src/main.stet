@@ -3,8 +3,9 @@ import cli
 import file_changes
 import io
 import sockets
+import system
 import ./conductor
-import ./ensemble
+import ./ensemble { Ensemble }
 import ./excerpt { Choice }
 import ./output { Output }
 import ./plan { Plan }
@@ -68,11 +69,13 @@ fn stop(exit_code: u8, message: Str) -> u8 {
 
 fn run(request: Request) -> u8 {
   match request {
-    :plan(ensemble_file, score_file, choice) => list(load(ensemble_file, score_file, choice))
+    :plan(ensemble_file, score_file, choice) =>
+      list(load(read_ensemble(ensemble_file), score_file, choice))
     :render(ensemble_file, score_file, options, choice) => {
       refuse_to_overwrite(ensemble_file, options.out)
       refuse_to_overwrite(score_file, options.out)
-      render(load(ensemble_file, score_file, choice), options)
+      orchestra = read_ensemble(ensemble_file)
+      render(load(orchestra, score_file, choice), orchestra, options)
     }
     :synth(timbre) => act_as_instrument(timbre)
   }
@@ -81,7 +84,7 @@ fn run(request: Request) -> u8 {
 // Every command gets its plan from `load`, so none can cut off a ring without the warning.
 claim never uses plan.make except [load]
 
-fn load(ensemble_file: cli.File, score_file: cli.File, choice: Choice) -> Plan {
+fn load(orchestra: Ensemble, score_file: cli.File, choice: Choice) -> Plan {
   claim if succeeds {
     every warning in result.warnings() {
       any warn(printed) returned _ { printed == warning }
@@ -91,15 +94,16 @@ fn load(ensemble_file: cli.File, score_file: cli.File, choice: Choice) -> Plan {
   // No score or passage gives an empty track.
   claim if succeeds { result.passage.length() > 0 }
 
-  whole = read_schedule(ensemble_file, score_file)
+  whole = read_schedule(orchestra, score_file)
   chosen = excerpt.choose(whole, choice) catch e { fail Failure.bad_input(e.message) }
   planned = plan.make(whole, chosen)
   for warning in planned.warnings() { warn(warning) }
   planned
 }
 
-fn read_schedule(ensemble_file: cli.File, score_file: cli.File) -> Schedule {
-  orchestra = parse_file(ensemble_file, text => ensemble.parse(text))
+fn read_ensemble(file: cli.File) -> Ensemble { parse_file(file, text => ensemble.parse(text)) }
+
+fn read_schedule(orchestra: Ensemble, score_file: cli.File) -> Schedule {
   piece = parse_file(score_file, text => score.parse(text, orchestra))
   if piece.length == 0 {
     fail Failure.bad_input("{score_file.text()}: the score has no measures")
@@ -136,6 +140,29 @@ fn refuse_to_overwrite(input: cli.File, out: cli.FileOrDash) {
   }
 }
 
+fn refuse_to_overwrite_instruments(orchestra: Ensemble, out: output.Output) {
+  :file(_, target) = out else return
+  found = io.stat(target) catch e { fail Failure.output_lost("{e.unquoted()}") }
+  replaced = found else return
+  for word in orchestra.instruments.flat_map(instrument => instrument.command) {
+    if file_named_by(word) is some(file) and file.is_same_file(replaced) {
+      fail Failure.bad_input("the track would overwrite {word}")
+    }
+  }
+}
+
+// The regular file that a word of a command names, if it names one. Most words aren't paths.
+fn file_named_by(word: Str) -> io.Stat? {
+  path = system.any_path(word)
+  if output.is_device_name(path) { return none }
+  found = io.stat(path) catch e {
+    if e.reason is :invalid | :denied { return none }
+    fail Failure.bad_input("{e.unquoted()}")
+  }
+
+  if found?.kind == :file { found } else { none }
+}
+
 // Only `commit` can replace a file. `rename_new` needs a free name, and the other is for devices.
 claim never uses Fs.rename except [
   file_changes.PendingFile.commit,
@@ -143,14 +170,16 @@ claim never uses Fs.rename except [
   io.save_or_print,
 ]
 
-fn render(planned: Plan, options: Render) -> u8 {
+fn render(planned: Plan, orchestra: Ensemble, options: Render) -> u8 {
   // A file is replaced only after a performance in which no instrument was mute.
   claim before file_changes.PendingFile.commit(_) {
     last conductor.perform returned outcome and outcome is :complete | :notes_lost(none)
   }
 
   header = if options.raw { List<u8>() } else { wav_header(planned) }
-  outcome = output.open(options.out.path()).write(write => {
+  out = output.open(options.out.path()) catch e { fail Failure.output_lost("{e.unquoted()}") }
+  refuse_to_overwrite_instruments(orchestra, out)
+  outcome = out.write(write => {
     write(header)
     conductor.perform(planned, options.timeout, options.restarts, write)
   }) catch e {

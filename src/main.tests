@@ -159,6 +159,52 @@ test "the track is saved, but never over an input" {
   })
 }
 
+test "the track never overwrites a file that a word of a command names, by whatever name" {
+  names = [
+    "bank/pluck", "./bank/pluck", "bank/../bank//pluck", "link", "shelf/pluck", "twin", "a b",
+  ]
+  (word, out) = (each(names), each(names[..6]))
+  command = each("'{word}'", "sampler -v '{word}' twin")
+  options = each("", "--only erhu")
+  instrument = each("pipa", "pipa\ncommand pipa\ninstrument unplayed")
+  on_stage(() => {
+    write_file("duo", "instrument erhu\ncommand erhu\ninstrument {instrument}\ncommand {command}")
+    write_file("bank/pluck", "a recorded pluck")
+    file_details.make_symlink("bank/pluck", "link")
+    file_details.make_symlink("link", "a b")
+    file_details.make_symlink("bank", "shelf")
+    file_details.make_hard_link("bank/pluck", "twin")
+    expect run_command("render duo song -o {out} {options}")
+      == refusal("the track would overwrite {word}")
+    expect Exec.calls.is_empty() and io.read_text("bank/pluck") == "a recorded pluck"
+  })
+}
+
+test "a word protects nothing unless the whole of it names a file that exists" {
+  on_stage(() => {
+    cast(Script { steps: erhu_notes() }, Script { steps: pipa_notes() })
+    write_file("out", "the old track")
+    file_details.make_symlink("circle", "circle")
+    scenarios.main_host().edit_disk(disk => disk.denied.push("private"))
+    words = "new --bank=out 'cat out' out/x '' . song circle private/x {"x".repeat(5000)}"
+    write_file("duo", "{duo}\ninstrument ruan\ncommand ruan {words}")
+    out = each("new", "out")
+    expect run_command("render duo song -o {out}") == CommandResult {}
+    expect read_file_bytes(out) == wav_file(whole_song)
+  })
+}
+
+test "whichever file call fails, an instrument's file isn't overwritten" {
+  on_stage(() => {
+    write_file("erhu", "a script")
+    calls_before = each(0..60)
+    scenarios.main_host().edit_disk(disk => { disk.failing_calls = [calls_before] })
+    ended = run_command("render duo song -o ./erhu")
+    expect ended.exit_code == if ended.stderr.starts_with("error: ./erhu") { 3 } else { 2 }
+    expect Exec.calls.is_empty() and read_file("erhu") == "a script"
+  })
+}
+
 test "a track that can't be saved in a forbidden folder exits with 3" {
   on_stage(() => {
     write_file("private/out", "the old track")

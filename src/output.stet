@@ -23,7 +23,7 @@ pub fn open(out: Path?) -> Output {
 }
 
 // Such as /dev/null, /dev/stdout or /dev/fd/3, for which `io.save_or_print` replaces no file.
-fn is_device_name(path: Path) -> Bool {
+pub fn is_device_name(path: Path) -> Bool {
   text = path.display()
   below = text.strip_prefix("/dev/") else return false
   below.split('/').filter(name => not name.is_empty()) is [_] | ["fd", _]

@@ -87,6 +87,36 @@ def test_a_saved_track_is_kept_when_its_folder_or_link_is_moved():
         os.chdir("..")
 
 
+def test_an_instrument_is_not_overwritten():
+    script = Path("erhu")
+    script.write_text("#!/bin/sh\ntouch ran\n")
+    script.chmod(0o755)
+    os.link("erhu", "twin")
+    for name in itertools.chain(["erhu", "twin", str(script.absolute())], links_to("erhu")):
+        assert render(name, "./erhu") == (2, b"error: the track would overwrite ./erhu\n")
+        assert render("erhu", f"sh {name}") == (2, f"error: the track would overwrite {name}\n".encode())
+    assert script.read_text().startswith("#!") and not Path("ran").exists()
+
+
+def test_a_stream_or_a_device_that_a_command_names_is_not_refused():
+    os.symlink("/dev/stdout", "stream")
+    os.mkfifo("pipe")
+    command = "false /dev/null /dev/stdout /dev/fd/3 stream pipe take"
+    for out in ["-", "/dev/stdout", "stream", "/dev/fd/3 3"]:
+        assert render(f"{out}> take", command) == (1, LOSS), out
+        assert Path("take").read_bytes() == SILENCE
+    assert render("/dev/null", command) == (1, LOSS)
+    assert render("pipe & timeout 30 cat pipe > /dev/null; wait $!", command) == (1, LOSS)
+    assert render("take >> take", "false /dev/stdout") == (1, LOSS + kept("take"))
+
+
+def test_a_word_that_names_no_file_is_passed_over():
+    Path("take").write_bytes(OLD)
+    os.symlink("circle", "circle")
+    words = f"'' . / circle take/ take/x take\0 {'x' * 300} {'x/' * 3000} /proc/self/mem /proc/self/fd/0"
+    assert render("take", f"false\ninstrument unplayed\ncommand {words}") == (1, LOSS + kept("take"))
+
+
 for name, test in list(globals().items()):
     if name.startswith("test_"):
         os.mkdir(name)
