@@ -19,7 +19,13 @@ An instrument is *mute* if it has notes in the track and all of them are lost, o
 
     error: erhu played no notes, so take.wav was left as it was
 
-A new file, standard output, a pipe or a device still gets the damaged track.
+That holds whatever is moved or saved during the render. A name that stays free still gets the damaged track, and so do a device, a pipe and standard output, however links lead to the stream.
+
+A render is refused before anything runs if its track would overwrite the score, the ensemble file, or an existing regular file that a whole word of any command names, even if that instrument isn't played:
+
+    error: the track would overwrite ./erhu
+
+A program that's found on the PATH, or a file that's named only inside a script, isn't protected. A stream or a device is never refused because a command names it.
 
 The exit code is 0 for a whole track, 1 if notes were lost, 2 for a mistake in the input, and 3 if the output couldn't be written.
 
@@ -68,6 +74,8 @@ The whole of both files is still checked. A malformed range, a measure that the 
       copies 4      # cut off rings, with a warning, rather than run more (default no limit)
       gain 80       # percent (default 100)
 
+`rate` may be given only once, and each of the other settings only once for an instrument.
+
 A command is quoted as in a shell, but no shell runs it. It starts in the current folder with your rights, so read an ensemble file that someone sends you. A score can't name a command.
 
 ## The score
@@ -81,7 +89,9 @@ A command is quoted as in a shell, but no shell runs it. It starts in the curren
 
     erhu:   D5:2 |
 
-Lines in one block play together, like a system on a printed page. A blank line, `tempo` or `meter` starts the next system, and a part that's left out of one rests. Every measure has to be full. A score with no measures is refused, while one of rests alone gives a silent track.
+Lines in one block play together, like a system on a printed page. A blank line, `tempo` or `meter` starts the next system, but a comment line doesn't. A part that's left out of a system rests. Every measure has to be full. A score with no measures is refused, while one of rests alone gives a silent track.
+
+A `#` at the start of a word begins a comment. On a part's line, one that's followed at once by a capital A to G and a digit is refused, since `#F4` is likely to mean `F#4`. For a comment, put a space after the `#`.
 
 | Write | For |
 |-|-|
@@ -113,6 +123,12 @@ Each process's notes are numbered from 1, even after a restart. Flush the output
 
 When a command exits, any helpers that it started are killed. So a script with `synth > >(filter)` can lose its last notes, which is reported. `synth | filter` is safe.
 
+Copies mustn't wait for each other, as on a shared lock. One that's ahead is held back for the others, so the render could hang.
+
+A copy that's blocked on standard error, as under a pager, counts as silent, so `--timeout` can fail it.
+
+A copy that's stopped, after a miscount, a timeout or a signal to the render, gets no chance to clean up.
+
 ## Large scores
 
 A score isn't checked against the machine's limits, and all copies start at once. About 335 fit a hard limit of 1,024 open files. Any more fail to start, and their notes are reported lost. Running copies hold more files than new ones, so above about 200 a restart may fail to start in the same way.
@@ -122,7 +138,7 @@ An hour of music, with 500,000 notes on 101 copies of a trivial instrument, took
 ## What's proved and what's tested
 
 The proofs start from the phrases that were read from a score, and cover the plan that both commands use. They rely on three jobs that are only tested:
-- **Reading the two files.** That includes refusing a lone carriage return, and working out each note's sample, which part it's in, which notes a slide joins, and the number that a `ring` spells.
+- **Reading the two files.** That includes refusing a lone carriage return, a sharp before its letter or a repeated setting, and working out each note's sample, which part it's in, which notes a slide joins, and the number that a `ring` spells.
 - **Connecting the steps.** Each step has to get the options that you gave, each process its own copy's command and notes, and each copy its own process's output and exit.
 - **Keeping each copy's record** of delivered notes and used restarts intact, when it exits or falls silent. What's proved of failures and restarts goes by that record.
 
@@ -158,9 +174,10 @@ Only tested: that each copy is started; that correct output is accepted, and its
 - A copy that exits before all of its notes are on record as delivered counts as failed. Once a process has failed, nothing more that it writes is mixed.
 - A failed copy's report is an error that names it, or a warning if no notes are counted as lost.
 - The error's measures are exactly those of the passage in which an unplayed note or its ring would have sounded, leaving out the notes that a restart takes over.
-- The search for a mute instrument finds one exactly when some instrument has copies, and no heard note was accepted from any of them. A render that's told of one abandons its file, unless it then finds no saved track there.
+- The search for a mute instrument finds one exactly when some instrument has copies, and no heard note was accepted from any of them.
+- A render that's told of one never makes the call that replaces a file. The program's only other calls that can rename a file are one that needs a free name, and the one that it uses for devices.
 
-Only tested: counting the heard notes that were lost; that the search is made, and the render told; telling a saved track from other outputs; that an abandoned render leaves it as it was, with nothing beside it; that mute instruments are taken in the ensemble file's order; noticing a miscount or a silence; that a copy which did nothing wrong isn't failed, even if the render is paused; spelling the measures as `4-6, 12`; that the error is printed; the exit code; and that a signal, a crash or a full disk never puts half a track in place of the old one.
+Only tested: counting the heard notes that were lost; that the search is made, and the render told; telling a file from a stream or a device; that a stream or a free name gets all of a mute render's track; that an output which "was left as it was" got no bytes, and has nothing left beside it; refusing to overwrite an input or an instrument's file; that mute instruments are taken in the ensemble file's order; noticing a miscount or a silence; that a copy which did nothing wrong isn't failed, even if the render is paused; spelling the measures as `4-6, 12`; that the error is printed; the exit code; and that a signal, a crash or a full disk never puts half a track in place of the old one.
 
 **Restarts.** Proved:
 - Each restart adds one to the copy's count, which never passes its limit.
