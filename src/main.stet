@@ -140,7 +140,7 @@ fn refuse_to_overwrite(input: cli.File, out: cli.FileOrDash) {
   }
 }
 
-fn refuse_to_overwrite_instruments(orchestra: Ensemble, out: output.Output) {
+fn refuse_to_overwrite_instruments(orchestra: Ensemble, out: Output) {
   :file(_, target) = out else return
   found = io.stat(target) catch e { fail Failure.output_lost("{e.unquoted()}") }
   replaced = found else return

@@ -63,7 +63,7 @@ fn save<E>(
   perform: fn(fn([u8]) fails io.Error) -> Outcome fails E | io.Error,
 ) -> Outcome {
   file_details.with_parent(target, (folder, name) => {
-    if name.is_empty() { fail io.error(path, :invalid) }
+    if name.is_empty() { fail io.error(path, :invalid) }  // It names a folder, as takes/ does.
     file_changes.with_uncommitted_file_in(folder, name, SaveOptions { mode: 0o666 }, draft => {
       var size: Size = 0
       outcome = perform(bytes => {
@@ -74,8 +74,8 @@ fn save<E>(
       match outcome {
         :complete | :notes_lost(none) => draft.commit()
         :notes_lost(some(mute)) => {
-          // Looking first saves syncing a track for nothing. By now, `path` may lead somewhere
-          // else.
+          // The first look avoids syncing a track for nothing. The second is for a link or a folder
+          // that has changed, so that `path` now leads to another track.
           is_taken = folder.exists(name) or io.stat(path)?.kind == :file
           if is_taken or not commit_if_free(draft, folder, name) { fail TrackKept { mute } }
         }
