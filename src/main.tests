@@ -4,34 +4,14 @@ import file_details
 import sim
 import server/scenarios { CommandResult, read_file, read_file_bytes, run_command, write_file }
 import ./helpers { full_plan }
+import ./scenes/stage { damaged, duo, file_names, on_stage, refusal, solo, track, trio }
 
 with scenarios
 
-// At this rate and the default tempo, a beat is two samples.
-const duo = """
-  rate 2
-  instrument erhu
-    command erhu
-  instrument pipa
-    command pipa
-    ring 1s
-    copies 2
-  """
-
-const song = """
-  meter 2/4
-  erhu: A4 ~ B4 | r:2  | r | D5
-  pipa: D3 r    | r G3 | r:2 | A3:1 r
-  """
-
-fn on_stage(scene: fn()) {
-  scenarios.run(main, autostart: false, files: [("duo", duo), ("song", song)], scene)
-}
-
 test "plan lists the notes, and warns of a cut" {
-  on_stage(() => {
-    write_file("song", "meter 2/4\npipa: D3+A3 E3")
-    expect run_command("plan duo song") == CommandResult {
+  on_stage(duo, () => {
+    write_file("tune", "meter 2/4\npipa: D3+A3 E3")
+    expect run_command("plan band tune") == CommandResult {
       stdout: """
         pipa 1: 2 notes
           measure 1: D3 0..2, cut off at 2
@@ -45,25 +25,17 @@ test "plan lists the notes, and warns of a cut" {
   })
 }
 
-fn refusal(message: Str) -> CommandResult {
-  CommandResult { exit_code: 2, stderr: "error: {message}\n" }
-}
-
 test "bad input is refused with 2" {
-  on_stage(() => {
-    expect run_command("plan duo lost") == refusal("lost: no such file or folder")
-    expect run_command("plan song duo") == refusal("song:1: expected rate or instrument, not meter")
-    write_file("song", "\nerhu: A4")
-    expect run_command("plan duo song") == refusal("song:2: measure 1 has 1 of its 4 beats")
-    write_file("song", "pipa: D3+A3+D4:4")
-    expect run_command("plan duo song")
+  on_stage(duo, () => {
+    expect run_command("plan band lost") == refusal("lost: no such file or folder")
+    expect run_command("plan tune band")
+      == refusal("tune:1: expected rate or instrument, not meter")
+    write_file("tune", "\nerhu: A4")
+    expect run_command("plan band tune") == refusal("tune:2: measure 1 has 1 of its 4 beats")
+    write_file("tune", "pipa: D3+A3+D4:4")
+    expect run_command("plan band tune")
       == refusal("measure 1: pipa holds more notes at once than `copies 2` allows")
   })
-}
-
-// A fake instrument writes text, so each sample here is a letter and a zero byte.
-fn track(letters: Str) -> Text {
-  letters.char_list().map(c => if c == '.' { "\0\0" } else { "{c}\0" }).join("")
 }
 
 fn note(number: Int, letters: Str) -> ScriptStep { :stdout("{track(letters)}done {number}\n") }
@@ -73,11 +45,16 @@ fn erhu_notes() -> List<ScriptStep> { [note(1, "AB"), note(2, "CD"), note(3, "EF
 // A space is 32, so it turns the erhu's letters to lower case where they overlap.
 fn pipa_notes() -> List<ScriptStep> { [note(1, " . ."), note(2, "wxyz"), note(3, "..  ")] }
 
-const whole_song = "aBcD..wxyz..EFgh"
+const whole_duo = "aBcD..wxyz..EFgh"
 
 fn cast(erhu: Script, pipa: Script) {
   Exec.register("erhu", erhu)
   Exec.register("pipa", pipa)
+}
+
+// Each process that's started with this command follows the next script.
+fn cast_in_turn(command: Str, scripts: [Script]) {
+  for script in scripts { Exec.register_once(command, script) }
 }
 
 table Pause | time: Duration {
@@ -96,65 +73,62 @@ test "the track is the same however the processes are timed" (
   erhu_pauses: [Pause; 3],
   pipa_pauses: [Pause; 3],
 ) {
-  on_stage(() => {
+  on_stage(duo, () => {
     cast(dawdle(erhu_notes(), erhu_pauses), dawdle(pipa_notes(), pipa_pauses))
-    expect run_command("render duo song --raw -o -") == CommandResult { stdout: track(whole_song) }
+    expect run_command("render band tune --raw -o -") == CommandResult { stdout: track(whole_duo) }
   })
 }
 
 fn render_with_pipa(pipa: Script) -> CommandResult {
   cast(Script { steps: erhu_notes() }, pipa)
-  run_command("render duo song --raw -o -")
-}
-
-fn damaged(letters: Str, message: Str) -> CommandResult {
-  CommandResult { exit_code: 1, stdout: track(letters), stderr: "error: {message}\n" }
+  run_command("render band tune --raw -o -")
 }
 
 test "a failure names the measures of the lost notes and their rings" {
-  on_stage(() => {
+  on_stage(duo, () => {
     first = pipa_notes()[0]
     expect render_with_pipa(Script { code: 7, steps: [first, :stdout("half")] })
-      == damaged("aBcD........EFGH", "pipa 1 exited with code 7; 2 notes lost in measures 2-4")
-    expect render_with_pipa(Script { steps: copy pipa_notes()[..2] }) == damaged(
-      "aBcD..wxyz..EFGH",
-      "pipa 1 exited before finishing its notes; 1 note lost in measure 4",
-    )
-    expect render_with_pipa(Script { steps: [first, note(2, "vwxyz"), :sleep(24h)] }) == damaged(
-      "aBcD........EFGH",
-      "pipa 1 didn't write the samples that it was asked for, followed by `done`; "
-        + "2 notes lost in measures 2-4",
-    )
+      == damaged("aBcD........EFGH", [
+        "error: pipa 1 exited with code 7; 2 notes lost in measures 2-4",
+      ])
+    expect render_with_pipa(Script { steps: copy pipa_notes()[..2] })
+      == damaged("aBcD..wxyz..EFGH", [
+        "error: pipa 1 exited before finishing its notes; 1 note lost in measure 4",
+      ])
+    expect render_with_pipa(Script { steps: [first, note(2, "vwxyz"), :sleep(24h)] })
+      == damaged("aBcD........EFGH", [
+        "error: pipa 1 didn't write the samples that it was asked for, followed by `done`; "
+          + "2 notes lost in measures 2-4",
+      ])
   })
 }
 
 test "a command that can't start isn't blamed for the measures where it rests" {
-  on_stage(() => {
+  on_stage(duo, () => {
     cast(Script { runnable: false }, Script { steps: pipa_notes() })
-    expect run_command("render duo song --raw -o -") == damaged(
-      " . ...wxyz....  ",
-      "erhu 1 couldn't start (erhu: not a program); 3 notes lost in measures 1, 4",
-    )
+    expect run_command("render band tune --raw -o -") == damaged(" . ...wxyz....  ", [
+      "error: erhu 1 couldn't start (erhu: not a program); 3 notes lost in measures 1, 4",
+    ])
   })
 }
 
 test "a failure after the last note is only a warning" {
-  on_stage(() => {
+  on_stage(duo, () => {
     expect render_with_pipa(Script { code: 1, steps: pipa_notes() }) == CommandResult {
-      stdout: track(whole_song),
+      stdout: track(whole_duo),
       stderr: "warning: pipa 1 exited with code 1; no measures are affected\n",
     }
   })
 }
 
 test "the track is saved, but never over an input" {
-  on_stage(() => {
+  on_stage(duo, () => {
     cast(Script { steps: erhu_notes() }, Script { steps: pipa_notes() })
-    expect run_command("render duo song -o out") == CommandResult {}
-    expect read_file_bytes("out") == wav_file(whole_song)
-    expect run_command("render duo song -o ./song") == refusal("the track would overwrite song")
-    expect run_command("render duo song -o duo") == refusal("the track would overwrite duo")
-    expect run_command("render duo song -o lost/out")
+    expect run_command("render band tune -o out") == CommandResult {}
+    expect read_file_bytes("out") == wav_file(whole_duo)
+    expect run_command("render band tune -o ./tune") == refusal("the track would overwrite tune")
+    expect run_command("render band tune -o band") == refusal("the track would overwrite band")
+    expect run_command("render band tune -o lost/out")
       == CommandResult { exit_code: 3, stderr: "error: lost/out: no such file or folder\n" }
   })
 }
@@ -167,61 +141,61 @@ test "the track never overwrites a file that a word of a command names, by whate
   command = each("'{word}'", "sampler -v '{word}' twin")
   options = each("", "--only erhu")
   instrument = each("pipa", "pipa\ncommand pipa\ninstrument unplayed")
-  on_stage(() => {
-    write_file("duo", "instrument erhu\ncommand erhu\ninstrument {instrument}\ncommand {command}")
+  on_stage(duo, () => {
+    write_file("band", "instrument erhu\ncommand erhu\ninstrument {instrument}\ncommand {command}")
     write_file("bank/pluck", "a recorded pluck")
     file_details.make_symlink("bank/pluck", "link")
     file_details.make_symlink("link", "a b")
     file_details.make_symlink("bank", "shelf")
     file_details.make_hard_link("bank/pluck", "twin")
-    expect run_command("render duo song -o {out} {options}")
+    expect run_command("render band tune -o {out} {options}")
       == refusal("the track would overwrite {word}")
     expect Exec.calls.is_empty() and io.read_text("bank/pluck") == "a recorded pluck"
   })
 }
 
 test "a word protects nothing unless the whole of it names a file that exists" {
-  on_stage(() => {
+  on_stage(duo, () => {
     cast(Script { steps: erhu_notes() }, Script { steps: pipa_notes() })
     write_file("out", "the old track")
     file_details.make_symlink("circle", "circle")
     scenarios.main_host().edit_disk(disk => disk.denied.push("private"))
-    words = "new --bank=out 'cat out' out/x '' . song circle private/x {"x".repeat(5000)}"
-    write_file("duo", "{duo}\ninstrument ruan\ncommand ruan {words}")
+    words = "new --bank=out 'cat out' out/x '' . tune circle private/x {"x".repeat(5000)}"
+    write_file("band", "{duo.band}\ninstrument ruan\ncommand ruan {words}")
     out = each("new", "out")
-    expect run_command("render duo song -o {out}") == CommandResult {}
-    expect read_file_bytes(out) == wav_file(whole_song)
+    expect run_command("render band tune -o {out}") == CommandResult {}
+    expect read_file_bytes(out) == wav_file(whole_duo)
   })
 }
 
 test "whichever file call fails, an instrument's file isn't overwritten" {
-  on_stage(() => {
+  on_stage(duo, () => {
     write_file("erhu", "a script")
     calls_before = each(0..60)
     scenarios.main_host().edit_disk(disk => { disk.failing_calls = [calls_before] })
-    ended = run_command("render duo song -o ./erhu")
+    ended = run_command("render band tune -o ./erhu")
     expect ended.exit_code == if ended.stderr.starts_with("error: ./erhu") { 3 } else { 2 }
     expect Exec.calls.is_empty() and read_file("erhu") == "a script"
   })
 }
 
 test "a track that can't be saved in a forbidden folder exits with 3" {
-  on_stage(() => {
+  on_stage(duo, () => {
     write_file("private/out", "the old track")
     scenarios.main_host().edit_disk(disk => disk.denied.push("private/out"))
-    expect run_command("render duo song -o private/out")
+    expect run_command("render band tune -o private/out")
       == CommandResult { exit_code: 3, stderr: "error: private/out: access is denied\n" }
   })
 }
 
 test "whichever file call fails, the exit code says whether it was an input or the track" {
-  on_stage(() => {
+  on_stage(duo, () => {
     cast(Script { steps: erhu_notes() }, Script { steps: pipa_notes() })
     calls_before = each(0..60)
     scenarios.main_host().edit_disk(disk => { disk.failing_calls = [calls_before] })
-    ended = run_command("render duo song -o out")
+    ended = run_command("render band tune -o out")
     expect ended.exit_code == match ended.stderr.words().get(1) {
-      some("duo:" | "song:") => 2
+      some("band:" | "tune:") => 2
       some(_) => 3
       none => 0
     }
@@ -229,47 +203,48 @@ test "whichever file call fails, the exit code says whether it was an input or t
 }
 
 test "a timeout doesn't change a whole track" {
-  on_stage(() => {
+  on_stage(duo, () => {
     cast(Script { steps: erhu_notes() }, Script { steps: pipa_notes() })
-    expect run_command("render duo song -o out --timeout 3s") == CommandResult {}
-    expect read_file_bytes("out") == wav_file(whole_song)
+    expect run_command("render band tune -o out --timeout 3s") == CommandResult {}
+    expect read_file_bytes("out") == wav_file(whole_duo)
   })
 }
 
 test "a track that no WAV file can hold is refused before anything runs" {
-  on_stage(() => {
-    write_file("song", "tempo 1/9999999\nerhu: A4:4")
-    expect run_command("render duo song -o out")
+  on_stage(duo, () => {
+    write_file("tune", "tempo 1/9999999\nerhu: A4:4")
+    expect run_command("render band tune -o out")
       == refusal("the track is too long for a WAV file, so use --raw")
     expect Exec.calls.is_empty()
   })
 }
 
 test "a slow player is waited for, and named once" {
-  on_stage(() => {
+  on_stage(duo, () => {
     var steps = pipa_notes()
     steps.insert(1, :sleep(10m))
     expect render_with_pipa(Script { steps }) == CommandResult {
-      stdout: track(whole_song),
+      stdout: track(whole_duo),
       stderr: "still waiting for pipa 1 in measure 2\n",
     }
   })
 }
 
 test "a timeout fails a player that hangs, but not one that's slow and steady" {
-  on_stage(() => {
+  on_stage(duo, () => {
     cast(dawdle(erhu_notes(), [:long; 3]), Script { steps: [pipa_notes()[0], :sleep(24h)] })
-    expect run_command("render duo song --raw -o - --timeout 3s")
-      == damaged("aBcD........EFGH", "pipa 1 wrote nothing for 3s; 2 notes lost in measures 2-4")
+    expect run_command("render band tune --raw -o - --timeout 3s") == damaged("aBcD........EFGH", [
+      "error: pipa 1 wrote nothing for 3s; 2 notes lost in measures 2-4",
+    ])
   })
 }
 
 test "a player that won't exit doesn't hold up a finished track" {
-  on_stage(() => {
+  on_stage(duo, () => {
     var steps = pipa_notes()
     steps.push(:sleep(24h))
     expect render_with_pipa(Script { steps, ignores_signals: true }) == CommandResult {
-      stdout: track(whole_song),
+      stdout: track(whole_duo),
       stderr: "warning: pipa 1 didn't exit after its last note; no measures are affected\n",
     }
   })
@@ -278,12 +253,12 @@ test "a player that won't exit doesn't hold up a finished track" {
 fn wav_file(letters: Str) -> List<u8> { concat([wav.header(2, 16) else [], track(letters)]) }
 
 test "whatever fails, the file is the old track, or a new one that lacks just what was reported" {
-  on_stage(() => {
-    write_file("song", "meter 2/4\nerhu: A4:2 | r | B4 | D5")
+  on_stage(duo, () => {
+    write_file("tune", "meter 2/4\nerhu: A4:2 | r | B4 | D5")
     write_file("out", "the old track")
     Exec.register("erhu", Script { steps: [note(1, "ABCD"), note(2, "EFGH"), note(3, "IJKL")] })
     var ended = CommandResult {}
-    simulate(() => { ended = run_command("render duo song -o out") })
+    simulate(() => { ended = run_command("render band tune -o out") })
 
     saved = read_file_bytes("out") else []
     losses = [
@@ -309,31 +284,31 @@ test "whatever fails, the file is the old track, or a new one that lacks just wh
 }
 
 test "the time that a player is held back for a slower one doesn't count against it" {
-  on_stage(() => {
+  on_stage(duo, () => {
     // The pipa enters after 600,000 samples of rest.
-    write_file("song", "erhu: A4 B4 D5:2\ntempo 1/1250\nerhu: r:4\ntempo 60\npipa: D3 r:3")
+    write_file("tune", "erhu: A4 B4 D5:2\ntempo 1/1250\nerhu: r:4\ntempo 60\npipa: D3 r:3")
     cast(dawdle(erhu_notes(), [:long; 3]), Script { steps: [:sleep(7s), note(1, "wxyz")] })
-    expect run_command("render duo song --raw -o - --timeout 3s")
+    expect run_command("render band tune --raw -o - --timeout 3s")
       == CommandResult { stdout: track("ABCDEFGH") + "\0\0".repeat(600_000) + track("wxyz....") }
   })
 }
 
 test "clipping is warned of by measure" {
-  on_stage(() => {
-    write_file("song", "meter 1/4\nerhu: r | A4+A5 | r")
+  on_stage(duo, () => {
+    write_file("tune", "meter 1/4\nerhu: r | A4+A5 | r")
     Exec.register("erhu", Script { steps: [:stdout("zzzzdone 1\n")] })
-    expect run_command("render duo song -o out")
+    expect run_command("render band tune -o out")
       == CommandResult { stderr: "warning: the mix is too loud, and was clipped in measure 2\n" }
   })
 }
 
 test "an error names the copy that failed, and the other copy plays on" {
-  on_stage(() => {
-    write_file("song", "meter 2/4\nerhu.1: A4:2 | r | r\nerhu.2: D4:1 r | r:2 | E4")
+  on_stage(duo, () => {
+    write_file("tune", "meter 2/4\nerhu.1: A4:2 | r | r\nerhu.2: D4:1 r | r:2 | E4")
     Exec.register_once("erhu", Script { steps: [note(1, "ABCD")] })
     Exec.register_once("erhu", Script { code: 3, steps: [note(1, "  ")] })
-    expect run_command("render duo song --raw -o -")
-      == damaged("abCD........", "erhu 2 exited with code 3; 1 note lost in measure 3")
+    expect run_command("render band tune --raw -o -")
+      == damaged("abCD........", ["error: erhu 2 exited with code 3; 1 note lost in measure 3"])
   })
 }
 
@@ -413,7 +388,7 @@ test "whichever copies fail, the track lacks just their lost notes, and each err
   parts: [[Beat; 5]; 4],
   conducts: [Conduct; 4],
 ) {
-  orchestra = ensemble.parse(duo)
+  orchestra = ensemble.parse(duo.band)
   planned = full_plan(score.parse(quartet(parts), orchestra), orchestra)
 
   var levels = List.filled(planned.passage.length(), 0)
@@ -442,13 +417,13 @@ test "whichever copies fail, the track lacks just their lost notes, and each err
     }
   }
 
-  on_stage(() => {
-    write_file("song", quartet(parts))
+  on_stage(duo, () => {
+    write_file("tune", quartet(parts))
     for index, player in planned.players {
       Exec.register_once(player.instrument.name, script_for(index, player, conducts[index]))
     }
 
-    ended = run_command("render duo song --raw -o out --timeout 3s")
+    ended = run_command("render band tune --raw -o out --timeout 3s")
     expect ended.exit_code == exit_code
     expect ended.stderr.lines().map(line => "{line}").sorted() == messages.sorted()
     expect read_file_bytes("out") == levels.flat_map(each => copy u16(each).le_bytes()[..])
@@ -462,12 +437,12 @@ test "whichever copies fail, the track lacks just their lost notes, and each err
 test "a copy isn't read while it's far ahead of a slow one" {
   // The pipa's only note is a miscount, so the order of the errors shows when it was read.
   (pipa_entry, order) = each((524_288, ["pipa", "erhu"]), (524_296, ["erhu", "pipa"]))
-  on_stage(() => {
+  on_stage(duo, () => {
     rest = "tempo 480/{pipa_entry - 8}\nerhu: r:4"
-    write_file("song", "erhu: A4:4\n{rest}\ntempo 60\npipa: D3 r:3")
+    write_file("tune", "erhu: A4:4\n{rest}\ntempo 60\npipa: D3 r:3")
     cast(Script { code: 7, steps: [:sleep(5s)] }, Script { steps: [note(1, "vwxyz"), :sleep(24h)] })
 
-    ended = run_command("render duo song --raw -o out")
+    ended = run_command("render band tune --raw -o out")
     expect ended.stderr.lines().map(line => line.words().get(1) else "") == order
   })
 }
@@ -483,83 +458,79 @@ test "no copy is blamed for a pause of the machine, however long and whenever it
   // Apart from the pause, the erhu is in time with its notes, and the pipa with its exit.
   work = min(1ms * timeout * 8 / 10, 3s)
   pause = 1ms * timeout * Int(pause_in_timeouts)
-  on_stage(() => {
+  on_stage(duo, () => {
     cast(
       Script { steps: [:sleep(work + pause)] + erhu_notes() },
       Script { steps: pipa_notes() + [:sleep(work + pause)] },
     )
-    process = scenarios.start_command("render duo song --raw -o - --timeout {timeout}ms")
+    process = scenarios.start_command("render band tune --raw -o - --timeout {timeout}ms")
     scenarios.wait(10ms)  // A copy that started after the pause would really be that slow.
     scenarios.wait(work * pause_start / 10)
     scenarios.main_host().pause(pause)
     expect process.wait_for_exit(pause + 1m) == 0
-    expect process.stdout() == track(whole_song) and process.stderr() == ""
+    expect process.stdout() == track(whole_duo) and process.stderr() == ""
   })
 }
 
 test "a copy that hangs is given up on soon after any timeout" (timeout: Milliseconds) {
-  on_stage(() => {
+  on_stage(duo, () => {
     cast(Script { steps: erhu_notes() }, Script { steps: [:sleep(24h)] })
-    process = scenarios.start_command("render duo song --raw -o - --timeout {timeout}ms")
+    process = scenarios.start_command("render band tune --raw -o - --timeout {timeout}ms")
     expect process.wait_for_exit(1ms * timeout * 9 / 10) is none
     expect process.wait_for_exit(1ms * timeout * 3 / 10 + 100ms) == 1
     expect process.stderr().ends_with("; 3 notes lost in measures 1-4\n")
   })
 }
 
-fn file_names() -> List<Text> {
-  scenarios.main_host().edit_disk(disk => disk.files.keys().sorted())
-}
-
 test "a misspelled command leaves a saved track as it was, but not standard output" {
-  on_stage(() => {
-    write_file("duo", "rate 2\ninstrument pipa\ncommand pipa\ninstrument erhu\ncommand erho")
-    write_file("song", "pipa: D4:4 |\nerhu: A4:2 B4 |\n")
+  on_stage(duo, () => {
+    write_file("band", "rate 2\ninstrument pipa\ncommand pipa\ninstrument erhu\ncommand erho")
+    write_file("tune", "pipa: D4:4 |\nerhu: A4:2 B4 |\n")
     write_file("take.wav", "old track")
     Exec.register("pipa", Script { steps: [note(1, "AAAAAAAA")] })
     Exec.register("erho", Script { runnable: false })
 
     loss = "erhu 1 couldn't start (erho: not a program); 2 notes lost in measure 1"
     out = each("take.wav", "./take.wav")
-    ended = run_command("render duo song -o {out}")
+    ended = run_command("render band tune -o {out}")
     expect read_file_bytes("take.wav") == "old track".bytes
-    expect file_names() == ["duo", "song", "take.wav"]
+    expect file_names() == ["band", "take.wav", "tune"]
     expect ended == CommandResult {
       exit_code: 1,
       stderr: "error: {loss}\nerror: erhu played no notes, so {out} was left as it was\n",
     }
 
-    expect run_command("render duo song --raw -o -") == damaged("AAAAAAAA", loss)
+    expect run_command("render band tune --raw -o -") == damaged("AAAAAAAA", ["error: {loss}"])
   })
 }
 
 test "the mute instrument that's named is the first in the ensemble file that has notes" {
-  on_stage(() => {
+  on_stage(duo, () => {
     write_file(
-      "duo",
+      "band",
       "rate 2\ninstrument dizi\ncommand false\ninstrument ruan\ncommand true\n"
         + "instrument erhu\ncommand false",
     )
-    write_file("song", "erhu: A4:4 |\nruan: D3+A3:4 |\n")
+    write_file("tune", "erhu: A4:4 |\nruan: D3+A3:4 |\n")
     write_file("take.wav", "old track")
     Exec.register("false", Script { code: 1 })
     Exec.register("true", Script {})
 
-    ended = run_command("render duo song --raw -o take.wav")
+    ended = run_command("render band tune --raw -o take.wav")
     expect read_file("take.wav") == "old track" and ended.exit_code == 1
     expect ended.stderr.ends_with("\nerror: ruan played no notes, so take.wav was left as it was\n")
   })
 }
 
 test "one delivered note, even a silent one, lets a damaged track replace the saved one" {
-  on_stage(() => {
-    write_file("song", "erhu: A4:2 B4 |\n")
+  on_stage(duo, () => {
+    write_file("tune", "erhu: A4:2 B4 |\n")
     write_file("take.wav", "old track")
     letters = each("AAAA", "....")
     cast(Script { code: 7, steps: [note(1, letters)] }, Script { runnable: false })
 
-    expect run_command("render duo song --raw -o take.wav")
-      == damaged("", "erhu 1 exited with code 7; 1 note lost in measure 1")
+    expect run_command("render band tune --raw -o take.wav")
+      == damaged("", ["error: erhu 1 exited with code 7; 1 note lost in measure 1"])
     expect read_file("take.wav") == track("{letters}....")
   })
 }
@@ -569,10 +540,10 @@ test "a saved track is replaced just when each instrument delivers a note on som
   delivered = [each(0, 1), each(0, 2), each(0, 2), each(0, 1)]
   mishap = each(Mishap.all)
   chords = "erhu: A4+A5:2 B4+B5\npipa: D3+A3 r E3+B3 r"
-  orchestra = ensemble.parse(duo)
+  orchestra = ensemble.parse(duo.band)
   planned = full_plan(score.parse(chords, orchestra), orchestra)
-  on_stage(() => {
-    write_file("song", chords)
+  on_stage(duo, () => {
+    write_file("tune", chords)
     write_file("saved", "the old track")
     [as_new, over_saved] = ["new", "saved"].map(out => {
       for index, player in planned.players {
@@ -580,11 +551,11 @@ test "a saved track is replaced just when each instrument delivers a note on som
         Exec.register_once(player.instrument.name, script_for(index, player, conduct))
       }
 
-      run_command("render duo song -o {out} --timeout 3s")
+      run_command("render band tune -o {out} --timeout 3s")
     }) else panic("there are two renders")
 
     expect as_new.exit_code == 1 and over_saved.exit_code == 1
-    expect file_names() == ["duo", "new", "saved", "song"]
+    expect file_names() == ["band", "new", "saved", "tune"]
     totals = [("erhu", delivered[..2].sum()), ("pipa", delivered[2..].sum())]
     if totals.first_where(total => total.1 == 0) is some((mute, _)) {
       expect read_file_bytes("saved") == "the old track".bytes
@@ -598,54 +569,54 @@ test "a saved track is replaced just when each instrument delivers a note on som
 }
 
 test "whichever file call fails, a mute instrument doesn't change a saved track" {
-  on_stage(() => {
+  on_stage(duo, () => {
     cast(Script { runnable: false }, Script { steps: pipa_notes() })
     write_file("saved", "the old track")
     file_details.make_symlink("saved", "link")
     out = each("saved", "link")
     calls_before = each(0..60)
     scenarios.main_host().edit_disk(disk => { disk.failing_calls = [calls_before] })
-    expect run_command("render duo song -o {out}").exit_code != 0
+    expect run_command("render band tune -o {out}").exit_code != 0
     expect read_file_bytes("saved") == "the old track".bytes
   })
 }
 
 test "a mute render keeps a track that another render saves while it plays" {
-  on_stage(() => {
-    write_file("broken", duo.replace("command erhu", "command erho"))
+  on_stage(duo, () => {
+    write_file("broken", duo.band.replace("command erhu", "command erho"))
     Exec.register("erho", Script { code: 7, steps: [:sleep(5s)] })
     cast(Script { steps: erhu_notes() }, Script { steps: pipa_notes() })
 
-    mute = scenarios.start_command("render broken song -o out")
+    mute = scenarios.start_command("render broken tune -o out")
     scenarios.wait(1s)
-    expect run_command("render duo song -o out") == CommandResult {}
+    expect run_command("render band tune -o out") == CommandResult {}
     expect mute.wait_for_exit(1m) == 1
-    expect read_file_bytes("out") == wav_file(whole_song)
-    expect file_names() == ["broken", "duo", "out", "song"]
+    expect read_file_bytes("out") == wav_file(whole_duo)
+    expect file_names() == ["band", "broken", "out", "tune"]
   })
 }
 
 test "a mute render keeps a track whose folder is renamed while it plays" {
-  on_stage(() => {
+  on_stage(duo, () => {
     write_file("takes/a.wav", "the old track")
     cast(Script { code: 7, steps: [:sleep(2s)] }, Script { steps: pipa_notes() })
 
-    mute = scenarios.start_command("render duo song -o takes/a.wav")
+    mute = scenarios.start_command("render band tune -o takes/a.wav")
     scenarios.wait(1s)
     io.rename("takes", "keep")
     expect mute.wait_for_exit(1m) == 1
     expect read_file_bytes("keep/a.wav") == "the old track".bytes
     expect mute.stderr()
       .ends_with("error: erhu played no notes, so takes/a.wav was left as it was\n")
-    expect file_names() == ["duo", "keep/a.wav", "song"]
+    expect file_names() == ["band", "keep/a.wav", "tune"]
   })
 }
 
 test "a mute render keeps a track that's saved while it syncs its own" {
-  on_stage(() => {
+  on_stage(duo, () => {
     cast(Script { code: 7 }, Script { steps: pipa_notes() })
     scenarios.set_disk_fault(:slow(10s))
-    mute = scenarios.start_command("render duo song -o new.wav")
+    mute = scenarios.start_command("render band tune -o new.wav")
     scenarios.wait_for(10m, () => {
       file_names().any(name => read_file_bytes(name) == wav_file(" . ...wxyz....  "))
     })
@@ -698,7 +669,7 @@ fn count_files(contents: [u8]) -> Int {
 test "a mute render replaces no track, whatever is moved or saved at whichever moment" {
   (out, meddling) = (each("takes/a.wav", "latest", "shelf/a.wav"), each(Meddling.all))
   (is_saved, operation) = (each(false, true), each(1..=50))
-  on_stage(() => {
+  on_stage(duo, () => {
     io.make_folders("takes")
     write_file("others/a.wav", "a good track")
     if is_saved { write_file("takes/a.wav", "a good track") }
@@ -709,7 +680,7 @@ test "a mute render replaces no track, whatever is moved or saved at whichever m
     (ended, good_tracks) = sim.pause_at_file_operation(
       operation,
       1m,
-      () => run_command("render duo song -o {out}"),
+      () => run_command("render band tune -o {out}"),
       _ => {
         meddling.happen() catch e { panic("{e}") }
         count_files("a good track")
@@ -722,7 +693,7 @@ test "a mute render replaces no track, whatever is moved or saved at whichever m
 
     // The damaged track is saved whole, or else the last error says why it isn't.
     saved = count_files(wav_file(" . ...wxyz....  "))
-    expect file_names().size == ["duo", "song"].size + good + saved
+    expect file_names().size == ["band", "tune"].size + good + saved
     if good_tracks is none {
       expect saved == if is_saved { 0 } else { 1 }
     }
@@ -744,11 +715,11 @@ test "a mute render replaces no track, whatever is moved or saved at whichever m
 }
 
 test "a mute render and a good one to the same new name act as if they took turns" {
-  on_stage(() => {
-    write_file("broken", duo.replace("command erhu", "command erho"))
+  on_stage(duo, () => {
+    write_file("broken", duo.band.replace("command erhu", "command erho"))
     Exec.register("erho", Script { code: 7 })
     cast(Script { steps: erhu_notes() }, Script { steps: pipa_notes() })
-    scenarios.check_concurrent("render broken song -o out", "render duo song -o out")
+    scenarios.check_concurrent("render broken tune -o out", "render band tune -o out")
   })
 }
 
@@ -757,66 +728,66 @@ const lone_return = "a lone carriage return; end each line with LF or CRLF"
 // Neither command runs anything, or touches the saved track.
 fn expect_both_to_refuse(message: Str, options: Str = "") {
   write_file("take.wav", "old track")
-  expect run_command("plan duo song {options}") == refusal(message)
-  expect run_command("render duo song -o take.wav {options}") == refusal(message)
+  expect run_command("plan band tune {options}") == refusal(message)
+  expect run_command("render band tune -o take.wav {options}") == refusal(message)
   expect Exec.calls.is_empty() and read_file("take.wav") == "old track"
-  expect file_names() == ["duo", "song", "take.wav"]
+  expect file_names() == ["band", "take.wav", "tune"]
 }
 
 test "a carriage return that would hide notes is refused" {
-  on_stage(() => {
-    write_file("song", "tempo 60\r\nerhu: A4:4 | # one\r\rerhu: B4:4 |\n")
-    expect_both_to_refuse("song:2: {lone_return}")
-    write_file("song", "# A tune\rerhu: A4:4 |\r")
-    expect_both_to_refuse("song:1: {lone_return}")
+  on_stage(duo, () => {
+    write_file("tune", "tempo 60\r\nerhu: A4:4 | # one\r\rerhu: B4:4 |\n")
+    expect_both_to_refuse("tune:2: {lone_return}")
+    write_file("tune", "# A tune\rerhu: A4:4 |\r")
+    expect_both_to_refuse("tune:1: {lone_return}")
   })
 }
 
 test "a carriage return that would hide a setting is refused" {
-  on_stage(() => {
-    write_file("duo", "rate 1000\ninstrument pipa\n  command true # plucked\r  ring 1s\n")
-    write_file("song", "pipa: A4:4 |\n")
-    expect_both_to_refuse("duo:3: {lone_return}")
+  on_stage(duo, () => {
+    write_file("band", "rate 1000\ninstrument pipa\n  command true # plucked\r  ring 1s\n")
+    write_file("tune", "pipa: A4:4 |\n")
+    expect_both_to_refuse("band:3: {lone_return}")
   })
 }
 
 test "a sharp that would hide the rest of its line is refused" {
-  on_stage(() => {
-    write_file("song", "erhu: B4:4\n\nerhu: A4:4 | #C5:4 | G4:4 |\n")
+  on_stage(duo, () => {
+    write_file("tune", "erhu: B4:4\n\nerhu: A4:4 | #C5:4 | G4:4 |\n")
     expect_both_to_refuse(
-      "song:3: a sharp goes after its letter, as in F#4; for a comment, put a space after the #"
+      "tune:3: a sharp goes after its letter, as in F#4; for a comment, put a space after the #"
     )
   })
 }
 
 test "a repeated setting is refused" {
-  on_stage(() => {
+  on_stage(duo, () => {
     write_file(
-      "duo",
+      "band",
       "instrument erhu\n  command erhu\n# instrument pipa\n  command pipa\n  ring 1s",
     )
-    expect_both_to_refuse("duo:4: command is given twice for erhu")
-    write_file("duo", "rate 1\ninstrument erhu\n  command erhu\nrate 1\n")
-    expect_both_to_refuse("duo:4: rate is given twice")
+    expect_both_to_refuse("band:4: command is given twice for erhu")
+    write_file("band", "rate 1\ninstrument erhu\n  command erhu\nrate 1\n")
+    expect_both_to_refuse("band:4: rate is given twice")
   })
 }
 
 test "both files may mix LF and CRLF" {
-  on_stage(() => {
-    write_file("duo", "rate 1000\r\ninstrument pipa\r\n  command true # plucked\r\n  ring 1s\n")
-    write_file("song", "# A tune\r\npipa: r:4 | # one\n\r\npipa: B4:4 |\r\n")
-    expect run_command("plan duo song")
+  on_stage(duo, () => {
+    write_file("band", "rate 1000\r\ninstrument pipa\r\n  command true # plucked\r\n  ring 1s\n")
+    write_file("tune", "# A tune\r\npipa: r:4 | # one\n\r\npipa: B4:4 |\r\n")
+    expect run_command("plan band tune")
       == CommandResult { stdout: "pipa 1: 1 note\n  measure 2: B4 4000..8000, rings until 9000\n" }
   })
 }
 
 test "Unicode's other line breaks don't end a comment" {
-  on_stage(() => {
-    whole = run_command("plan duo song")
+  on_stage(duo, () => {
+    whole = run_command("plan band tune")
     mark = each("\u{b}", "\u{c}", "\u{85}", "\u{2028}", "\u{2029}")
-    write_file("duo", "{duo} # a remark{mark}ring 9s")
-    write_file("song", "# a remark{mark}tempo 30\n{song}")
-    expect run_command("plan duo song") == whole
+    write_file("band", "{duo.band} # a remark{mark}ring 9s")
+    write_file("tune", "# a remark{mark}tempo 30\n{duo.tune}")
+    expect run_command("plan band tune") == whole
   })
 }
 
@@ -832,10 +803,10 @@ data LineStyle { has_comment: Bool, is_crlf: Bool }
 test "however a file's lines end, all of it is read, or it's refused at the lone CR" (
   styles: [LineStyle; 7],
 ) {
-  (name, original) = each(("duo", duo), ("song", song))
+  (name, original) = each(("band", duo.band), ("tune", duo.tune))
   lines = original.lines()
-  on_stage(() => {
-    whole = run_command("plan duo song")
+  on_stage(duo, () => {
+    whole = run_command("plan band tune")
     for odd_line in 0..lines.size {
       for odd_ending in Ending.all {
         var text = ""
@@ -846,7 +817,7 @@ test "however a file's lines end, all of it is read, or it's refused at the lone
         }
 
         write_file(name, text)
-        expect run_command("plan duo song")
+        expect run_command("plan band tune")
           == if odd_ending.is_allowed {
             whole
           } else {
@@ -858,9 +829,9 @@ test "however a file's lines end, all of it is read, or it's refused at the lone
 }
 
 test "a score that's yet to be written is refused" {
-  on_stage(() => {
-    write_file("song", "# To be written\ntempo 72\nmeter 2/4\n")
-    expect_both_to_refuse("song: the score has no measures")
+  on_stage(duo, () => {
+    write_file("tune", "# To be written\ntempo 72\nmeter 2/4\n")
+    expect_both_to_refuse("tune: the score has no measures")
   })
 }
 
@@ -879,61 +850,48 @@ table ScoreLine | text: Str      | measures: Int {
 test "a score with no notes gives its measures of silence, or is refused if it has none" {
   lines = List.filled_by(each(0..=2), _ => each(ScoreLine.all))
   measures = lines.sum(line => line.measures)
-  on_stage(() => {
-    write_file("song", lines.map(line => line.text).join("\n\n"))
+  on_stage(duo, () => {
+    write_file("tune", lines.map(line => line.text).join("\n\n"))
     if measures == 0 {
-      return expect_both_to_refuse("song: the score has no measures")
+      return expect_both_to_refuse("tune: the score has no measures")
     }
 
     write_file("take.wav", "old track")
-    expect run_command("plan duo song") == CommandResult {}
-    expect run_command("render duo song --raw -o take.wav") == CommandResult {}
+    expect run_command("plan band tune") == CommandResult {}
+    expect run_command("render band tune --raw -o take.wav") == CommandResult {}
     expect read_file("take.wav") == track("........").repeat(measures)
   })
 }
 
-// At this rate, a beat is one sample.
-const band = "rate 1\ninstrument erhu\ncommand erhu\ninstrument pipa\ncommand pipa\nring 1s"
-
-const tune = """
-  erhu:   A4:2 ~ B4 ~      | D5 ~ E5 ~  | G5:4 | A4       |
-  erhu.2: r:4              | r:1 C4 r:2 | r:4  | r        |
-  pipa:   D3+A3:1 r:2 E4:1 | r:3 G4:1   | r:4  | r:3 D4:1 |
-  """
-
-fn in_rehearsal(scene: fn()) {
-  scenarios.run(main, autostart: false, files: [("duo", band), ("song", tune)], scene)
-}
-
 test "one part alone is as long as the full track, and plays once however often it's chosen" {
-  in_rehearsal(() => {
+  on_stage(trio, () => {
     Exec.register("erhu", Script { steps: [:read_to_end, note(1, "C")] })
     options = each("--only erhu.2", "--only erhu.2:", "--only erhu.2 --only erhu.2:")
-    expect run_command("render duo song {options} --raw -o -")
+    expect run_command("render band tune {options} --raw -o -")
       == CommandResult { stdout: track(".....C...........") }
     expect Exec.calls.size == 1 and Exec.stdin_of(0) == "1 attack 261.626 65 1 0 -\n"
   })
 }
 
 test "a ring is cut by a note that isn't played, and only a cut that's sent is warned of" {
-  in_rehearsal(() => {
-    write_file("duo", "rate 1\ninstrument pipa\ncommand pipa\nring 3s\ncopies 1")
-    write_file("song", "pipa: D4:1 r:3 |\npipa.2: r:2 E4:1 r |")
-    expect run_command("plan duo song --only pipa:") == CommandResult {
+  on_stage(trio, () => {
+    write_file("band", "rate 1\ninstrument pipa\ncommand pipa\nring 3s\ncopies 1")
+    write_file("tune", "pipa: D4:1 r:3 |\npipa.2: r:2 E4:1 r |")
+    expect run_command("plan band tune --only pipa:") == CommandResult {
       stdout: "pipa 1: 1 note\n  measure 1: D4 0..1, cut off at 2\n",
       stderr: "warning: measure 1: pipa 1 cuts off the ringing D4 from measure 1, 2000 ms early\n",
     }
 
-    expect run_command("plan duo song --only pipa.2")
+    expect run_command("plan band tune --only pipa.2")
       == CommandResult { stdout: "pipa 1: 1 note\n  measure 1: E4 2..3, rings until 6\n" }
   })
 }
 
 test "an instrument that plays all of its phrases keeps its seating, where a chord cuts a ring" {
-  in_rehearsal(() => {
-    write_file("duo", "{band}\ncopies 2")
-    write_file("song", "meter 2/4\npipa: D3 E3+G3")
-    expect run_command("plan duo song {each("", "--only pipa")}").stdout == """
+  on_stage(trio, () => {
+    write_file("band", "{trio.band}\ncopies 2")
+    write_file("tune", "meter 2/4\npipa: D3 E3+G3")
+    expect run_command("plan band tune {each("", "--only pipa")}").stdout == """
       pipa 1: 2 notes
         measure 1: D3 0..1, cut off at 1
         measure 1: G3 1..2, rings until 3
@@ -945,30 +903,30 @@ test "an instrument that plays all of its phrases keeps its seating, where a cho
 }
 
 test "a name that matches no line of the score is refused as it was typed" {
-  in_rehearsal(() => {
-    write_file("song", "erhu.1: A4:4\nerhu.22: r:4")
+  on_stage(trio, () => {
+    write_file("tune", "erhu.1: A4:4\nerhu.22: r:4")
     name = each("erhu.3", "erhu.3:", "erhu:", "erhu.2", "erhu.", "erh", "Erhu", "pipa", ":")
     expect_both_to_refuse("the score has no part for {name}", "--only erhu --only {name}")
   })
 }
 
 test "a part with no notes gives silence, and runs nothing" {
-  in_rehearsal(() => {
-    write_file("song", "{each("erhu:\n", "erhu: r:4")}\npipa: D3:4")
-    expect run_command("plan duo song --only erhu") == CommandResult {}
-    expect run_command("render duo song --only erhu --raw -o -")
+  on_stage(trio, () => {
+    write_file("tune", "{each("erhu:\n", "erhu: r:4")}\npipa: D3:4")
+    expect run_command("plan band tune --only erhu") == CommandResult {}
+    expect run_command("render band tune --only erhu --raw -o -")
       == CommandResult { stdout: track(".....") }
     expect Exec.calls.is_empty()
   })
 }
 
 test "what isn't chosen is still checked" {
-  in_rehearsal(() => {
+  on_stage(trio, () => {
     options = each("--only erhu", "--measures 1", "--measures 9 --only dizi")
-    write_file("song", "erhu: A4:4 | r\npipa: r:4 | D3:3")
-    expect_both_to_refuse("song:2: measure 2 has 3 of its 4 beats", options)
-    write_file("duo", "{band}\ncopies 1")
-    write_file("song", "erhu: A4:4 | r\npipa: r:4 | D3+A3")
+    write_file("tune", "erhu: A4:4 | r\npipa: r:4 | D3:3")
+    expect_both_to_refuse("tune:2: measure 2 has 3 of its 4 beats", options)
+    write_file("band", "{trio.band}\ncopies 1")
+    write_file("tune", "erhu: A4:4 | r\npipa: r:4 | D3+A3")
     expect_both_to_refuse(
       "measure 2: pipa holds more notes at once than `copies 1` allows",
       options,
@@ -977,8 +935,8 @@ test "what isn't chosen is still checked" {
 }
 
 test "plan lists the whole of each phrase that sounds in a passage, on the copies that those need" {
-  in_rehearsal(() => {
-    expect run_command("plan duo song --measures 2") == CommandResult {
+  on_stage(trio, () => {
+    expect run_command("plan band tune --measures 2") == CommandResult {
       stdout: """
         erhu 1: 5 notes
           measure 1: A4 0..2
@@ -1003,76 +961,76 @@ fn long_slide() -> List<ScriptStep> {
 }
 
 test "a passage has the slides and rings that carry into it, and stops at its bar line" {
-  in_rehearsal(() => {
+  on_stage(trio, () => {
     Exec.register_once("erhu", Script { steps: long_slide() })
     Exec.register_once("erhu", Script { steps: [note(1, "1")] })
     Exec.register("pipa", Script { steps: [note(1, "11"), note(2, "11")] })
-    expect run_command("render duo song --measures 2 -o out") == CommandResult {}
+    expect run_command("render band tune --measures 2 -o out") == CommandResult {}
     expect read_file_bytes("out") == concat([wav.header(1, 4) else [], track("dd4e")])
   })
 }
 
 test "a passage with the last measure runs until the last ring has faded" {
-  in_rehearsal(() => {
+  on_stage(trio, () => {
     cast(
       Script { steps: long_slide() + [note(6, "1111")] },
       Script { steps: [note(1, "11"), note(2, "11"), note(3, "11")] },
     )
     options = "--only erhu: --only pipa --measures {each("2-", "2-4")}"
-    expect run_command("render duo song {options} --raw -o -")
+    expect run_command("render band tune {options} --raw -o -")
       == CommandResult { stdout: track("d34ef555111b1") }
   })
 }
 
 test "of two passages, the later one counts" {
-  in_rehearsal(() => {
-    expect run_command("plan duo song --measures 1 --measures 4")
-      == run_command("plan duo song --measures 4")
+  on_stage(trio, () => {
+    expect run_command("plan band tune --measures 1 --measures 4")
+      == run_command("plan band tune --measures 4")
   })
 }
 
 test "a measure past the last is refused" {
-  in_rehearsal(() => {
+  on_stage(trio, () => {
     range = each("3-5", "5", "5-", "6-7", "1-99999999999999999999")
     expect_both_to_refuse("the score ends at measure 4", "--measures {range}")
   })
 }
 
 test "a malformed range, measure 0 and a range that runs backwards are refused" {
-  in_rehearsal(() => {
-    command = each("plan duo song", "render duo song -o out")
+  on_stage(trio, () => {
+    command = each("plan band tune", "render band tune -o out")
     ended = run_command("{command} --measures {each("x", "-2", "0", "0-2", "3-2")}")
     expect ended.exit_code == 2 and ended.stdout == ""
     expect ended.stderr.contains("such as 5-8, 5 or 5-")
-    expect Exec.calls.is_empty() and file_names() == ["duo", "song"]
+    expect Exec.calls.is_empty() and file_names() == ["band", "tune"]
   })
 }
 
 test "only the passage can be too loud" {
-  in_rehearsal(() => {
-    write_file("song", "meter 1/4\npipa: r | A4+A5 | r")
+  on_stage(trio, () => {
+    write_file("tune", "meter 1/4\npipa: r | A4+A5 | r")
     Exec.register("pipa", Script { steps: [:stdout("zz!\0done 1\n")] })
-    expect run_command("render duo song --measures 3 -o out") == CommandResult {}
-    expect run_command("render duo song --measures 2- -o out")
+    expect run_command("render band tune --measures 3 -o out") == CommandResult {}
+    expect run_command("render band tune --measures 2- -o out")
       == CommandResult { stderr: "warning: the mix is too loud, and was clipped in measure 2\n" }
   })
 }
 
 test "only the passage has to fit in a WAV file" {
-  in_rehearsal(() => {
-    write_file("song", "tempo 1/9999999\nerhu: A4:4\ntempo 60\nerhu: B4")
-    expect run_command("render duo song --measures 1 -o out")
+  on_stage(trio, () => {
+    write_file("tune", "tempo 1/9999999\nerhu: A4:4\ntempo 60\nerhu: B4")
+    expect run_command("render band tune --measures 1 -o out")
       == refusal("the track is too long for a WAV file, so use --raw")
     Exec.register("erhu", Script { steps: [note(1, "ABCD")] })
-    expect run_command("render duo song --measures 2 -o out") == CommandResult {}
+    expect run_command("render band tune --measures 2 -o out") == CommandResult {}
     expect read_file_bytes("out") == concat([wav.header(1, 4) else [], track("ABCD")])
   })
 }
 
 test "a copy isn't held back for a note that's long after the passage" {
-  in_rehearsal(() => {
+  on_stage(trio, () => {
     // The second note lasts 600,000 samples.
-    write_file("song", "meter 1/4\nerhu: A4 ~\ntempo 1/10000\nerhu: B4 ~\ntempo 60\nerhu: D5")
+    write_file("tune", "meter 1/4\nerhu: A4 ~\ntempo 1/10000\nerhu: B4 ~\ntempo 60\nerhu: D5")
     steps: List<ScriptStep> = [
       note(1, "A"),
       :stdout("BB".repeat(600_000) + "done 2\n"),
@@ -1081,7 +1039,7 @@ test "a copy isn't held back for a note that's long after the passage" {
       :sleep(24h),
     ]
     Exec.register("erhu", Script { steps })
-    expect run_command("render duo song --measures 1 --raw -o -") == CommandResult {
+    expect run_command("render band tune --measures 1 --raw -o -") == CommandResult {
       stdout: track("A"),
       stderr: "warning: erhu 1 didn't exit after its last note; no measures are affected\n",
     }
@@ -1089,22 +1047,22 @@ test "a copy isn't held back for a note that's long after the passage" {
 }
 
 test "only heard notes are lost, and only in the passage's measures" {
-  in_rehearsal(() => {
+  on_stage(trio, () => {
     cast(Script { code: 7, steps: copy long_slide()[..3] }, Script { code: 7 })
-    expect run_command("render duo song --only erhu: --measures 2 --raw -o -")
-      == damaged("33..", "erhu 1 exited with code 7; 1 note lost in measure 2")
+    expect run_command("render band tune --only erhu: --measures 2 --raw -o -")
+      == damaged("33..", ["error: erhu 1 exited with code 7; 1 note lost in measure 2"])
 
     // One of these notes rings into the passage, and the other out of it.
-    expect run_command("render duo song --only pipa --measures 2 --raw -o -")
-      == damaged("....", "pipa 1 exited with code 7; 2 notes lost in measure 2")
+    expect run_command("render band tune --only pipa --measures 2 --raw -o -")
+      == damaged("....", ["error: pipa 1 exited with code 7; 2 notes lost in measure 2"])
   })
 }
 
 test "a failure after the last heard note is only a warning" {
-  in_rehearsal(() => {
+  on_stage(trio, () => {
     Exec.register_once("erhu", Script { code: 7, steps: copy long_slide()[..4] })
     Exec.register_once("erhu", Script { steps: [note(1, "1")] })
-    expect run_command("render duo song --only erhu --measures 2-2 --raw -o -") == CommandResult {
+    expect run_command("render band tune --only erhu --measures 2-2 --raw -o -") == CommandResult {
       stdout: track("3d44"),
       stderr: "warning: erhu 1 exited with code 7; no measures are affected\n",
     }
@@ -1112,7 +1070,7 @@ test "a failure after the last heard note is only a warning" {
 }
 
 test "a slow note after the passage is waited for, up to any timeout" {
-  in_rehearsal(() => {
+  on_stage(trio, () => {
     var steps = long_slide()
     steps.insert(4, :sleep(1m))
     Exec.register("erhu", Script { steps })
@@ -1120,16 +1078,16 @@ test "a slow note after the passage is waited for, up to any timeout" {
       ("", "still waiting for erhu 1 in measure 3"),
       ("--timeout 3s", "warning: erhu 1 wrote nothing for 3s; no measures are affected"),
     )
-    expect run_command("render duo song --only erhu: --measures 2 --raw -o - {timeout}")
+    expect run_command("render band tune --only erhu: --measures 2 --raw -o - {timeout}")
       == CommandResult { stdout: track("3344"), stderr: "{message}\n" }
   })
 }
 
 test "notes that lead into the passage don't keep an instrument from being mute" {
-  in_rehearsal(() => {
+  on_stage(trio, () => {
     write_file("take.wav", "old track")
     Exec.register("erhu", Script { code: 7, steps: copy long_slide()[..2] })
-    expect run_command("render duo song --only erhu: --measures 2 -o take.wav") == CommandResult {
+    expect run_command("render band tune --only erhu: --measures 2 -o take.wav") == CommandResult {
       exit_code: 1,
       stderr: "error: erhu 1 exited with code 7; 2 notes lost in measure 2\n"
         + "error: erhu played no notes, so take.wav was left as it was\n",
@@ -1140,11 +1098,11 @@ test "notes that lead into the passage don't keep an instrument from being mute"
 }
 
 test "an instrument with no heard notes isn't run, so it isn't mute" {
-  in_rehearsal(() => {
-    write_file("song", "erhu: A4:4 | r\npipa: r:4 | D3")
+  on_stage(trio, () => {
+    write_file("tune", "erhu: A4:4 | r\npipa: r:4 | D3")
     write_file("take.wav", "old track")
     cast(Script { steps: [note(1, "ABCD")] }, Script { runnable: false })
-    expect run_command("render duo song --measures 1 --raw -o take.wav") == CommandResult {}
+    expect run_command("render band tune --measures 1 --raw -o take.wav") == CommandResult {}
     expect read_file("take.wav") == track("ABCD")
   })
 }
@@ -1200,7 +1158,7 @@ test "just the phrases with a heard note are sent, as in the full piece, to as f
   parts: [[Beat; 5]; 4],
   pick: Pick,
 ) {
-  ringing = duo.replace("ring 1s", "ring 2.5s").replace("copies 2", "copies {each(2, 3, 9)}")
+  ringing = duo.band.replace("ring 1s", "ring 2.5s").replace("copies 2", "copies {each(2, 3, 9)}")
   (full, planned) = pick.plans(quartet(parts), ringing)
   for section in 0..2 {
     sent = phrases_of(full.players.filter(player => player.section == section))
@@ -1235,7 +1193,7 @@ test "a passage lacks just its lost notes, and each report is exact" (
   pick: Pick,
   delivered: [Delivered; 4],
 ) {
-  (full, planned) = pick.plans(quartet(parts), duo)
+  (full, planned) = pick.plans(quartet(parts), duo.band)
   var levels = List.filled(full.passage.end, 0), exit_code: u8 = 0, is_audible = [false; 2]
   var messages = planned.warnings().map(warning => "warning: {warning}")
   for index, player in planned.players {
@@ -1269,15 +1227,15 @@ test "a passage lacks just its lost notes, and each report is exact" (
   }
 
   has_mute = planned.players.any(player => not is_audible[player.section])
-  on_stage(() => {
-    write_file("song", quartet(parts))
+  on_stage(duo, () => {
+    write_file("tune", quartet(parts))
     write_file("saved", "the old track")
     [as_new, over_saved] = ["new", "saved"].map(out => {
       for index, player in planned.players {
         Exec.register_once(player.instrument.name, crash_after(delivered[index], player))
       }
 
-      run_command("render duo song {pick.options()} --raw -o {out}")
+      run_command("render band tune {pick.options()} --raw -o {out}")
     }) else panic("there are two renders")
 
     expect as_new.exit_code == exit_code and over_saved.exit_code == exit_code
@@ -1289,15 +1247,6 @@ test "a passage lacks just its lost notes, and each report is exact" (
 
 const high_notes = "pipa: A4:1 B4 E5 A4 | B4 E5 D5:2 | A4:4 |"
 
-// A pipa with no ring plays this score. Each process that's started follows the next script.
-fn in_solo(text: Str, processes: [Script], scene: fn()) {
-  solo = "rate 1\ninstrument pipa\ncommand pipa"
-  scenarios.run(main, autostart: false, files: [("duo", solo), ("song", text)], () => {
-    for script in processes { Exec.register_once("pipa", script) }
-    scene()
-  })
-}
-
 // Writes a note for each word, and then exits.
 fn plays(notes: Str, code: Int = 0) -> Script {
   var steps: List<ScriptStep> = [:read_to_end]
@@ -1305,14 +1254,11 @@ fn plays(notes: Str, code: Int = 0) -> Script {
   Script { code, steps }
 }
 
-fn restarted(letters: Str, lines: [Str]) -> CommandResult {
-  CommandResult { exit_code: 1, stdout: track(letters), stderr: "{lines.join("\n")}\n" }
-}
-
 test "a restarted copy loses just the note that it failed on, and numbers its notes from 1" {
-  in_solo(high_notes, [plays("1 2", code: 7), plays("1 2", code: 7), plays("11 2222")], () => {
+  on_stage(solo(high_notes), () => {
+    cast_in_turn("pipa", [plays("1 2", code: 7), plays("1 2", code: 7), plays("11 2222")])
     options = each("--restarts 2", "--restarts 100", "--restarts 0 --restarts 2")
-    expect run_command("render duo song {options} --raw -o -") == restarted("12.12.112222", [
+    expect run_command("render band tune {options} --raw -o -") == damaged("12.12.112222", [
       "error: pipa 1 exited with code 7; 1 note lost in measure 1",
       "warning: pipa 1 was restarted in measure 1",
       "error: pipa 1 exited with code 7; 1 note lost in measure 2",
@@ -1323,8 +1269,9 @@ test "a restarted copy loses just the note that it failed on, and numbers its no
 }
 
 test "a copy that has used up its restarts loses the rest of its notes" {
-  in_solo(high_notes, [plays("1 2", code: 7), plays("1 2", code: 7)], () => {
-    expect run_command("render duo song --restarts 1 --raw -o -") == restarted("12.12.......", [
+  on_stage(solo(high_notes), () => {
+    cast_in_turn("pipa", [plays("1 2", code: 7), plays("1 2", code: 7)])
+    expect run_command("render band tune --restarts 1 --raw -o -") == damaged("12.12.......", [
       "error: pipa 1 exited with code 7; 1 note lost in measure 1",
       "warning: pipa 1 was restarted in measure 1",
       "error: pipa 1 exited with code 7; 3 notes lost in measures 2-3",
@@ -1334,17 +1281,19 @@ test "a copy that has used up its restarts loses the rest of its notes" {
 }
 
 test "by default, as with 0, no copy is restarted" {
-  in_solo(high_notes, [plays("1 2", code: 7)], () => {
-    expect run_command("render duo song {each("", "--restarts 0")} --raw -o -")
-      == damaged("12..........", "pipa 1 exited with code 7; 6 notes lost in measures 1-3")
+  on_stage(solo(high_notes), () => {
+    cast_in_turn("pipa", [plays("1 2", code: 7)])
+    expect run_command("render band tune {each("", "--restarts 0")} --raw -o -")
+      == damaged("12..........", ["error: pipa 1 exited with code 7; 6 notes lost in measures 1-3"])
   })
 }
 
 test "each copy has its own restarts, and keeps its name" {
   late = Script { code: 7, steps: [:sleep(1s)] }
   processes = [plays("", code: 7), late, plays("111"), plays("111")]
-  in_solo("pipa: E5:1 A4:3 |\npipa.2: E5:1 B4:3 |", processes, () => {
-    expect run_command("render duo song --restarts 1 --raw -o -") == restarted(".bbb", [
+  on_stage(solo("pipa: E5:1 A4:3 |\npipa.2: E5:1 B4:3 |"), () => {
+    cast_in_turn("pipa", processes)
+    expect run_command("render band tune --restarts 1 --raw -o -") == damaged(".bbb", [
       "error: pipa 1 exited with code 7; 1 note lost in measure 1",
       "warning: pipa 1 was restarted in measure 1",
       "error: pipa 2 exited with code 7; 1 note lost in measure 1",
@@ -1354,20 +1303,21 @@ test "each copy has its own restarts, and keeps its name" {
 }
 
 test "a copy is restarted within a passage" {
-  in_solo(high_notes, [plays("1", code: 7), plays("11")], () => {
-    expect run_command("render duo song --restarts 1 --measures 2 --raw -o -")
-      == restarted("1.11", [
-        "error: pipa 1 exited with code 7; 1 note lost in measure 2",
-        "warning: pipa 1 was restarted in measure 2",
-      ])
+  on_stage(solo(high_notes), () => {
+    cast_in_turn("pipa", [plays("1", code: 7), plays("11")])
+    expect run_command("render band tune --restarts 1 --measures 2 --raw -o -") == damaged("1.11", [
+      "error: pipa 1 exited with code 7; 1 note lost in measure 2",
+      "warning: pipa 1 was restarted in measure 2",
+    ])
   })
 }
 
 test "a copy that times out is restarted, in the measure of its next note" {
   hangs = Script { steps: [note(1, "11"), :sleep(30s)] }
-  in_solo("pipa: A4:2 E5 | r:4 | B4:4 |", [hangs, plays("1111")], () => {
-    ended = run_command("render duo song --restarts 1 --timeout 2s --raw -o -")
-    expect ended == restarted("11......1111", [
+  on_stage(solo("pipa: A4:2 E5 | r:4 | B4:4 |"), () => {
+    cast_in_turn("pipa", [hangs, plays("1111")])
+    ended = run_command("render band tune --restarts 1 --timeout 2s --raw -o -")
+    expect ended == damaged("11......1111", [
       "error: pipa 1 wrote nothing for 2s; 1 note lost in measure 1",
       "warning: pipa 1 was restarted in measure 3",
     ])
@@ -1375,9 +1325,10 @@ test "a copy that times out is restarted, in the measure of its next note" {
 }
 
 test "the error before a restart names the measures of the lost note's ring" {
-  in_solo("pipa: r:3 E5:1 | r A4 r:2 |", [plays("", code: 7), plays("11")], () => {
-    write_file("duo", band)
-    expect run_command("render duo song --restarts 1 --raw -o -") == restarted(".....11.", [
+  on_stage(solo("pipa: r:3 E5:1 | r A4 r:2 |"), () => {
+    cast_in_turn("pipa", [plays("", code: 7), plays("11")])
+    write_file("band", trio.band)
+    expect run_command("render band tune --restarts 1 --raw -o -") == damaged(".....11.", [
       "error: pipa 1 exited with code 7; 1 note lost in measures 1-2",
       "warning: pipa 1 was restarted in measure 2",
     ])
@@ -1385,17 +1336,18 @@ test "the error before a restart names the measures of the lost note's ring" {
 }
 
 test "a command that couldn't start isn't restarted" {
-  in_solo(high_notes, [Script { runnable: false }], () => {
-    expect run_command("render duo song --restarts 3 --raw -o -") == damaged(
-      "............",
-      "pipa 1 couldn't start (pipa: not a program); 8 notes lost in measures 1-3",
-    )
+  on_stage(solo(high_notes), () => {
+    cast_in_turn("pipa", [Script { runnable: false }])
+    expect run_command("render band tune --restarts 3 --raw -o -") == damaged("............", [
+      "error: pipa 1 couldn't start (pipa: not a program); 8 notes lost in measures 1-3",
+    ])
   })
 }
 
 test "a restart that can't start is the last" {
-  in_solo(high_notes, [plays("1 2", code: 7), Script { runnable: false }], () => {
-    expect run_command("render duo song --restarts 3 --raw -o -") == restarted("12..........", [
+  on_stage(solo(high_notes), () => {
+    cast_in_turn("pipa", [plays("1 2", code: 7), Script { runnable: false }])
+    expect run_command("render band tune --restarts 3 --raw -o -") == damaged("12..........", [
       "error: pipa 1 exited with code 7; 1 note lost in measure 1",
       "warning: pipa 1 was restarted in measure 1",
       "error: pipa 1 couldn't start (pipa: not a program); 5 notes lost in measures 1-3",
@@ -1404,8 +1356,9 @@ test "a restart that can't start is the last" {
 }
 
 test "a failure in a slide or a tie loses the rest of the phrase, which never changes process" {
-  in_solo("pipa: A4:2 ~ E5 ~ | E5 ~ D5 | B4 ~ A4 |", [plays("AA", code: 7), plays("BB CC")], () => {
-    expect run_command("render duo song --restarts 1 --raw -o -") == restarted("AA......BBCC", [
+  on_stage(solo("pipa: A4:2 ~ E5 ~ | E5 ~ D5 | B4 ~ A4 |"), () => {
+    cast_in_turn("pipa", [plays("AA", code: 7), plays("BB CC")])
+    expect run_command("render band tune --restarts 1 --raw -o -") == damaged("AA......BBCC", [
       "error: pipa 1 exited with code 7; 3 notes lost in measures 1-2",
       "warning: pipa 1 was restarted in measure 3",
     ])
@@ -1415,9 +1368,10 @@ test "a failure in a slide or a tie loses the rest of the phrase, which never ch
 
 test "a copy with no heard note left to play isn't restarted" {
   (ending, options) = each(("", ""), ("B4:4 |", "--measures 1"))
-  in_solo("pipa: A4:2 E5:1 ~ D5 | {ending}", [plays("AA", code: 7)], () => {
-    expect run_command("render duo song --restarts 1 {options} --raw -o -")
-      == damaged("AA..", "pipa 1 exited with code 7; 2 notes lost in measure 1")
+  on_stage(solo("pipa: A4:2 E5:1 ~ D5 | {ending}"), () => {
+    cast_in_turn("pipa", [plays("AA", code: 7)])
+    expect run_command("render band tune --restarts 1 {options} --raw -o -")
+      == damaged("AA..", ["error: pipa 1 exited with code 7; 2 notes lost in measure 1"])
     expect Exec.calls.size == 1
   })
 }
@@ -1430,20 +1384,22 @@ test "an instrument is mute only if none of its processes delivered a heard note
     ("", "D", track("...D")),
     ("AAAA", "", "old track"),
   )
-  in_solo("pipa: A4:4 ~ | B4:2 ~ C5:1 D5 |", [plays(first), plays(second)], () => {
+  on_stage(solo("pipa: A4:4 ~ | B4:2 ~ C5:1 D5 |"), () => {
+    cast_in_turn("pipa", [plays(first), plays(second)])
     write_file("take.wav", "old track")
-    expect run_command("render duo song --restarts 1 --measures 2 --raw -o take.wav").exit_code == 1
+    expect run_command("render band tune --restarts 1 --measures 2 --raw -o take.wav").exit_code
+      == 1
     expect read_file("take.wav") == saved and Exec.calls.size == 2
   })
 }
 
 test "only render takes --restarts, and only a whole number from 0 to 100" {
-  in_solo(high_notes, [], () => {
+  on_stage(solo(high_notes), () => {
     count = each("-1", "101", "1.5", "1e1", "0x1", "two", "99999999999999999999", "")
-    ended = run_command("render duo song -o out --restarts {count}")
+    ended = run_command("render band tune -o out --restarts {count}")
     expect ended.exit_code == 2 and ended.stderr.contains("--restarts")
-    expect run_command("plan duo song --restarts 1").exit_code == 2
-    expect Exec.calls.is_empty() and file_names() == ["duo", "song"]
+    expect run_command("plan band tune --restarts 1").exit_code == 2
+    expect Exec.calls.is_empty() and file_names() == ["band", "tune"]
   })
 }
 
@@ -1541,16 +1497,16 @@ test "with restarts, each heard note is on its sample once, or is lost in just o
   text = as_soloists(quartet(parts))
   orchestra = ensemble.parse(soloists)
   full = full_plan(score.parse(text, orchestra), orchestra)
-  on_stage(() => {
-    write_file("duo", soloists)
-    write_file("song", text)
+  on_stage(duo, () => {
+    write_file("band", soloists)
+    write_file("tune", text)
     write_file("out", "the old track")
     var model = Take { levels: List.filled(full.passage.end, 0) }
     messages =
       full.players.map(player => model.play(player, pick, restarts, conducts[player.section]))
 
     options = "{as_soloists(pick.options())} --restarts {restarts} --timeout 3s"
-    ended = run_command("render duo song {options} --raw -o out")
+    ended = run_command("render band tune {options} --raw -o out")
     expect ended.exit_code == if model.is_damaged { 1 } else { 0 }
     for index, player in full.players {
       own = ended.stderr.lines().filter(line => line.cut(' ').1?.starts_with(player.name()) == true)
@@ -1568,11 +1524,11 @@ test "with restarts, each heard note is on its sample once, or is lost in just o
 }
 
 test "whatever fails around a restart, each note is in the saved track or in one error" {
-  in_solo("meter 1/4\npipa: A4 | B4 | D5 | E5", [], () => {
+  on_stage(solo("meter 1/4\npipa: A4 | B4 | D5 | E5"), () => {
     Exec.register("pipa", plays("A", code: 7))
     var ended = CommandResult {}
     simulate(() => {
-      ended = run_command("render duo song --restarts 2 --raw -o out")
+      ended = run_command("render band tune --restarts 2 --raw -o out")
     })
 
     expect Exec.calls.size <= 3 and ended.exit_code != 0
@@ -1599,15 +1555,15 @@ test "whatever fails around a restart, each note is in the saved track or in one
 }
 
 test "a new process that's held back for a slower copy is neither blamed nor forgotten" {
-  on_stage(() => {
+  on_stage(duo, () => {
     // The pipa's second note comes after 600,000 samples of rest.
     first = "erhu: A4 B4 D5:2\npipa: D3 r:3"
-    write_file("song", "{first}\ntempo 1/1250\nerhu: r:4\ntempo 60\npipa: D3:1 r:3")
+    write_file("tune", "{first}\ntempo 1/1250\nerhu: r:4\ntempo 60\npipa: D3:1 r:3")
     Exec.register("erhu", dawdle(erhu_notes(), [:long; 3]))
     Exec.register_once("pipa", ending_in(:miscounts, []))
     Exec.register_once("pipa", Script { steps: [:sleep(7s), note(1, "wxyz")] })
-    ended = run_command("render duo song --raw -o - --timeout 3s --restarts 1")
-    expect ended == restarted("ABCDEFGH" + ".".repeat(600_000) + "wxyz....", [
+    ended = run_command("render band tune --raw -o - --timeout 3s --restarts 1")
+    expect ended == damaged("ABCDEFGH" + ".".repeat(600_000) + "wxyz....", [
       "error: pipa 1 {Mishap.miscounts.words}; 1 note lost in measure 1",
       "warning: pipa 1 was restarted in measure 3",
     ])
