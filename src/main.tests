@@ -4,6 +4,10 @@ import file_details
 import sim
 import server/scenarios { CommandResult, read_file, read_file_bytes, run_command, write_file }
 import ./helpers { full_plan }
+import ./scenes/fakes {
+  Conduct, Mishap, Pause, cast, cast_duo, cast_in_turn, dawdle, erhu_notes, note, pipa_notes, plays,
+  render_with_pipa, telltale_notes, whole_duo,
+}
 import ./scenes/stage { damaged, duo, file_names, on_stage, refusal, solo, track, trio }
 
 with scenarios
@@ -38,37 +42,6 @@ test "bad input is refused with 2" {
   })
 }
 
-fn note(number: Int, letters: Str) -> ScriptStep { :stdout("{track(letters)}done {number}\n") }
-
-fn erhu_notes() -> List<ScriptStep> { [note(1, "AB"), note(2, "CD"), note(3, "EFGH")] }
-
-// A space is 32, so it turns the erhu's letters to lower case where they overlap.
-fn pipa_notes() -> List<ScriptStep> { [note(1, " . ."), note(2, "wxyz"), note(3, "..  ")] }
-
-const whole_duo = "aBcD..wxyz..EFgh"
-
-fn cast(erhu: Script, pipa: Script) {
-  Exec.register("erhu", erhu)
-  Exec.register("pipa", pipa)
-}
-
-// Each process that's started with this command follows the next script.
-fn cast_in_turn(command: Str, scripts: [Script]) {
-  for script in scripts { Exec.register_once(command, script) }
-}
-
-table Pause | time: Duration {
-  instant   | 0s
-  brief     | 3ms
-  long      | 2s
-}
-
-fn dawdle(notes: [ScriptStep], pauses: [Pause; 3]) -> Script {
-  var steps: List<ScriptStep> = [:read_to_end]
-  for i, step in notes { steps += [:sleep(pauses[i].time), step] }
-  Script { steps }
-}
-
 test "the track is the same however the processes are timed" (
   erhu_pauses: [Pause; 3],
   pipa_pauses: [Pause; 3],
@@ -77,11 +50,6 @@ test "the track is the same however the processes are timed" (
     cast(dawdle(erhu_notes(), erhu_pauses), dawdle(pipa_notes(), pipa_pauses))
     expect run_command("render band tune --raw -o -") == CommandResult { stdout: track(whole_duo) }
   })
-}
-
-fn render_with_pipa(pipa: Script) -> CommandResult {
-  cast(Script { steps: erhu_notes() }, pipa)
-  run_command("render band tune --raw -o -")
 }
 
 test "a failure names the measures of the lost notes and their rings" {
@@ -123,7 +91,7 @@ test "a failure after the last note is only a warning" {
 
 test "the track is saved, but never over an input" {
   on_stage(duo, () => {
-    cast(Script { steps: erhu_notes() }, Script { steps: pipa_notes() })
+    cast_duo()
     expect run_command("render band tune -o out") == CommandResult {}
     expect read_file_bytes("out") == wav_file(whole_duo)
     expect run_command("render band tune -o ./tune") == refusal("the track would overwrite tune")
@@ -156,7 +124,7 @@ test "the track never overwrites a file that a word of a command names, by whate
 
 test "a word protects nothing unless the whole of it names a file that exists" {
   on_stage(duo, () => {
-    cast(Script { steps: erhu_notes() }, Script { steps: pipa_notes() })
+    cast_duo()
     write_file("out", "the old track")
     file_details.make_symlink("circle", "circle")
     scenarios.main_host().edit_disk(disk => disk.denied.push("private"))
@@ -190,7 +158,7 @@ test "a track that can't be saved in a forbidden folder exits with 3" {
 
 test "whichever file call fails, the exit code says whether it was an input or the track" {
   on_stage(duo, () => {
-    cast(Script { steps: erhu_notes() }, Script { steps: pipa_notes() })
+    cast_duo()
     calls_before = each(0..60)
     scenarios.main_host().edit_disk(disk => { disk.failing_calls = [calls_before] })
     ended = run_command("render band tune -o out")
@@ -204,7 +172,7 @@ test "whichever file call fails, the exit code says whether it was an input or t
 
 test "a timeout doesn't change a whole track" {
   on_stage(duo, () => {
-    cast(Script { steps: erhu_notes() }, Script { steps: pipa_notes() })
+    cast_duo()
     expect run_command("render band tune -o out --timeout 3s") == CommandResult {}
     expect read_file_bytes("out") == wav_file(whole_duo)
   })
@@ -312,47 +280,6 @@ test "an error names the copy that failed, and the other copy plays on" {
   })
 }
 
-// What goes wrong with a copy once it has played some of its notes.
-table Mishap | words: Str {
-  crashes    | "exited with code 7"
-  quits      | "exited before finishing its notes"
-  miscounts  | "didn't write the samples that it was asked for, followed by `done`"
-  hangs      | "wrote nothing for 3s"
-}
-
-type NoteCount = Int where 0 <= it <= 3
-data Conduct { pause: Pause, mishap: (Mishap, NoteCount)? }
-
-fn Conduct.notes_finished(self, player: plan.Player) -> Int {
-  if @mishap is some((_, after)) { min(after, player.cues.size) } else { player.cues.size }
-}
-
-// Each sample depends on its copy, its note and its place in the note, so a shift would show.
-fn level(copy_index: Int, cue_index: Int, offset: Int) -> Int {
-  1 + (5 * copy_index + 3 * cue_index + offset) % 13
-}
-
-fn script_for(copy_index: Int, player: plan.Player, conduct: Conduct) -> Script {
-  var script = Script { steps: [:read_to_end] }
-  for index, cue in player.cues {
-    var letters = ""
-    for offset in 0..cue.end - cue.note.start { letters.push(u8(level(copy_index, index, offset))) }
-    script.steps.push(:sleep(conduct.pause.time))
-    if conduct.mishap is some((mishap, after)) and index == after {
-      match mishap {
-        :crashes => return Script { code: 7, steps: script.steps + [:stdout(track(letters))] }
-        :quits => return script
-        :miscounts => letters += "x"
-        :hangs => script.steps.push(:sleep(24h))
-      }
-    }
-
-    script.steps.push(note(index + 1, letters))
-  }
-
-  script
-}
-
 // Names measures as an error does, from whether each one lost sound.
 fn name_measures(is_lost: [Bool]) -> Text {
   var names = List<Text>(), first = 1
@@ -394,12 +321,13 @@ test "whichever copies fail, the track lacks just their lost notes, and each err
   var levels = List.filled(planned.passage.length(), 0)
   var messages = planned.warnings().map(warning => "warning: {warning}"), exit_code: u8 = 0
   for index, player in planned.players {
-    finished = conducts[index].notes_finished(player)
+    finished = conducts[index].notes_delivered(player.cues.size)
+    notes = telltale_notes(index, player.cues)
     var is_lost = [false; 5]
     for cue_index, cue in player.cues {
       for at in cue.note.start..cue.end {
         if cue_index < finished {
-          levels[at] += level(index, cue_index, at - cue.note.start)
+          levels[at] += notes[cue_index][at - cue.note.start]
         } else {
           is_lost[min(at / 2, 4)] = true
         }
@@ -420,7 +348,8 @@ test "whichever copies fail, the track lacks just their lost notes, and each err
   on_stage(duo, () => {
     write_file("tune", quartet(parts))
     for index, player in planned.players {
-      Exec.register_once(player.instrument.name, script_for(index, player, conducts[index]))
+      script = conducts[index].script(telltale_notes(index, player.cues))
+      Exec.register_once(player.instrument.name, script)
     }
 
     ended = run_command("render band tune --raw -o out --timeout 3s")
@@ -548,7 +477,8 @@ test "a saved track is replaced just when each instrument delivers a note on som
     [as_new, over_saved] = ["new", "saved"].map(out => {
       for index, player in planned.players {
         conduct = Conduct { pause: :brief, mishap: (mishap, delivered[index]) }
-        Exec.register_once(player.instrument.name, script_for(index, player, conduct))
+        script = conduct.script(telltale_notes(index, player.cues))
+        Exec.register_once(player.instrument.name, script)
       }
 
       run_command("render band tune -o {out} --timeout 3s")
@@ -585,7 +515,7 @@ test "a mute render keeps a track that another render saves while it plays" {
   on_stage(duo, () => {
     write_file("broken", duo.band.replace("command erhu", "command erho"))
     Exec.register("erho", Script { code: 7, steps: [:sleep(5s)] })
-    cast(Script { steps: erhu_notes() }, Script { steps: pipa_notes() })
+    cast_duo()
 
     mute = scenarios.start_command("render broken tune -o out")
     scenarios.wait(1s)
@@ -718,7 +648,7 @@ test "a mute render and a good one to the same new name act as if they took turn
   on_stage(duo, () => {
     write_file("broken", duo.band.replace("command erhu", "command erho"))
     Exec.register("erho", Script { code: 7 })
-    cast(Script { steps: erhu_notes() }, Script { steps: pipa_notes() })
+    cast_duo()
     scenarios.check_concurrent("render broken tune -o out", "render band tune -o out")
   })
 }
@@ -1174,18 +1104,6 @@ test "just the phrases with a heard note are sent, as in the full piece, to as f
   }
 }
 
-// Plays the first `count` notes, with a sound that doesn't depend on the copy, and then exits.
-fn crash_after(count: Int, player: plan.Player) -> Script {
-  var steps: List<ScriptStep> = [:read_to_end]
-  for index, cue in player.cues.first_items(count) {
-    var letters = ""
-    for at in cue.note.start..cue.end { letters.push(u8(level(cue.note.pitch, cue.end, at))) }
-    steps.push(note(index + 1, letters))
-  }
-
-  Script { code: 7, steps }
-}
-
 type Delivered = Int where 0 <= it <= 5
 
 test "a passage lacks just its lost notes, and each report is exact" (
@@ -1197,13 +1115,14 @@ test "a passage lacks just its lost notes, and each report is exact" (
   var levels = List.filled(full.passage.end, 0), exit_code: u8 = 0, is_audible = [false; 2]
   var messages = planned.warnings().map(warning => "warning: {warning}")
   for index, player in planned.players {
+    notes = telltale_notes(index, player.cues)
     var is_lost = [false; 5], lost = 0
     for cue_index, cue in player.cues {
       samples = pick.heard_samples(cue)
       if samples.is_empty() { continue }
       if cue_index < delivered[index] {
         is_audible[player.section] = true
-        for at in samples { levels[at] += level(cue.note.pitch, cue.end, at) }
+        for at in samples { levels[at] += notes[cue_index][at - cue.note.start] }
       } else {
         lost += 1
         for at in samples { is_lost[min(at / 2, 4)] = true }
@@ -1232,7 +1151,8 @@ test "a passage lacks just its lost notes, and each report is exact" (
     write_file("saved", "the old track")
     [as_new, over_saved] = ["new", "saved"].map(out => {
       for index, player in planned.players {
-        Exec.register_once(player.instrument.name, crash_after(delivered[index], player))
+        notes = telltale_notes(index, player.cues.first_items(delivered[index]))
+        Exec.register_once(player.instrument.name, plays(notes, then: :crashes))
       }
 
       run_command("render band tune {pick.options()} --raw -o {out}")
@@ -1247,16 +1167,13 @@ test "a passage lacks just its lost notes, and each report is exact" (
 
 const high_notes = "pipa: A4:1 B4 E5 A4 | B4 E5 D5:2 | A4:4 |"
 
-// Writes a note for each word, and then exits.
-fn plays(notes: Str, code: Int = 0) -> Script {
-  var steps: List<ScriptStep> = [:read_to_end]
-  for index, letters in notes.words().list() { steps.push(note(index + 1, letters)) }
-  Script { code, steps }
-}
-
 test "a restarted copy loses just the note that it failed on, and numbers its notes from 1" {
   on_stage(solo(high_notes), () => {
-    cast_in_turn("pipa", [plays("1 2", code: 7), plays("1 2", code: 7), plays("11 2222")])
+    cast_in_turn("pipa", [
+      plays(["1", "2"], then: :crashes),
+      plays(["1", "2"], then: :crashes),
+      plays(["11", "2222"]),
+    ])
     options = each("--restarts 2", "--restarts 100", "--restarts 0 --restarts 2")
     expect run_command("render band tune {options} --raw -o -") == damaged("12.12.112222", [
       "error: pipa 1 exited with code 7; 1 note lost in measure 1",
@@ -1270,7 +1187,7 @@ test "a restarted copy loses just the note that it failed on, and numbers its no
 
 test "a copy that has used up its restarts loses the rest of its notes" {
   on_stage(solo(high_notes), () => {
-    cast_in_turn("pipa", [plays("1 2", code: 7), plays("1 2", code: 7)])
+    cast_in_turn("pipa", [plays(["1", "2"], then: :crashes), plays(["1", "2"], then: :crashes)])
     expect run_command("render band tune --restarts 1 --raw -o -") == damaged("12.12.......", [
       "error: pipa 1 exited with code 7; 1 note lost in measure 1",
       "warning: pipa 1 was restarted in measure 1",
@@ -1282,7 +1199,7 @@ test "a copy that has used up its restarts loses the rest of its notes" {
 
 test "by default, as with 0, no copy is restarted" {
   on_stage(solo(high_notes), () => {
-    cast_in_turn("pipa", [plays("1 2", code: 7)])
+    cast_in_turn("pipa", [plays(["1", "2"], then: :crashes)])
     expect run_command("render band tune {each("", "--restarts 0")} --raw -o -")
       == damaged("12..........", ["error: pipa 1 exited with code 7; 6 notes lost in measures 1-3"])
   })
@@ -1290,7 +1207,7 @@ test "by default, as with 0, no copy is restarted" {
 
 test "each copy has its own restarts, and keeps its name" {
   late = Script { code: 7, steps: [:sleep(1s)] }
-  processes = [plays("", code: 7), late, plays("111"), plays("111")]
+  processes = [plays([], then: :crashes), late, plays(["111"]), plays(["111"])]
   on_stage(solo("pipa: E5:1 A4:3 |\npipa.2: E5:1 B4:3 |"), () => {
     cast_in_turn("pipa", processes)
     expect run_command("render band tune --restarts 1 --raw -o -") == damaged(".bbb", [
@@ -1304,7 +1221,7 @@ test "each copy has its own restarts, and keeps its name" {
 
 test "a copy is restarted within a passage" {
   on_stage(solo(high_notes), () => {
-    cast_in_turn("pipa", [plays("1", code: 7), plays("11")])
+    cast_in_turn("pipa", [plays(["1"], then: :crashes), plays(["11"])])
     expect run_command("render band tune --restarts 1 --measures 2 --raw -o -") == damaged("1.11", [
       "error: pipa 1 exited with code 7; 1 note lost in measure 2",
       "warning: pipa 1 was restarted in measure 2",
@@ -1315,7 +1232,7 @@ test "a copy is restarted within a passage" {
 test "a copy that times out is restarted, in the measure of its next note" {
   hangs = Script { steps: [note(1, "11"), :sleep(30s)] }
   on_stage(solo("pipa: A4:2 E5 | r:4 | B4:4 |"), () => {
-    cast_in_turn("pipa", [hangs, plays("1111")])
+    cast_in_turn("pipa", [hangs, plays(["1111"])])
     ended = run_command("render band tune --restarts 1 --timeout 2s --raw -o -")
     expect ended == damaged("11......1111", [
       "error: pipa 1 wrote nothing for 2s; 1 note lost in measure 1",
@@ -1326,7 +1243,7 @@ test "a copy that times out is restarted, in the measure of its next note" {
 
 test "the error before a restart names the measures of the lost note's ring" {
   on_stage(solo("pipa: r:3 E5:1 | r A4 r:2 |"), () => {
-    cast_in_turn("pipa", [plays("", code: 7), plays("11")])
+    cast_in_turn("pipa", [plays([], then: :crashes), plays(["11"])])
     write_file("band", trio.band)
     expect run_command("render band tune --restarts 1 --raw -o -") == damaged(".....11.", [
       "error: pipa 1 exited with code 7; 1 note lost in measures 1-2",
@@ -1346,7 +1263,7 @@ test "a command that couldn't start isn't restarted" {
 
 test "a restart that can't start is the last" {
   on_stage(solo(high_notes), () => {
-    cast_in_turn("pipa", [plays("1 2", code: 7), Script { runnable: false }])
+    cast_in_turn("pipa", [plays(["1", "2"], then: :crashes), Script { runnable: false }])
     expect run_command("render band tune --restarts 3 --raw -o -") == damaged("12..........", [
       "error: pipa 1 exited with code 7; 1 note lost in measure 1",
       "warning: pipa 1 was restarted in measure 1",
@@ -1357,7 +1274,7 @@ test "a restart that can't start is the last" {
 
 test "a failure in a slide or a tie loses the rest of the phrase, which never changes process" {
   on_stage(solo("pipa: A4:2 ~ E5 ~ | E5 ~ D5 | B4 ~ A4 |"), () => {
-    cast_in_turn("pipa", [plays("AA", code: 7), plays("BB CC")])
+    cast_in_turn("pipa", [plays(["AA"], then: :crashes), plays(["BB", "CC"])])
     expect run_command("render band tune --restarts 1 --raw -o -") == damaged("AA......BBCC", [
       "error: pipa 1 exited with code 7; 3 notes lost in measures 1-2",
       "warning: pipa 1 was restarted in measure 3",
@@ -1369,7 +1286,7 @@ test "a failure in a slide or a tie loses the rest of the phrase, which never ch
 test "a copy with no heard note left to play isn't restarted" {
   (ending, options) = each(("", ""), ("B4:4 |", "--measures 1"))
   on_stage(solo("pipa: A4:2 E5:1 ~ D5 | {ending}"), () => {
-    cast_in_turn("pipa", [plays("AA", code: 7)])
+    cast_in_turn("pipa", [plays(["AA"], then: :crashes)])
     expect run_command("render band tune --restarts 1 {options} --raw -o -")
       == damaged("AA..", ["error: pipa 1 exited with code 7; 2 notes lost in measure 1"])
     expect Exec.calls.size == 1
@@ -1385,7 +1302,7 @@ test "an instrument is mute only if none of its processes delivered a heard note
     ("AAAA", "", "old track"),
   )
   on_stage(solo("pipa: A4:4 ~ | B4:2 ~ C5:1 D5 |"), () => {
-    cast_in_turn("pipa", [plays(first), plays(second)])
+    cast_in_turn("pipa", [first, second].map(notes => plays(notes.words().map(word => "{word}"))))
     write_file("take.wav", "old track")
     expect run_command("render band tune --restarts 1 --measures 2 --raw -o take.wav").exit_code
       == 1
@@ -1429,27 +1346,18 @@ fn Take.play(
   var messages = List<Text>(), is_audible = false
   if cues.is_empty() { return messages }
   for used, conduct in conducts {
-    var steps: List<ScriptStep> = [:read_to_end], number = 1
-    (mishap, after) = conduct.mishap else (Mishap.quits, 0)
-    while not cues.is_empty() and (conduct.mishap is none or number <= after) {
+    notes = telltale_notes(used, cues)
+    Exec.register_once(player.instrument.name, conduct.script(notes))
+    for letters in notes[..conduct.notes_delivered(notes.size)] {
       cue = cues.remove(0)
-      var letters = ""
-      for at in cue.note.start..cue.end { letters.push(u8(level(used, number, at))) }
       for at in pick.heard_samples(cue) {
-        @levels[at] += level(used, number, at)
+        @levels[at] += letters[at - cue.note.start]
         is_audible = true
       }
-
-      steps += [:sleep(conduct.pause.time), note(number, letters)]
-      number += 1
     }
 
-    if cues.is_empty() {
-      Exec.register_once(player.instrument.name, Script { steps })
-      break
-    }
-
-    Exec.register_once(player.instrument.name, ending_in(mishap, steps))
+    if cues.is_empty() { break }
+    (mishap, _) = conduct.mishap else panic("only a mishap leaves notes unplayed")
     var is_lost = [false; 5], lost = 0
     loop {
       samples = pick.heard_samples(cues.remove(0))
@@ -1474,15 +1382,6 @@ fn Take.play(
 
   if not is_audible { @has_mute = true }
   messages
-}
-
-fn ending_in(mishap: Mishap, steps: [ScriptStep]) -> Script {
-  match mishap {
-    :crashes => Script { code: 7, steps: steps + [:stdout("x")] }
-    :quits => Script { steps }
-    :miscounts => Script { steps: steps + [:stdout("x".repeat(99)), :sleep(24h)] }
-    :hangs => Script { steps: steps + [:sleep(24h)] }
-  }
 }
 
 type FewRestarts = Int where 0 <= it <= 3
@@ -1525,7 +1424,7 @@ test "with restarts, each heard note is on its sample once, or is lost in just o
 
 test "whatever fails around a restart, each note is in the saved track or in one error" {
   on_stage(solo("meter 1/4\npipa: A4 | B4 | D5 | E5"), () => {
-    Exec.register("pipa", plays("A", code: 7))
+    Exec.register("pipa", plays(["A"], then: :crashes))
     var ended = CommandResult {}
     simulate(() => {
       ended = run_command("render band tune --restarts 2 --raw -o out")
@@ -1560,11 +1459,11 @@ test "a new process that's held back for a slower copy is neither blamed nor for
     first = "erhu: A4 B4 D5:2\npipa: D3 r:3"
     write_file("tune", "{first}\ntempo 1/1250\nerhu: r:4\ntempo 60\npipa: D3:1 r:3")
     Exec.register("erhu", dawdle(erhu_notes(), [:long; 3]))
-    Exec.register_once("pipa", ending_in(:miscounts, []))
+    Exec.register_once("pipa", plays([], then: :babbles))
     Exec.register_once("pipa", Script { steps: [:sleep(7s), note(1, "wxyz")] })
     ended = run_command("render band tune --raw -o - --timeout 3s --restarts 1")
     expect ended == damaged("ABCDEFGH" + ".".repeat(600_000) + "wxyz....", [
-      "error: pipa 1 {Mishap.miscounts.words}; 1 note lost in measure 1",
+      "error: pipa 1 {Mishap.babbles.words}; 1 note lost in measure 1",
       "warning: pipa 1 was restarted in measure 3",
     ])
   })
