@@ -3,7 +3,7 @@ import exec { Script, ScriptStep }
 import file_details
 import sim
 import server/scenarios { CommandResult, read_file, read_file_bytes, run_command, write_file }
-import ./helpers { full_plan }
+import ./helpers { Beat, full_plan, part_line }
 import ./scenes/fakes {
   Conduct, Mishap, Pause, cast, cast_duo, cast_in_turn, dawdle, erhu_notes, note, pipa_notes, plays,
   render_with_pipa, telltale_notes, whole_duo,
@@ -295,17 +295,11 @@ fn name_measures(is_lost: [Bool]) -> Text {
   "{noun} {names.join(", ")}"
 }
 
-type Beat = rest | attack | slide
-
 // Two parts for each instrument, in five measures of one beat.
 fn quartet(parts: [[Beat; 5]; 4]) -> Text {
   var text = "meter 1/4"
-  for number, beats in parts {
-    text += "\n{if number < 2 { "erhu" } else { "pipa" }}.{number}:"
-    for at, beat in beats {
-      if beat is :slide and at > 0 and beats[at - 1] is not :rest { text += " ~" }
-      text += if beat is :rest { " r |" } else { " C{number} |" }
-    }
+  for number, instrument in ["erhu", "erhu", "pipa", "pipa"] {
+    text += "\n{part_line(instrument, number, parts[number])}"
   }
 
   text

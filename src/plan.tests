@@ -1,4 +1,4 @@
-import ./helpers { full_plan }
+import ./helpers { Beat, full_plan, is_slid_into, part_line }
 import ./schedule { Unplayable }
 
 // At 4 samples a second, so that a beat is 4 samples.
@@ -110,7 +110,6 @@ test "a refusal names the measure in which the extra phrase begins" {
   }
 }
 
-type Beat = rest | pluck | slide
 type Ring = Int where 0 <= it <= 3
 type Copies = Int where 3 <= it <= 12
 
@@ -122,12 +121,10 @@ test "every note is cued once, slides stay together, and every cut is warned of"
   // Each of the three parts has a pitch of its own.
   var text = "meter 1/4", scored = List<(Int, Int, Bool)>()
   for part in 0..3 {
-    text += "\npipa.{part}:"
-    for at, row in beats {
-      slides = row[part] is :slide and at > 0 and beats[at - 1][part] is not :rest
-      if slides { text += " ~" }
-      text += if row[part] is :rest { " r |" } else { " C{part} |" }
-      if row[part] is not :rest { scored.push((12 * part + 12, 4 * at, slides)) }
+    own = beats.map(row => row[part])
+    text += "\n{part_line("pipa", part, own)}"
+    for at, beat in own {
+      if beat is not :rest { scored.push((12 * part + 12, 4 * at, is_slid_into(own, at))) }
     }
   }
 
