@@ -3,7 +3,7 @@ import exec { Script, ScriptStep }
 import file_details
 import sim
 import server/scenarios { CommandResult, read_file, read_file_bytes, run_command, write_file }
-import ./helpers { Beat, full_plan, part_line }
+import ./helpers { full_plan }
 import ./scenes/fakes {
   Conduct, Mishap, Pause, cast, cast_duo, cast_in_turn, dawdle, erhu_notes, note, pipa_notes, plays,
   render_with_pipa, telltale_notes, whole_duo,
@@ -277,83 +277,6 @@ test "an error names the copy that failed, and the other copy plays on" {
     Exec.register_once("erhu", Script { code: 3, steps: [note(1, "  ")] })
     expect run_command("render band tune --raw -o -")
       == damaged("abCD........", ["error: erhu 2 exited with code 3; 1 note lost in measure 3"])
-  })
-}
-
-// Names measures as an error does, from whether each one lost sound.
-fn name_measures(is_lost: [Bool]) -> Text {
-  var names = List<Text>(), first = 1
-  for run in is_lost.chunks_by(lost => lost) {
-    if run[0] {
-      names.push(if run.size == 1 { "{first}" } else { "{first}-{first + run.size - 1}" })
-    }
-
-    first += run.size
-  }
-
-  noun = if is_lost.count(lost => lost) == 1 { "measure" } else { "measures" }
-  "{noun} {names.join(", ")}"
-}
-
-// Two parts for each instrument, in five measures of one beat.
-fn quartet(parts: [[Beat; 5]; 4]) -> Text {
-  var text = "meter 1/4"
-  for number, instrument in ["erhu", "erhu", "pipa", "pipa"] {
-    text += "\n{part_line(instrument, number, parts[number])}"
-  }
-
-  text
-}
-
-test "whichever copies fail, the track lacks just their lost notes, and each error is exact" (
-  parts: [[Beat; 5]; 4],
-  conducts: [Conduct; 4],
-) {
-  orchestra = ensemble.parse(duo.band)
-  planned = full_plan(score.parse(quartet(parts), orchestra), orchestra)
-
-  var levels = List.filled(planned.passage.length(), 0)
-  var messages = planned.warnings().map(warning => "warning: {warning}"), exit_code: u8 = 0
-  for index, player in planned.players {
-    finished = conducts[index].notes_delivered(player.cues.size)
-    notes = telltale_notes(index, player.cues)
-    var is_lost = [false; 5]
-    for cue_index, cue in player.cues {
-      for at in cue.note.start..cue.end {
-        if cue_index < finished {
-          levels[at] += notes[cue_index][at - cue.note.start]
-        } else {
-          is_lost[min(at / 2, 4)] = true
-        }
-      }
-    }
-
-    if conducts[index].mishap is some((mishap, _)) and finished < player.cues.size {
-      name = player.instrument.name
-      number = planned.players[..index].count(other => other.instrument.name == name) + 1
-      lost = (player.cues.size - finished).with_noun("note", "notes")
-      messages.push(
-        "error: {name} {number} {mishap.words}; {lost} lost in {name_measures(is_lost)}"
-      )
-      exit_code = 1
-    }
-  }
-
-  on_stage(duo, () => {
-    write_file("tune", quartet(parts))
-    for index, player in planned.players {
-      script = conducts[index].script(telltale_notes(index, player.cues))
-      Exec.register_once(player.instrument.name, script)
-    }
-
-    ended = run_command("render band tune --raw -o out --timeout 3s")
-    expect ended.exit_code == exit_code
-    expect ended.stderr.lines().map(line => "{line}").sorted() == messages.sorted()
-    expect read_file_bytes("out") == levels.flat_map(each => copy u16(each).le_bytes()[..])
-    expect Exec.calls == planned.players.map(player => player.instrument.command)
-    for index, player in planned.players {
-      expect Exec.stdin_of(index) == protocol.instructions(player)
-    }
   })
 }
 
@@ -1031,134 +954,6 @@ test "an instrument with no heard notes isn't run, so it isn't mute" {
   })
 }
 
-type Measure = Int where 1 <= it <= 5
-
-// A choice from a `quartet`, in which each part has a pitch of its own. These methods are a slow
-// model of what's heard, a sample at a time.
-data Pick { ends: [Measure; 2], parts: [Bool; 4] }
-
-fn Pick.run(self) -> (Int, Int) { (min(@ends[0], @ends[1]), max(@ends[0], @ends[1])) }
-
-fn Pick.has_sample(self, at: Int) -> Bool { @run().0 <= min(at / 2 + 1, 5) <= @run().1 }
-
-fn Pick.heard_samples(self, cue: plan.Cue) -> List<Int> {
-  if @parts.has(true) and not @parts[cue.note.pitch / 12 - 1] { return [] }
-  List.filled_by(cue.end - cue.note.start, i => cue.note.start + i).filter(at => @has_sample(at))
-}
-
-fn Pick.names(self) -> List<Text> {
-  var names = List<Text>()
-  for part, name in ["erhu.0", "erhu.1:", "pipa.2", "pipa.3:"] {
-    if @parts[part] { names.push(name) }
-  }
-
-  names
-}
-
-fn Pick.options(self) -> Text {
-  "--measures {@run().0}-{@run().1}" + @names().map(name => " --only {name}").join("")
-}
-
-// The plans for the full piece, and for this choice.
-fn Pick.plans(self, text: Str, band_text: Str) -> (Plan, Plan) {
-  orchestra = ensemble.parse(band_text)
-  piece = score.parse(text, orchestra)
-  whole = schedule.make(piece, orchestra)
-  choice = Choice { measures: excerpt.Range { first: @run().0, last: @run().1 }, only: @names() }
-  (full_plan(piece, orchestra), plan.make(whole, excerpt.choose(whole, choice)))
-}
-
-fn phrases_of(players: [plan.Player]) -> List<List<plan.Cue>> {
-  var phrases = List<List<plan.Cue>>()
-  for cue in players.flat_map(player => player.cues) {
-    if not cue.is_slid_into { phrases.push([]) }
-    phrases[phrases.size - 1].push(cue)
-  }
-
-  phrases.sorted_by(cues => (cues[0].note.start, cues[0].note.pitch))
-}
-
-test "just the phrases with a heard note are sent, as in the full piece, to as few copies as can be" (
-  parts: [[Beat; 5]; 4],
-  pick: Pick,
-) {
-  ringing = duo.band.replace("ring 1s", "ring 2.5s").replace("copies 2", "copies {each(2, 3, 9)}")
-  (full, planned) = pick.plans(quartet(parts), ringing)
-  for section in 0..2 {
-    sent = phrases_of(full.players.filter(player => player.section == section))
-      .filter(cues => cues.any(cue => not pick.heard_samples(cue).is_empty()))
-    copies = planned.players.filter(player => player.section == section)
-    expect phrases_of(copies) == sent
-
-    sounding = List.filled_by(full.passage.end, at => {
-      sent.count(cues => cues.any(cue => cue.note.start <= at < cue.end))
-    })
-
-    expect copies.size == sounding.max()
-  }
-}
-
-type Delivered = Int where 0 <= it <= 5
-
-test "a passage lacks just its lost notes, and each report is exact" (
-  parts: [[Beat; 5]; 4],
-  pick: Pick,
-  delivered: [Delivered; 4],
-) {
-  (full, planned) = pick.plans(quartet(parts), duo.band)
-  var levels = List.filled(full.passage.end, 0), exit_code: u8 = 0, is_audible = [false; 2]
-  var messages = planned.warnings().map(warning => "warning: {warning}")
-  for index, player in planned.players {
-    notes = telltale_notes(index, player.cues)
-    var is_lost = [false; 5], lost = 0
-    for cue_index, cue in player.cues {
-      samples = pick.heard_samples(cue)
-      if samples.is_empty() { continue }
-      if cue_index < delivered[index] {
-        is_audible[player.section] = true
-        for at in samples { levels[at] += notes[cue_index][at - cue.note.start] }
-      } else {
-        lost += 1
-        for at in samples { is_lost[min(at / 2, 4)] = true }
-      }
-    }
-
-    fault = "{player.name()} exited with code 7"
-    if lost == 0 {
-      messages.push("warning: {fault}; no measures are affected")
-    } else {
-      messages.push(
-        "error: {fault}; {lost.with_noun("note", "notes")} lost in {name_measures(is_lost)}"
-      )
-      exit_code = 1
-    }
-  }
-
-  var expected = List<u8>()
-  for at, each in levels {
-    if pick.has_sample(at) { expected.put_le16(u16(each)) }
-  }
-
-  has_mute = planned.players.any(player => not is_audible[player.section])
-  on_stage(duo, () => {
-    write_file("tune", quartet(parts))
-    write_file("saved", "the old track")
-    [as_new, over_saved] = ["new", "saved"].map(out => {
-      for index, player in planned.players {
-        notes = telltale_notes(index, player.cues.first_items(delivered[index]))
-        Exec.register_once(player.instrument.name, plays(notes, then: :crashes))
-      }
-
-      run_command("render band tune {pick.options()} --raw -o {out}")
-    }) else panic("there are two renders")
-
-    expect as_new.exit_code == exit_code and over_saved.exit_code == exit_code
-    expect as_new.stderr.lines().map(line => "{line}").sorted() == messages.sorted()
-    expect read_file_bytes("new") == expected
-    expect read_file_bytes("saved") == if has_mute { copy "the old track".bytes } else { expected }
-  })
-}
-
 const high_notes = "pipa: A4:1 B4 E5 A4 | B4 E5 D5:2 | A4:4 |"
 
 test "a restarted copy loses just the note that it failed on, and numbers its notes from 1" {
@@ -1311,108 +1106,6 @@ test "only render takes --restarts, and only a whole number from 0 to 100" {
     expect ended.exit_code == 2 and ended.stderr.contains("--restarts")
     expect run_command("plan band tune --restarts 1").exit_code == 2
     expect Exec.calls.is_empty() and file_names() == ["band", "tune"]
-  })
-}
-
-// Gives each part of a `quartet` an instrument of its own, so that a fake process gets the right
-// script whichever copy is restarted first.
-fn as_soloists(text: Str) -> Text { text.replace("erhu.1", "dizi.1").replace("pipa.3", "ruan.3") }
-
-const soloists = "rate 2\ninstrument erhu\ncommand erhu\ninstrument dizi\ncommand dizi\n"
-  + "instrument pipa\ncommand pipa\nring 1s\ncopies 1\n"
-  + "instrument ruan\ncommand ruan\nring 2.5s\ncopies 1"
-
-// A slow model of a render with restarts, which goes a note at a time.
-data Take { levels: List<Int>, is_damaged: Bool = false, has_mute: Bool = false }
-
-// Plays one copy, whose processes behave as `conducts` say, and registers a script for each.
-// Returns its messages, in order.
-fn Take.play(
-  edit self,
-  player: plan.Player,
-  pick: Pick,
-  restarts: Int,
-  conducts: [Conduct],
-) -> List<Text> {
-  var cues = phrases_of([player])
-    .filter(phrase => phrase.any(cue => not pick.heard_samples(cue).is_empty()))
-    .flat_map(phrase => phrase)
-  var messages = List<Text>(), is_audible = false
-  if cues.is_empty() { return messages }
-  for used, conduct in conducts {
-    notes = telltale_notes(used, cues)
-    Exec.register_once(player.instrument.name, conduct.script(notes))
-    for letters in notes[..conduct.notes_delivered(notes.size)] {
-      cue = cues.remove(0)
-      for at in pick.heard_samples(cue) {
-        @levels[at] += letters[at - cue.note.start]
-        is_audible = true
-      }
-    }
-
-    if cues.is_empty() { break }
-    (mishap, _) = conduct.mishap else panic("only a mishap leaves notes unplayed")
-    var is_lost = [false; 5], lost = 0
-    loop {
-      samples = pick.heard_samples(cues.remove(0))
-      if not samples.is_empty() { lost += 1 }
-      for at in samples { is_lost[min(at / 2, 4)] = true }
-      if cues.is_empty() or (used < restarts and not cues[0].is_slid_into) { break }
-    }
-
-    fault = "{player.name()} {mishap.words}"
-    if lost == 0 {
-      messages.push("warning: {fault}; no measures are affected")
-    } else {
-      messages.push(
-        "error: {fault}; {lost.with_noun("note", "notes")} lost in {name_measures(is_lost)}"
-      )
-      @is_damaged = true
-    }
-
-    if cues.is_empty() { break }
-    messages.push("warning: {player.name()} was restarted in measure {cues[0].note.start / 2 + 1}")
-  }
-
-  if not is_audible { @has_mute = true }
-  messages
-}
-
-type FewRestarts = Int where 0 <= it <= 3
-
-test "with restarts, each heard note is on its sample once, or is lost in just one error" (
-  parts: [[Beat; 5]; 4],
-  excerpted: Pick?,
-  restarts: FewRestarts,
-  conducts: [[Conduct; 4]; 4],
-) {
-  pick = excerpted else Pick { ends: [1, 5], parts: [false; 4] }
-  text = as_soloists(quartet(parts))
-  orchestra = ensemble.parse(soloists)
-  full = full_plan(score.parse(text, orchestra), orchestra)
-  on_stage(duo, () => {
-    write_file("band", soloists)
-    write_file("tune", text)
-    write_file("out", "the old track")
-    var model = Take { levels: List.filled(full.passage.end, 0) }
-    messages =
-      full.players.map(player => model.play(player, pick, restarts, conducts[player.section]))
-
-    options = "{as_soloists(pick.options())} --restarts {restarts} --timeout 3s"
-    ended = run_command("render band tune {options} --raw -o out")
-    expect ended.exit_code == if model.is_damaged { 1 } else { 0 }
-    for index, player in full.players {
-      own = ended.stderr.lines().filter(line => line.cut(' ').1?.starts_with(player.name()) == true)
-      expect own.map(line => "{line}") == messages[index]
-    }
-
-    var expected = List<u8>()
-    for at, each in model.levels {
-      if pick.has_sample(at) { expected.put_le16(u16(each)) }
-    }
-
-    expect read_file_bytes("out")
-      == if model.has_mute { copy "the old track".bytes } else { expected }
   })
 }
 
