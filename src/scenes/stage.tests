@@ -2,6 +2,7 @@
 // This one sets that machine up, and says how a command should end.
 import server/scenarios { CommandResult }
 import /src/main
+import /src/wav
 
 // The texts of an ensemble file and a score.
 pub data Inputs { band: Str, tune: Str }
@@ -62,3 +63,6 @@ pub fn damaged(letters: Str, messages: [Str]) -> CommandResult {
 pub fn track(letters: Str) -> Text {
   letters.char_list().map(c => if c == '.' { "\0\0" } else { "{c}\0" }).join("")
 }
+
+// A saved track that's as long as the duo's.
+pub fn wav_file(letters: Str) -> List<u8> { concat([wav.header(2, 16) else [], track(letters)]) }
