@@ -102,7 +102,12 @@ pub fn cast_in_turn(command: Str, scripts: [Script]) {
   for script in scripts { Exec.register_once(command, script) }
 }
 
-// The rest of this file plays the tune of `stage.duo`.
+// The erhu's first phrase in `stage.trio`. Each sample is its note's place in the phrase.
+pub fn long_slide() -> List<ScriptStep> {
+  [note(1, "11"), note(2, "22"), note(3, "33"), note(4, "44"), note(5, "5555")]
+}
+
+// The rest of this file plays `stage.duo`.
 
 pub fn erhu_notes() -> List<ScriptStep> { [note(1, "AB"), note(2, "CD"), note(3, "EFGH")] }
 
