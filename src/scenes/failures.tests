@@ -1,8 +1,8 @@
 // What a copy that fails loses, and how that's reported.
 import exec { Script }
 import server/scenarios { CommandResult, run_command, write_file }
-import ./fakes { cast, long_slide, note, pipa_notes, render_with_pipa, whole_duo }
-import ./stage { damaged, duo, on_stage, track, trio }
+import ./fakes { Mishap, cast, long_slide, note, pipa_notes, plays, render_with_pipa, whole_duo }
+import ./stage { Inputs, damaged, duo, on_stage, track, trio }
 
 with scenarios
 
@@ -22,6 +22,15 @@ test "a failure names the measures of the lost notes and their rings" {
         "error: pipa 1 didn't write the samples that it was asked for, followed by `done`; "
           + "2 notes lost in measures 2-4",
       ])
+  })
+}
+
+test "one sample too many loses that note and the rest, though the copy plays on" {
+  on_stage(Inputs { ..trio, tune: "meter 2/4\nerhu: A4:1 B4 | r:2 | D5 |" }, () => {
+    Exec.register("erhu", plays(["1"], then: :miscounts, owed: ["2", "33"]))
+    expect run_command("render band tune --raw -o -") == damaged("1.....", [
+      "error: erhu 1 {Mishap.miscounts.words}; 2 notes lost in measures 1, 3",
+    ])
   })
 }
 

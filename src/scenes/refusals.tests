@@ -229,3 +229,10 @@ test "only the passage has to fit in a WAV file" {
     expect read_file_bytes("out") == concat([wav.header(1, 4) else [], track("ABCD")])
   })
 }
+
+test "synth is refused without a sample rate" {
+  on_stage(duo, () => {
+    expect run_command("{each("", "ORCHESTRA_RATE=0", "ORCHESTRA_RATE=fast")} synth erhu")
+      == refusal("ORCHESTRA_RATE has to be a sample rate")
+  })
+}

@@ -5,7 +5,7 @@ import file_details
 import io
 import server/scenarios { CommandResult, read_file, read_file_bytes, run_command, write_file }
 import ./fakes { cast_duo, note, whole_duo }
-import ./stage { duo, on_stage, refusal, wav_file }
+import ./stage { Inputs, duo, on_stage, refusal, wav_file }
 
 with scenarios
 
@@ -16,6 +16,7 @@ test "the track is saved, but never over an input" {
     expect read_file_bytes("out") == wav_file(whole_duo)
     expect run_command("render band tune -o ./tune") == refusal("the track would overwrite tune")
     expect run_command("render band tune -o band") == refusal("the track would overwrite band")
+    expect read_file("tune") == duo.tune and read_file("band") == duo.band
     expect run_command("render band tune -o lost/out")
       == CommandResult { exit_code: 3, stderr: "error: lost/out: no such file or folder\n" }
   })
@@ -39,6 +40,22 @@ test "the track never overwrites a file that a word of a command names, by whate
     expect run_command("render band tune -o {out} {options}")
       == refusal("the track would overwrite {word}")
     expect Exec.calls.is_empty() and io.read_text("bank/pluck") == "a recorded pluck"
+  })
+}
+
+test "an input is protected before any mistake is found, and an instrument's file after" {
+  band = "rate 1\ninstrument erhu\ncommand sh play.sh"
+  (tune, options, mistake) = each(
+    ("erhu: A4:3 |", "", "tune:1: measure 1 has 3 of its 4 beats"),
+    ("erhu: A4:4 |", "--measures 2", "the score ends at measure 1"),
+    ("tempo 1/9999999\nerhu: A4:4", "", "the track is too long for a WAV file, so use --raw"),
+  )
+  on_stage(Inputs { band, tune }, () => {
+    write_file("play.sh", "a script")
+    expect run_command("render band tune {options} -o ./tune")
+      == refusal("the track would overwrite tune")
+    expect run_command("render band tune {options} -o play.sh") == refusal(mistake)
+    expect read_file("tune") == tune and read_file("play.sh") == "a script"
   })
 }
 
