@@ -1,5 +1,6 @@
 #!/bin/sh
-# Tests the output and exit codes of the built program, $PROGRAM. It runs in an empty folder.
+# Runs each command of the built program, $PROGRAM, and plays the example. It starts in an empty
+# folder. A check of what -o may name belongs in outputs.py, and one of how copies run in processes.py.
 set -eu
 
 # Runs a command, saves what it prints in the files out and err, and checks its exit code.
@@ -59,47 +60,3 @@ done
 sed -i 's/gain 50/gain 0/; s/ring 0.8s/&\ngain 0/' cramped
 render_raw
 cmp joined out
-
-# With a mute instrument, a saved track is kept, and every other kind of output gets the damaged one.
-sed 's/orchestra synth erhu/orchestro synth erhu/' "$examples/quartet.ensemble" > misspelled
-render_mute() {
-  expect_exit 1 orchestra render misspelled "$examples/jasmine.score" -o "$1"
-}
-
-mkdir takes
-render_mute takes/new.wav
-mv err losses
-expect_text losses 'error: erhu 1 '
-
-cp first.wav takes/good.wav
-ln -s good.wav takes/link
-ln -s takes/link link-to-link
-for name in takes/good.wav takes/link link-to-link; do
-  render_mute $name
-  cmp first.wav takes/good.wav
-  [ "$(tail -n 1 err)" = "error: erhu played no notes, so $name was left as it was" ]
-  [ "$(ls -A takes | paste -sd ' ')" = 'good.wav link new.wav' ]
-done
-
-# Renders to $1, and expects the damaged track in the file $2.
-expect_damaged() {
-  render_mute "$1"
-  wait
-  cmp takes/new.wav "$2"
-  [ "$(sort err)" = "$(sort losses)" ]
-}
-
-expect_damaged - out
-expect_damaged /dev/stdout out
-ln -s /dev/stdout stream
-expect_damaged stream out
-ln -s stream link-to-stream
-expect_damaged link-to-stream out
-expect_damaged /dev/fd/3 third 3> third
-ln -s unborn.wav dangling
-expect_damaged dangling unborn.wav
-mkfifo pipe
-timeout 60 cat pipe > piped &
-expect_damaged pipe piped
-render_mute /dev/null
-[ "$(sort err)" = "$(sort losses)" ]
