@@ -274,9 +274,9 @@ fn Desk.has_delivered_a_heard_note(self) -> Bool {
 
 // An instrument is mute if none of its copies delivered a heard note. One with no heard notes has
 // no copies.
-spec fn is_mute(desks: [Desk], section: Int) -> Bool {
+spec fn is_mute(desks: [Desk], instrument_index: Int) -> Bool {
   every desk in desks {
-    desk.player.section != section or every i in 0..desk.listener.next {
+    desk.player.instrument_index != instrument_index or every i in 0..desk.listener.next {
       (any gap in desk.gaps { gap.from <= i < gap.to })
         or not desk.passage.overlaps(desk.player.cues[i].note.start, desk.player.cues[i].end)
     }
@@ -286,14 +286,18 @@ spec fn is_mute(desks: [Desk], section: Int) -> Bool {
 // The desks are in the order of the plan, which is that of the ensemble file.
 pub fn first_mute_instrument(desks: [Desk]) -> Text? {
   claim result
-    == desks.first_where(desk => is_mute(desks, desk.player.section))?.player.instrument.name
+    == desks.first_where(
+      desk => is_mute(desks, desk.player.instrument_index)
+    )?.player.instrument.name
 
   var heard = Set<Size>()
   for at, desk in desks {
-    invariant every section: Size { heard.has(section) != is_mute(desks[..at], section) }
+    invariant every instrument_index: Size {
+      heard.has(instrument_index) != is_mute(desks[..at], instrument_index)
+    }
 
-    if desk.has_delivered_a_heard_note() { heard.add(desk.player.section) }
+    if desk.has_delivered_a_heard_note() { heard.add(desk.player.instrument_index) }
   }
 
-  desks.first_where(desk => not heard.has(desk.player.section))?.player.instrument.name
+  desks.first_where(desk => not heard.has(desk.player.instrument_index))?.player.instrument.name
 }

@@ -13,11 +13,11 @@ import ./score { Note }
 pub data Cue { note: Note, is_slid_into: Bool, slides_to: Pitch?, end: Size, fade: Size }
   where note.release <= end <= fade
 
-// One copy of an instrument, and its notes in order. `section` is the instrument's place in the
-// ensemble, and its copies are numbered from 1.
+// One copy of an instrument, and its notes in order. `instrument_index` is the instrument's place
+// in the ensemble, and its copies are numbered from 1.
 pub type Player {
   pub readonly instrument: Instrument,
-  pub readonly section: Size,
+  pub readonly instrument_index: Size,
   pub readonly number: Int,
   pub readonly cues: List<Cue> = [],
 }
@@ -68,7 +68,7 @@ pub fn make(whole: Schedule, chosen: Excerpt) -> Plan {
   // more than it has in the full piece, or than the sent phrases that sound together at some
   // moment.
   claim every player in result.players {
-    whole.sections.get(player.section)?.instrument == player.instrument
+    whole.sections.get(player.instrument_index)?.instrument == player.instrument
   }
 
   claim every index, section in whole.sections {
@@ -87,7 +87,9 @@ pub fn make(whole: Schedule, chosen: Excerpt) -> Plan {
 
   var players = List<Player>()
   for index, section in whole.sections {
-    invariant every player in players { player.section < index and plays_in(player, whole) }
+    invariant every player in players {
+      player.instrument_index < index and plays_in(player, whole)
+    }
 
     // A later instrument's copies don't disturb what holds of an earlier one's.
     invariant every done in 0..index {
@@ -106,19 +108,24 @@ pub fn make(whole: Schedule, chosen: Excerpt) -> Plan {
   Plan { rate: whole.rate, measures: whole.measures, passage: chosen.passage, players }
 }
 
-fn players_for(section: Section, index: Size) -> List<Player> {
+fn players_for(section: Section, instrument_index: Size) -> List<Player> {
   claim result.size == section.copies and is_numbered(result)
   claim cues_each_once(result, section.bookings)
-  claim every player in result { player.section == index and plays_from(player, section) }
+  claim every player in result {
+    player.instrument_index == instrument_index and plays_from(player, section)
+  }
 
   var players = List.filled_by(section.copies, chair => {
-    Player { instrument: section.instrument, section: index, number: chair + 1 }
+    Player { instrument: section.instrument, instrument_index, number: chair + 1 }
   })
 
   for next, booking in section.bookings {
     // Each turn adds one phrase to one copy, which the lemma below carries this across.
     invariant cues_each_once(players, section.bookings[..next])
-    invariant every player in players { player.section == index and plays_from(player, section) }
+    invariant every player in players {
+      player.instrument_index == instrument_index and plays_from(player, section)
+    }
+
     invariant every i in next..section.bookings.size {
       every cue in players[section.chairs[i]].cues { cue.end <= section.bookings[i].phrase.start() }
     }
@@ -203,8 +210,8 @@ pub fn Plan.listing(self) -> Text {
 
 // The rest of this file defines the terms that the claims above use.
 
-spec fn copies_in(players: [Player], section: Int) -> [Player] {
-  players.filter(player => player.section == section)
+spec fn copies_in(players: [Player], instrument_index: Int) -> [Player] {
+  players.filter(player => player.instrument_index == instrument_index)
 }
 
 spec fn sent_from(section: Section, chosen: Excerpt) -> [Booking] {

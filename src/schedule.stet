@@ -66,7 +66,7 @@ pub type Schedule {
 pub data Unplayable { message: Text }
 
 pub fn make(piece: Score, orchestra: Ensemble) -> Schedule {
-  require every phrase in piece.phrases { phrase.instrument < orchestra.instruments.size }
+  require every phrase in piece.phrases { phrase.instrument_index < orchestra.instruments.size }
 
   // Each instrument has a section, which does what the score asks of it.
   claim if succeeds {
@@ -121,17 +121,24 @@ fn track_length(last_bar_line: Size, sections: [Section]) -> Size {
   length
 }
 
-fn book(piece: Score, orchestra: Ensemble, section: Size) -> Section {
-  proved require section < orchestra.instruments.size
-  claim if fails { demand_on(piece, orchestra, section).is_unplayable() }
-  claim if succeeds { demand_on(piece, orchestra, section).is_met_by(result) }
-  claim if succeeds {
-    result.instrument == orchestra.instruments[section] and result.knows_its_fades(orchestra.rate)
+fn book(piece: Score, orchestra: Ensemble, instrument_index: Size) -> Section {
+  proved require instrument_index < orchestra.instruments.size
+  claim if fails {
+    demand_on(piece, orchestra, instrument_index).is_unplayable()
   }
 
-  spec demand = demand_on(piece, orchestra, section)
-  instrument = orchestra.instruments[section]
-  var phrases = piece.phrases.filter(phrase => phrase.instrument == section)
+  claim if succeeds {
+    demand_on(piece, orchestra, instrument_index).is_met_by(result)
+  }
+
+  claim if succeeds {
+    result.instrument == orchestra.instruments[instrument_index]
+      and result.knows_its_fades(orchestra.rate)
+  }
+
+  spec demand = demand_on(piece, orchestra, instrument_index)
+  instrument = orchestra.instruments[instrument_index]
+  var phrases = piece.phrases.filter(phrase => phrase.instrument_index == instrument_index)
   phrases.sort_by(phrase => phrase.start())
 
   spans = phrases.map(phrase => {
@@ -183,8 +190,8 @@ pub spec fn booked_at(bookings: [Booking], at: Int) -> Int {
   bookings.count(booking => booking.phrase.start() <= at < booking.end)
 }
 
-spec fn scored_for(piece: Score, section: Int) -> [Phrase] {
-  piece.phrases.filter(phrase => phrase.instrument == section)
+spec fn scored_for(piece: Score, instrument_index: Int) -> [Phrase] {
+  piece.phrases.filter(phrase => phrase.instrument_index == instrument_index)
 }
 
 // A ring that ends partway through a sample gets all of it.
@@ -199,12 +206,12 @@ pub spec fn Section.knows_its_fades(self, rate: Int) -> Bool {
 // What a score asks of one instrument. `ring` is in samples.
 spec data Demand { phrases: List<Phrase>, ring: Int, max_copies: Int }
 
-spec fn demand_on(piece: Score, orchestra: Ensemble, section: Int) -> Demand {
-  require 0 <= section < orchestra.instruments.size
+spec fn demand_on(piece: Score, orchestra: Ensemble, instrument_index: Int) -> Demand {
+  require 0 <= instrument_index < orchestra.instruments.size
 
-  instrument = orchestra.instruments[section]
+  instrument = orchestra.instruments[instrument_index]
   ring = ring_samples(instrument.ring, orchestra.rate)
-  Demand { phrases: scored_for(piece, section), ring, max_copies: instrument.max_copies }
+  Demand { phrases: scored_for(piece, instrument_index), ring, max_copies: instrument.max_copies }
 }
 
 spec fn Demand.sounding_at(self, at: Int) -> Int {

@@ -10,10 +10,10 @@ import ./source { LineMistake, mistake }
 
 pub data Note { pitch: Pitch, dynamic: Dynamic, start: Size, release: Size } where start < release
 
-// One note, or several that are joined by slides. `instrument` is its place in the ensemble, and
-// `part` its place in the score's `labels`.
+// One note, or several that are joined by slides. `instrument_index` is a place in the ensemble,
+// and `part` a place in the score's `labels`.
 pub type Phrase {
-  pub readonly instrument: Size,
+  pub readonly instrument_index: Size,
   pub readonly part: Size,
   pub readonly notes: List<Note>,
 } where notes.size > 0
@@ -42,7 +42,7 @@ pub data Score {
 // What a part carries from one note to the next, even across systems.
 type Part {
   index: Size,
-  instrument: Size,
+  instrument_index: Size,
   dynamic: Dynamic = :mf,
   beats: Fraction = Fraction.whole(1),
   latest_phrases: List<Size> = [],  // One for each note of its latest chord.
@@ -67,8 +67,8 @@ type Reader {
   system_end: Position? = none,  // Known once the system's first line has been read.
 }
 
-pub fn parse(text: Str, players: Ensemble) -> Score {
-  var reader = Reader { ensemble: players }
+pub fn parse(text: Str, orchestra: Ensemble) -> Score {
+  var reader = Reader { ensemble: orchestra }
   source.each_line(text, (number, line) => reader.read_line(number, line))
   reader.end_system()
   for label, part in reader.parts {
@@ -124,12 +124,12 @@ fn Reader.end_system(edit self) {
 
 fn Reader.read_part(edit self, label: Str, words: [Str], line: Int) {
   name = label.cut('.').0
-  instrument = @ensemble.find(name) else fail mistake("the ensemble has no {name}")
+  instrument_index = @ensemble.find(name) else fail mistake("the ensemble has no {name}")
   if not @parts_in_system.add(label) {
     fail mistake("{label} is in this system twice. A blank line starts the next system")
   }
 
-  var part = copy (@parts.get(label) else Part { index: @parts.size, instrument })
+  var part = copy (@parts.get(label) else Part { index: @parts.size, instrument_index })
   var position = @system_start
   for word in words {
     match notation.parse_word(word) {
@@ -199,7 +199,11 @@ fn Reader.add_chord(edit self, edit part: Part, notes: [Note]) {
     part.latest_phrases.clear()
     for note in notes {
       part.latest_phrases.push(@score.phrases.size)
-      @score.phrases.push(Phrase { instrument: part.instrument, part: part.index, notes: [note] })
+      @score.phrases.push(Phrase {
+        instrument_index: part.instrument_index,
+        part: part.index,
+        notes: [note],
+      })
     }
 
     return

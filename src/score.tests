@@ -14,7 +14,7 @@ fn phrases(text: Str) -> List<Text> {
 test "the lines of a system play together, and a part that's left out rests" {
   text = "meter 2/4\nerhu: A4 B4 |\n# a remark\npipa: D3:2\n\nerhu: r:2\n\npipa: E3\nerhu.2: r G4"
   expect phrases(text) == ["A4 0-12", "B4 12-24", "D3 0-24", "E3 48-72", "G4 60-72"]
-  expect parse(text, duo(12)).phrases.map(phrase => phrase.instrument) == [0, 0, 1, 1, 0]
+  expect parse(text, duo(12)).phrases.map(phrase => phrase.instrument_index) == [0, 0, 1, 1, 0]
 }
 
 test "the tempo and the meter can change between systems" {

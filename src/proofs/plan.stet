@@ -53,7 +53,7 @@ spec fn plays_from(player: Player, section: Section) -> Bool {
 
 // All that `make` claims of one copy.
 spec fn plays_in(player: Player, whole: Schedule) -> Bool {
-  whole.sections.get(player.section)?.instrument == player.instrument
+  whole.sections.get(player.instrument_index)?.instrument == player.instrument
     and knows_its_fades(player, whole.rate)
     and every cue in player.cues { cue.end <= whole.length }
 }

@@ -155,9 +155,9 @@ test "just the phrases with a heard note are sent, as in the full piece, to as f
   band = duo.band.replace("ring 1s", "ring 2.5s").replace("copies 2", "copies {each(2, 3, 9)}")
   tune = quartet(parts)
   (full, planned) = pick.plans(Inputs { band, tune })
-  for section in 0..2 {
-    sent = pick.phrases_sent(full.players.filter(player => player.section == section))
-    copies = planned.players.filter(player => player.section == section)
+  for index in 0..2 {
+    sent = pick.phrases_sent(full.players.filter(player => player.instrument_index == index))
+    copies = planned.players.filter(player => player.instrument_index == index)
     expect phrases_of(copies) == sent
 
     sounding = List.filled_by(full.passage.end, at => {
@@ -294,7 +294,7 @@ test "with restarts, each heard note is on its sample once, or is lost in just o
     write_file("out", old_track)
     var model = Take.new(full, pick)
     messages = full.players.map(
-      player => model.play_with_restarts(player, restarts, conducts[player.section])
+      player => model.play_with_restarts(player, restarts, conducts[player.instrument_index])
     )
 
     options = "{as_soloists(pick.options())} --restarts {restarts} --timeout 3s"
