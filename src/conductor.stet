@@ -55,7 +55,7 @@ pub fn perform(
   loop {
     conductor.write_what_is_played(write)
     if conductor.processes.is_empty() { break }
-    conductor.listen(check_interval(timeout))
+    conductor.await_events(check_interval(timeout))
     conductor.stop_failed_players(timeout)
   }
 
@@ -104,7 +104,7 @@ fn check_interval(timeout: Duration?) -> Duration { min(max((timeout else foreve
 
 // Waits up to `interval` for any process to write or exit. Only this wait counts as a player's
 // silence, so none is blamed for being held back, or for a slow reader of the track.
-fn Conductor.listen(edit self, interval: Duration) {
+fn Conductor.await_events(edit self, interval: Duration) {
   // The mix never gets to a note after the passage, so a player would be held there forever.
   is_ahead = @desks.map(each => {
     each.awaited_sample() is some(next) and @mix.position + lead_samples < next < @plan.passage.end
@@ -116,7 +116,7 @@ fn Conductor.listen(edit self, interval: Duration) {
   tasks.limit_waits(interval, () => @processes.wait())
   if tasks.is_canceled() { fail Interrupted {} }
 
-  // If it took longer, this program was paused, as by Ctrl-Z, and wasn't listening.
+  // If it took longer, this program was paused, as by Ctrl-Z, and wasn't reading.
   waited = min(Clock.monotonic() - began, interval)
   for key, is_held in is_ahead {
     if not is_held { @desks[key].add_silence(waited) }
@@ -140,7 +140,7 @@ fn Conductor.handle(edit self, event: children.Event<Size>) {
   }
 
   match event {
-    :output(key, bytes) => @desks[key].hear(bytes, edit @mix)
+    :output(key, bytes) => @desks[key].receive(bytes, edit @mix)
     :exited(key, result) => {
       @desks[key].record_exit(result.status)
       if @desks[key].report(@plan.measures) is some(message) { io.print_error(message) }

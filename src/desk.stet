@@ -3,7 +3,7 @@ import exec
 import ./measures { Measures, Passage, Run, includes, name_runs }
 import ./mixer { Mixer, Sound }
 import ./plan { Cue, Player }
-import ./protocol { Listener }
+import ./protocol { Receiver }
 
 // How long a process may take to exit once all of its notes are in.
 const exit_time = 5s
@@ -21,27 +21,27 @@ pub type Desk {
   gaps: List<Gap> = [],  // One for each restart so far.
 
   // The rest is about the player's latest process.
-  listener: Listener = Listener.new(),
+  receiver: Receiver = Receiver.new(),
   fault: Text? = none,    // The first thing that it did wrong, such as "exited with code 3".
   reentry: Size? = none,  // After a fault, the cue at which a new process will take over.
   has_exited: Bool = false,
   silence: Duration = 0s,  // How long we've waited for it since it last wrote.
   is_silence_noticed: Bool = false,
 }
-  claim @listener.next <= @player.cues.size
+  claim @receiver.next <= @player.cues.size
   // A player can't leave with notes unplayed and not be blamed.
-  claim not @has_exited or @fault is not none or @listener.next == @player.cues.size
+  claim not @has_exited or @fault is not none or @receiver.next == @player.cues.size
   claim @gaps.size <= @max_restarts
   // No note is in two gaps, or is asked for again once it's in one.
   claim every later, gap in @gaps {
-    gap.from < gap.to <= @listener.first
+    gap.from < gap.to <= @receiver.first
       and every earlier in 0..later { @gaps[earlier].to <= gap.from }
   }
   // A restart skips the note that failed, and never hands over a phrase that has begun.
   claim if @reentry is some(at) {
     @fault is not none
       and @gaps.size < @max_restarts
-      and @listener.next < at < @player.cues.size
+      and @receiver.next < at < @player.cues.size
       and not @player.cues[at].is_slid_into
   }
 
@@ -55,10 +55,10 @@ pub fn Desk.should_be_stopped(self) -> Bool { @has_failed() and not @has_exited 
 
 // The notes that the latest process hasn't delivered, apart from any that a new one will take over.
 fn Desk.unplayed(self) -> [Cue] {
-  claim @player.cues[..@listener.next] + result + @player.cues[(@reentry else @player.cues.size)..]
+  claim @player.cues[..@receiver.next] + result + @player.cues[(@reentry else @player.cues.size)..]
     == @player.cues
 
-  @player.cues[@listener.next..(@reentry else @player.cues.size)]
+  @player.cues[@receiver.next..(@reentry else @player.cues.size)]
 }
 
 // Only chosen parts are cued, so a note is heard if it or its ring sounds in the passage.
@@ -68,7 +68,7 @@ fn Desk.lost_notes(self) -> Size { @unplayed().count(cue => @is_heard(cue)) }
 
 // Whether any of the player's processes delivered this cue.
 fn Desk.has_delivered(self, index: Int) -> Bool {
-  index < @listener.next and not @gaps.any(gap => gap.from <= index < gap.to)
+  index < @receiver.next and not @gaps.any(gap => gap.from <= index < gap.to)
 }
 
 // This is asked once the player's last process has exited.
@@ -82,7 +82,7 @@ pub fn Desk.has_lost_notes(self) -> Bool {
 
 // The player may still deliver any cue from this one on, by its latest process or a new one.
 fn Desk.first_owed(self) -> Size {
-  if @has_failed() { @reentry else @player.cues.size } else { @listener.next }
+  if @has_failed() { @reentry else @player.cues.size } else { @receiver.next }
 }
 
 // The start of the note that this player is to write next, which may be outside the passage.
@@ -97,7 +97,7 @@ pub fn Desk.awaited_sample(self) -> Size? {
 // Whether the mix can have got this far without passing a note that this player may still deliver.
 pub spec fn Desk.allows(self, position: Int) -> Bool {
   (@fault is not none and @reentry is none)
-    or every i in (@reentry else @listener.next)..@player.cues.size {
+    or every i in (@reentry else @receiver.next)..@player.cues.size {
       position <= max(@player.cues[i].note.start, @passage.start)
     }
 }
@@ -115,7 +115,7 @@ fn Desk.find_reentry(self) -> Size? {
   claim every at in 0..(result else @player.cues.size) { not @can_reenter_at(at) }
 
   if @gaps.size == @max_restarts { return none }
-  for at in @listener.next + 1..@player.cues.size {
+  for at in @receiver.next + 1..@player.cues.size {
     if @player.cues[at].is_slid_into { continue }
     return if @player.cues[at..].any(cue => @is_heard(cue)) { at } else { none }
   }
@@ -125,7 +125,7 @@ fn Desk.find_reentry(self) -> Size? {
 
 spec fn Desk.can_reenter_at(self, at: Int) -> Bool {
   @gaps.size < @max_restarts
-    and @listener.next < at < @player.cues.size
+    and @receiver.next < at < @player.cues.size
     and not @player.cues[at].is_slid_into
     and any i in at..@player.cues.size { @is_heard(@player.cues[i]) }
 }
@@ -140,9 +140,9 @@ pub fn Desk.restart(edit self) -> Size? {
   // process.
   claim if result is some(first) {
     @gaps.size == old @gaps.size + 1
-      and @listener.first == first
+      and @receiver.first == first
       and @unplayed() == @player.cues[first..]
-      and old @unplayed() + @unplayed() == @player.cues[old @listener.next..]
+      and old @unplayed() + @unplayed() == @player.cues[old @receiver.next..]
   }
 
   // No loss or delivery is forgotten, and the mix is waiting for the same note.
@@ -155,15 +155,15 @@ pub fn Desk.restart(edit self) -> Size? {
     player: @player,
     passage: @passage,
     max_restarts: @max_restarts,
-    gaps: @gaps + [Gap { from: @listener.next, to: first }],
-    listener: Listener.new(first),
+    gaps: @gaps + [Gap { from: @receiver.next, to: first }],
+    receiver: Receiver.new(first),
   }
 
   first
 }
 
 // Passes each note that this piece of output completes to the mix.
-pub fn Desk.hear(edit self, bytes: [u8], edit mix: Mixer) {
+pub fn Desk.receive(edit self, bytes: [u8], edit mix: Mixer) {
   proved require mix.passage == @passage and @allows(mix.position)
   claim @allows(mix.position) and mix.position == old mix.position
 
@@ -172,11 +172,11 @@ pub fn Desk.hear(edit self, bytes: [u8], edit mix: Mixer) {
 
   // The mix gains just the notes that are newly delivered, each on its scored sample.
   claim (old mix.added).is_prefix_of(mix.added)
-    and mix.added.size - old mix.added.size == @listener.next - old @listener.next
-    and protocol.are_as_cued(mix.added[old mix.added.size..], @player, old @listener.next)
+    and mix.added.size - old mix.added.size == @receiver.next - old @receiver.next
+    and protocol.are_as_cued(mix.added[old mix.added.size..], @player, old @receiver.next)
 
   // Those notes are on record as delivered, and none of them was before.
-  claim @gaps == old @gaps and every index in old @listener.next..@listener.next {
+  claim @gaps == old @gaps and every index in old @receiver.next..@receiver.next {
     @has_delivered(index) and not (old self).has_delivered(index)
   }
 
@@ -184,7 +184,7 @@ pub fn Desk.hear(edit self, bytes: [u8], edit mix: Mixer) {
   @silence = 0s
   @is_silence_noticed = false
   var sounds = List<Sound>()
-  @listener.hear(@player, bytes, edit sounds) catch e { @blame(e.message) }
+  @receiver.receive(@player, bytes, edit sounds) catch e { @blame(e.message) }
   for sound in take sounds { mix.add(sound) }
 }
 
@@ -276,7 +276,7 @@ fn Desk.has_delivered_a_heard_note(self) -> Bool {
 // no copies.
 spec fn is_mute(desks: [Desk], instrument_index: Int) -> Bool {
   every desk in desks {
-    desk.player.instrument_index != instrument_index or every i in 0..desk.listener.next {
+    desk.player.instrument_index != instrument_index or every i in 0..desk.receiver.next {
       (any gap in desk.gaps { gap.from <= i < gap.to })
         or not desk.passage.overlaps(desk.player.cues[i].note.start, desk.player.cues[i].end)
     }

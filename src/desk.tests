@@ -12,13 +12,13 @@ test "what a copy writes after its fault is dropped, even if it's the note that 
   planned = duet()
   var desk = Desk.new(planned.players[0], planned.passage)
   var mix = Mixer.new(planned.measures, planned.passage)
-  desk.hear("a\0done 1\n", edit mix)
+  desk.receive("a\0done 1\n", edit mix)
   desk.add_silence(3s)
   _ = desk.judge_silence(3s, planned.measures)
 
   // The output was already in the pipe when the copy was stopped, and the mix may have moved on.
   var track = mix.mix_until(each(0..=3))
-  desk.hear("b\0done 2\nc\0done 3\n", edit mix)
+  desk.receive("b\0done 2\nc\0done 3\n", edit mix)
   desk.record_exit(:canceled)
 
   track += mix.mix_until(3)
@@ -62,7 +62,7 @@ test "a copy is named once for each silence of 10 seconds" {
     expect desk.wait(9999ms, planned) is none
     expect desk.wait(1ms, planned) == "still waiting for erhu 2 in measure {number}"
     expect desk.wait(1h, planned) is none
-    desk.hear("a\0done {number}\n", edit mix)
+    desk.receive("a\0done {number}\n", edit mix)
   }
 }
 
@@ -72,7 +72,7 @@ test "a copy has 5 seconds to exit after its last note" {
   planned = duet()
   var desk = Desk.new(planned.players[1], planned.passage)
   var mix = Mixer.new(planned.measures, planned.passage)
-  desk.hear(all_notes, edit mix)
+  desk.receive(all_notes, edit mix)
   expect desk.wait(4999ms, planned) is none and not desk.should_be_stopped()
   expect desk.wait(1ms, planned) is none and desk.should_be_stopped()
   expect desk.report(planned.measures)
@@ -83,7 +83,7 @@ test "a copy that has finished isn't blamed while the others play on" {
   planned = duet()
   var desk = Desk.new(planned.players[1], planned.passage)
   var mix = Mixer.new(planned.measures, planned.passage)
-  desk.hear(all_notes, edit mix)
+  desk.receive(all_notes, edit mix)
   desk.record_exit(:exited(0))
   expect desk.wait(1h, planned) is none and desk.report(planned.measures) is none
 }
@@ -92,12 +92,12 @@ test "the mix waits for a restart from the fault on, and the new process starts 
   planned = duet()
   var desk = Desk.new(planned.players[0], planned.passage, max_restarts: 1)
   var mix = Mixer.new(planned.measures, planned.passage)
-  desk.hear("a\0do", edit mix)
+  desk.receive("a\0do", edit mix)
   desk.add_silence(3s)
   _ = desk.judge_silence(3s, planned.measures)
   expect desk.awaited_sample() == 1 and desk.should_be_stopped() and desk.restart() is none
 
-  desk.hear("ne 1\nb\0done 2\n", edit mix)
+  desk.receive("ne 1\nb\0done 2\n", edit mix)
   desk.record_exit(:canceled)
   expect desk.report(planned.measures)
     == "error: erhu 1 wrote nothing for 3s; 1 note lost in measure 1"
@@ -105,7 +105,7 @@ test "the mix waits for a restart from the fault on, and the new process starts 
 
   desk.add_silence(2999ms)
   _ = desk.judge_silence(3s, planned.measures)
-  desk.hear("B\0done 1\nC\0done 2\n", edit mix)
+  desk.receive("B\0done 1\nC\0done 2\n", edit mix)
   desk.record_exit(:exited(0))
   expect mix.mix_until(3) == "\0\0B\0C\0"
   expect desk.report(planned.measures) is none and desk.restart() is none and desk.has_lost_notes()

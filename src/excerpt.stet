@@ -72,7 +72,7 @@ pub fn choose(whole: Schedule, choice: Choice) -> Excerpt {
 }
 
 // Whether some note of this phrase is heard. A phrase has no gaps, so it sounds until its end.
-pub fn Excerpt.hears(self, booking: Booking) -> Bool {
+pub fn Excerpt.has_heard_note(self, booking: Booking) -> Bool {
   @parts.has(booking.phrase.part) and @passage.overlaps(booking.phrase.start(), booking.end)
 }
 

@@ -9,12 +9,12 @@ pub data Sound { start: Size, gain: Gain, samples: List<i16> }
 fn Sound.end(self) -> Int { @start + @samples.size }
 
 // What a note adds to the track at one sample, in hundredths.
-spec fn heard(sound: Sound, at: Int) -> Int {
+spec fn contribution(sound: Sound, at: Int) -> Int {
   offset = at - sound.start
   if 0 <= offset < sound.samples.size { Int(sound.samples[offset]) * sound.gain } else { 0 }
 }
 
-spec fn total_at(sounds: [Sound], at: Int) -> Int { sounds.sum(sound => heard(sound, at)) }
+spec fn total_at(sounds: [Sound], at: Int) -> Int { sounds.sum(sound => contribution(sound, at)) }
 
 // Whether two bytes hold the 16-bit sample that's nearest to this many hundredths.
 spec fn is_nearest(low: u8, high: u8, hundredths: Int) -> Bool {
@@ -93,7 +93,9 @@ fn Mixer.note_clipping(edit self, at: Size) {
 fn add_up(sounds: [Sound], from: Size, count: Size) -> List<Int> {
   // Each sample is the sum of what every note, counted from its own start, has there.
   claim result.size == count
-  claim every i in 0..count { result[i] == sounds.sum(sound => heard(sound, from + i)) }
+  claim every i in 0..count {
+    result[i] == sounds.sum(sound => contribution(sound, from + i))
+  }
 
   var block = List.filled(count, 0)
   for next in sounds { add_sound(edit block, from, next) }
@@ -102,7 +104,7 @@ fn add_up(sounds: [Sound], from: Size, count: Size) -> List<Int> {
 }
 
 fn add_sound(edit block: [Int], from: Size, sound: Sound) {
-  claim every i in 0..block.size { block[i] == (old block)[i] + heard(sound, from + i) }
+  claim every i in 0..block.size { block[i] == (old block)[i] + contribution(sound, from + i) }
 
   for at in max(from, sound.start)..min(from + block.size, sound.end()) {
     block[at - from] += Int(sound.samples[at - sound.start]) * sound.gain

@@ -96,7 +96,7 @@ pub fn make(whole: Schedule, chosen: Excerpt) -> Plan {
       fills_section(copies_in(players, done), whole.sections[done], chosen)
     }
 
-    copies = players_for(section.keeping(booking => chosen.hears(booking)), index)
+    copies = players_for(section.keeping(booking => chosen.has_heard_note(booking)), index)
     prove copies_in(players + copies, index) == copies
     prove every done in 0..index {
       copies_in(players + copies, done) == copies_in(players, done)

@@ -32,14 +32,14 @@ pub table Violation | message: Str {
 }
 
 // Cuts one process's output into notes.
-pub type Listener {
+pub type Receiver {
   pub readonly first: Size,  // The cue that the process knows as note 1.
   pub readonly next: Size,   // The cue after the last that it has delivered.
   unfinished: List<u8> = [],
 }
   claim @first <= @next
 
-pub fn Listener.new(first: Size = 0) -> Listener { Listener { first, next: first } }
+pub fn Receiver.new(first: Size = 0) -> Receiver { Receiver { first, next: first } }
 
 // Whether these are the sounds of a player's cues from `first` on, each on its scored sample.
 pub spec fn are_as_cued(sounds: [Sound], player: Player, first: Int) -> Bool {
@@ -53,7 +53,7 @@ pub spec fn are_as_cued(sounds: [Sound], player: Player, first: Int) -> Bool {
 
 // Takes the next piece of output, which may end anywhere, and adds each note that it completes to
 // `sounds`. The notes before a violation still count.
-pub fn Listener.hear(edit self, player: Player, bytes: [u8], edit sounds: List<Sound>) {
+pub fn Receiver.receive(edit self, player: Player, bytes: [u8], edit sounds: List<Sound>) {
   proved require sounds.is_empty()
   claim @next == old @next + sounds.size and @first == old @first
   claim are_as_cued(sounds, player, old @next)

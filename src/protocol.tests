@@ -28,13 +28,13 @@ test "each dynamic is sent as its level" {
     == ["20", "35", "50", "65", "80", "100"]
 }
 
-// Returns the notes that are heard in the output, when it arrives in pieces of this size.
-fn listen(output: [u8], piece_size: Size) -> (List<Sound>, Violation?) {
+// Returns the notes that are in the output, when it arrives in pieces of this size.
+fn receive_in_pieces(output: [u8], piece_size: Size) -> (List<Sound>, Violation?) {
   player = soloist()
-  var listener = Listener.new(), sounds = List<Sound>()
+  var receiver = Receiver.new(), sounds = List<Sound>()
   for piece in output.chunks(piece_size) {
     var completed = List<Sound>()
-    listener.hear(player, piece, edit completed) catch e { return (sounds + completed, e) }
+    receiver.receive(player, piece, edit completed) catch e { return (sounds + completed, e) }
     sounds.append(completed)
   }
 
@@ -43,7 +43,7 @@ fn listen(output: [u8], piece_size: Size) -> (List<Sound>, Violation?) {
 
 test "the notes are the same however the output is split, even if they look like a mark" {
   output = concat([[0xfe, 0xff], "done 1\n", "donedone 2\n", [1, 0, 0, 1], "done 3\n"])
-  (sounds, violation) = listen(output, each(1..32))
+  (sounds, violation) = receive_in_pieces(output, each(1..32))
   expect violation is none
   expect sounds == [
     Sound { start: 2, gain: 50, samples: [-2] },
@@ -54,12 +54,12 @@ test "the notes are the same however the output is split, even if they look like
 
 test "a long, short, skipped or unmarked note is caught before it's delivered" {
   second = each("bbbbbbdone 2\n", "bbbdone 2\n", "", "bbbb")
-  (sounds, violation) = listen("aadone 1\n{second}ccccdone 3\n", each(1, 99))
+  (sounds, violation) = receive_in_pieces("aadone 1\n{second}ccccdone 3\n", each(1, 99))
   expect sounds.size == 1 and violation == :miscount
 }
 
 test "output after the last note costs no note" {
-  (sounds, violation) = listen("aadone 1\nbbbbdone 2\nccccdone 3\n!", each(1, 99))
+  (sounds, violation) = receive_in_pieces("aadone 1\nbbbbdone 2\nccccdone 3\n!", each(1, 99))
   expect sounds.size == 3 and violation == :surplus
 }
 
@@ -67,12 +67,12 @@ test "a process that begins partway numbers its notes from 1, and they keep thei
   player = soloist()
   expect instructions(player, 2) == "1 attack 261.626 20 1 1 -\n"
 
-  var listener = Listener.new(2), sounds = List<Sound>()
-  listener.hear(player, "a\0b\0done 1\n", edit sounds)
+  var receiver = Receiver.new(2), sounds = List<Sound>()
+  receiver.receive(player, "a\0b\0done 1\n", edit sounds)
   expect sounds == [Sound { start: 7, gain: 50, samples: [97, 98] }]
 }
 
 test "a process that begins partway can't use the numbers of the whole part" {
-  var listener = Listener.new(2), sounds = List<Sound>()
-  expect listener.hear(soloist(), "a\0b\0done 3\n", edit sounds) fails :miscount
+  var receiver = Receiver.new(2), sounds = List<Sound>()
+  expect receiver.receive(soloist(), "a\0b\0done 3\n", edit sounds) fails :miscount
 }

@@ -1,4 +1,4 @@
-// Simple stand-in instruments, so that a score can be heard before any real ones are hooked up.
+// Simple stand-in instruments, so that a score can be tried before any real ones are hooked up.
 import math { tau }
 import ./ensemble { Rate }
 
