@@ -243,7 +243,7 @@ fn Desk.lost_measures(self, measures: Measures) -> List<Run> {
 pub fn Desk.report(self, measures: Measures) -> Text? {
   claim (result is not none) == @has_failed()
 
-  // The error for lost notes names this copy, and those measures.
+  // The error for lost notes names this player, and those measures.
   claim if result is some(text) and @lost_notes() > 0 {
     text.starts_with("error: {@player.instrument.name} {@player.number} ")
       and text.ends_with(" lost in {name_runs(@lost_measures(measures))}")
@@ -272,8 +272,8 @@ fn Desk.has_delivered_a_heard_note(self) -> Bool {
   false
 }
 
-// An instrument is mute if none of its copies delivered a heard note. One with no heard notes has
-// no copies.
+// An instrument is mute if none of its players delivered a heard note. One with no heard notes has
+// no players.
 spec fn is_mute(desks: [Desk], instrument_index: Int) -> Bool {
   every desk in desks {
     desk.player.instrument_index != instrument_index or every i in 0..desk.receiver.next {

@@ -1,4 +1,4 @@
-// What the composer has asked to hear of a piece.
+// The passage and the parts that the composer has chosen, which settle the notes that are heard.
 import cli
 import ./measures { Measures, Passage, Run }
 import ./schedule { Booking, Schedule }

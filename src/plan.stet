@@ -1,4 +1,4 @@
-// Turns a schedule into a list of notes for each running copy of each instrument.
+// Turns a schedule into a list of notes for each player.
 part proofs/plan
 
 import ./ensemble { Instrument, Rate }
@@ -13,8 +13,9 @@ import ./score { Note }
 pub data Cue { note: Note, is_slid_into: Bool, slides_to: Pitch?, end: Size, fade: Size }
   where note.release <= end <= fade
 
-// One copy of an instrument, and its notes in order. `instrument_index` is the instrument's place
-// in the ensemble, and its copies are numbered from 1.
+// What the user knows as a copy of an instrument (`copy` is a keyword), and its notes in order.
+// `instrument_index` is the instrument's place in the ensemble, and its players are numbered
+// from 1.
 pub type Player {
   pub readonly instrument: Instrument,
   pub readonly instrument_index: Size,
@@ -57,23 +58,23 @@ pub type Plan {
   claim every player in @players { knows_its_fades(player, @rate) }
 
 pub fn make(whole: Schedule, chosen: Excerpt) -> Plan {
-  // The phrases that an instrument's copies are cued for are just those with a heard note. So each
+  // The phrases that an instrument's players are cued for are just those with a heard note. So each
   // of their notes is cued once, with its own samples, pitch and level, no phrase is split, and
   // each ring ends where it does in the full piece.
   claim every index, section in whole.sections {
-    cues_each_once(copies_in(result.players, index), sent_from(section, chosen))
+    cues_each_once(players_of(result.players, index), sent_from(section, chosen))
   }
 
-  // Each copy runs its own instrument, and an instrument's copies are numbered in order. They're no
-  // more than it has in the full piece, or than the sent phrases that sound together at some
+  // Each player runs its own instrument, and an instrument's players are numbered in order. They're
+  // no more than it has in the full piece, or than the sent phrases that sound together at some
   // moment.
   claim every player in result.players {
     whole.sections.get(player.instrument_index)?.instrument == player.instrument
   }
 
   claim every index, section in whole.sections {
-    copies = copies_in(result.players, index)
-    is_numbered(copies) and are_needed(copies.size, section, chosen)
+    players = players_of(result.players, index)
+    is_numbered(players) and are_needed(players.size, section, chosen)
   }
 
   // No note runs off the end of the full track.
@@ -91,49 +92,57 @@ pub fn make(whole: Schedule, chosen: Excerpt) -> Plan {
       player.instrument_index < index and plays_in(player, whole)
     }
 
-    // A later instrument's copies don't disturb what holds of an earlier one's.
+    // A later instrument's players don't disturb what holds of an earlier one's.
     invariant every done in 0..index {
-      fills_section(copies_in(players, done), whole.sections[done], chosen)
+      fills_section(players_of(players, done), whole.sections[done], chosen)
     }
 
-    copies = players_for(section.keeping(booking => chosen.has_heard_note(booking)), index)
-    prove copies_in(players + copies, index) == copies
+    added = players_for(section.keeping(booking => chosen.has_heard_note(booking)), index)
+    prove players_of(players + added, index) == added
     prove every done in 0..index {
-      copies_in(players + copies, done) == copies_in(players, done)
+      players_of(players + added, done) == players_of(players, done)
     }
 
-    players.append(copies)
+    players.append(added)
   }
 
   Plan { rate: whole.rate, measures: whole.measures, passage: chosen.passage, players }
 }
 
 fn players_for(section: Section, instrument_index: Size) -> List<Player> {
-  claim result.size == section.copies and is_numbered(result)
+  claim result.size == section.player_count and is_numbered(result)
   claim cues_each_once(result, section.bookings)
   claim every player in result {
     player.instrument_index == instrument_index and plays_from(player, section)
   }
 
-  var players = List.filled_by(section.copies, chair => {
-    Player { instrument: section.instrument, instrument_index, number: chair + 1 }
+  var players = List.filled_by(section.player_count, player_index => {
+    Player { instrument: section.instrument, instrument_index, number: player_index + 1 }
   })
 
   for next, booking in section.bookings {
-    // Each turn adds one phrase to one copy, which the lemma below carries this across.
+    // Each turn adds one phrase to one player, which the lemma below carries this across.
     invariant cues_each_once(players, section.bookings[..next])
     invariant every player in players {
       player.instrument_index == instrument_index and plays_from(player, section)
     }
 
     invariant every i in next..section.bookings.size {
-      every cue in players[section.chairs[i]].cues { cue.end <= section.bookings[i].phrase.start() }
+      every cue in players[section.player_indexes[i]].cues {
+        cue.end <= section.bookings[i].phrase.start()
+      }
     }
 
-    chair = section.chairs[next]
+    player_index = section.player_indexes[next]
     spec before = players
-    players[chair].add(booking)
-    proof one_copy_gains_a_phrase(before, chair, players[chair], section.bookings, next)
+    players[player_index].add(booking)
+    proof one_player_gains_a_phrase(
+      before,
+      player_index,
+      players[player_index],
+      section.bookings,
+      next,
+    )
   }
 
   players
@@ -210,7 +219,7 @@ pub fn Plan.listing(self) -> Text {
 
 // The rest of this file defines the terms that the claims above use.
 
-spec fn copies_in(players: [Player], instrument_index: Int) -> [Player] {
+spec fn players_of(players: [Player], instrument_index: Int) -> [Player] {
   players.filter(player => player.instrument_index == instrument_index)
 }
 
@@ -221,12 +230,13 @@ spec fn sent_from(section: Section, chosen: Excerpt) -> [Booking] {
   })
 }
 
-spec fn are_needed(copies: Int, section: Section, chosen: Excerpt) -> Bool {
-  copies <= section.copies and any at: Size { booked_at(sent_from(section, chosen), at) >= copies }
+spec fn are_needed(player_count: Int, section: Section, chosen: Excerpt) -> Bool {
+  player_count <= section.player_count
+    and any at: Size { booked_at(sent_from(section, chosen), at) >= player_count }
 }
 
-spec fn is_numbered(copies: [Player]) -> Bool {
-  every index, player in copies { player.number == index + 1 }
+spec fn is_numbered(players: [Player]) -> Bool {
+  every index, player in players { player.number == index + 1 }
 }
 
 spec data Played { notes: List<Note>, end: Int, fade: Int }
@@ -235,14 +245,14 @@ spec fn as_played(booking: Booking) -> Played {
   Played { notes: booking.phrase.notes, end: booking.end, fade: booking.fade }
 }
 
-spec fn cues_each_once(copies: [Player], bookings: [Booking]) -> Bool {
+spec fn cues_each_once(players: [Player], bookings: [Booking]) -> Bool {
   is_permutation(
-    copies.flat_map(player => phrases_in(player.cues)),
+    players.flat_map(player => phrases_in(player.cues)),
     bookings.map(booking => as_played(booking)),
   )
 }
 
-// Reads a copy's cues back into phrases. Each note that isn't slid into begins a new one.
+// Reads a player's cues back into phrases. Each note that isn't slid into begins a new one.
 spec fn phrases_in(cues: [Cue]) -> List<Played> {
   cue = cues.last() else return []
   earlier = phrases_in(cues[..cues.size - 1])

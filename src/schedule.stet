@@ -10,31 +10,32 @@ import ./seating { Span }
 // A phrase that sounds until `end`, which is before `fade` if its ring is cut off.
 pub data Booking { phrase: Phrase, end: Size, fade: Size } where phrase.release() <= end <= fade
 
-// One instrument's phrases, in order of their starts. `chairs` has the copy that plays each.
+// One instrument's phrases, in order of their starts. `player_indexes` says who plays each.
 pub type Section {
   pub readonly instrument: Instrument,
   pub readonly bookings: List<Booking>,
-  pub readonly chairs: List<Size>,
-  pub readonly copies: Size,
+  pub readonly player_indexes: List<Size>,
+  pub readonly player_count: Size,
 }
-  claim @chairs.size == @bookings.size and every chair in @chairs { chair < @copies }
-  // No copy sounds two phrases at once.
+  claim @player_indexes.size == @bookings.size
+    and every player_index in @player_indexes { player_index < @player_count }
+  // No player sounds two phrases at once.
   claim every later in 0..@bookings.size {
     every earlier in 0..later {
-      @chairs[earlier] != @chairs[later]
+      @player_indexes[earlier] != @player_indexes[later]
         or @bookings[earlier].end <= @bookings[later].phrase.start()
     }
   }
-  // Fewer copies wouldn't do, even with the rings cut as they are.
-  claim any at: Size { booked_at(@bookings, at) >= @copies }
+  // Fewer players wouldn't do, even with the rings cut as they are.
+  claim any at: Size { booked_at(@bookings, at) >= @player_count }
 
-// The same section with only some of its phrases, on as few copies as those need.
+// The same section with only some of its phrases, on as few players as those need.
 pub fn Section.keeping(self, is_kept: fn(Booking) -> Bool) -> Section {
   claim result.bookings == @bookings.filter(is_kept)
-  claim result.instrument == @instrument and result.copies <= @copies
+  claim result.instrument == @instrument and result.player_count <= @player_count
   claim if @bookings.all(is_kept) { result == self }
 
-  // Seating them afresh could swap two copies, where a chord cuts a ring.
+  // Seating them afresh could swap two players, where a chord cuts a ring.
   if @bookings.all(is_kept) { return self }
 
   // The cuts are settled already, so there's no limit to keep to.
@@ -42,11 +43,11 @@ pub fn Section.keeping(self, is_kept: fn(Booking) -> Bool) -> Section {
   spans =
     bookings.map(each => Span { start: each.phrase.start(), release: each.end, fade: each.end })
   seated = seating.assign(spans, Size.largest()) catch _ { panic("only a limit can be overbooked") }
-  proof no_more_sound_than_copies(self, seated.peak)
+  proof no_more_sound_than_players(self, seated.peak)
   prove booked_at(bookings, seated.peak) <= booked_at(@bookings, seated.peak)
 
-  chairs = seated.seats.map(seat => seat.chair)
-  Section { instrument: @instrument, bookings, chairs, copies: seated.copies }
+  player_indexes = seated.seats.map(seat => seat.player_index)
+  Section { instrument: @instrument, bookings, player_indexes, player_count: seated.player_count }
 }
 
 // `length` is the full track's size in samples, including any ring after the last bar line.
@@ -164,11 +165,11 @@ fn book(piece: Score, orchestra: Ensemble, instrument_index: Size) -> Section {
   })
 
   prove bookings.map(booking => booking.phrase) == phrases
-  proof every_copy_is_needed(bookings, seated)
+  proof every_player_is_needed(bookings, seated)
   prove demand.forces_the_cuts_in(bookings)
 
-  chairs = seated.seats.map(seat => seat.chair)
-  Section { instrument, bookings, chairs, copies: seated.copies }
+  player_indexes = seated.seats.map(seat => seat.player_index)
+  Section { instrument, bookings, player_indexes, player_count: seated.player_count }
 }
 
 fn span_of(phrase: Phrase, ring: Fraction, rate: Rate) -> Span? {
@@ -222,16 +223,16 @@ spec fn Demand.held_at(self, at: Int) -> Int {
   @phrases.count(phrase => phrase.start() <= at < phrase.release())
 }
 
-// Every phrase is booked once. The copies keep to the limit, and are no more than the phrases that
-// sound together at some moment. A ring is cut only when more sound than there may be copies.
+// Every phrase is booked once. The players keep to the limit, and are no more than the phrases that
+// sound together at some moment. A ring is cut only when more sound than there may be players.
 spec fn Demand.is_met_by(self, section: Section) -> Bool {
   is_permutation(section.bookings.map(booking => booking.phrase), @phrases)
-    and @needs(section.copies)
+    and @needs(section.player_count)
     and @forces_the_cuts_in(section.bookings)
 }
 
-spec fn Demand.needs(self, copies: Int) -> Bool {
-  copies <= @max_copies and any at: Size { @sounding_at(at) >= copies }
+spec fn Demand.needs(self, player_count: Int) -> Bool {
+  player_count <= @max_copies and any at: Size { @sounding_at(at) >= player_count }
 }
 
 spec fn Demand.forces_the_cuts_in(self, bookings: [Booking]) -> Bool {
@@ -240,7 +241,7 @@ spec fn Demand.forces_the_cuts_in(self, bookings: [Booking]) -> Bool {
   }
 }
 
-// It holds more written notes at once than it may have copies, or a ring can't be counted.
+// It holds more written notes at once than it may have players, or a ring can't be counted.
 spec fn Demand.is_unplayable(self) -> Bool {
   any phrase in @phrases {
     @held_at(phrase.start()) > @max_copies or not (0 <= phrase.release() + @ring <= Size.largest())

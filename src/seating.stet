@@ -1,28 +1,28 @@
-// Decides which copy of an instrument plays each of its phrases.
+// Decides which of an instrument's players gets each of its phrases.
 
 // The samples that a phrase occupies. It's held from `start` to `release`, and rings until `fade`.
 pub data Span { start: Size, release: Size, fade: Size } where start < release <= fade
 
-// The copy that plays a phrase, and the sample at which it stops sounding.
-pub data Seat { chair: Size, end: Size }
+// Who plays a phrase, and the sample at which it stops sounding.
+pub data Seat { player_index: Size, end: Size }
 
 pub data Seating {
   seats: List<Seat>,  // One for each phrase.
-  copies: Size,
-  // The evidence that fewer copies wouldn't do: for each copy, a phrase that sounds at `peak`.
+  player_count: Size,
+  // The evidence that fewer players wouldn't do: for each player, a phrase that sounds at `peak`.
   peak: Size,
   at_peak: List<Size>,
 }
 
-// Every allowed copy is still holding a note when this phrase begins.
+// Every allowed player is still holding a note when this phrase begins.
 pub data Overbooked { phrase: Size }
 
-// Takes the phrases in order of their starts, and adds a copy only when none is silent. Once there
-// are `max_copies`, it cuts off the ring that's closest to fading instead.
+// Takes the phrases in order of their starts, and adds a player only when none is silent. Once
+// there are `max_copies`, it cuts off the ring that's closest to fading instead.
 pub fn assign(spans: [Span], max_copies: Size) -> Seating {
   require spans.is_sorted_by(span => span.start)
 
-  // No copy sounds two phrases at once.
+  // No player sounds two phrases at once.
   claim if succeeds {
     result.seats.size == spans.size and takes_turns(spans, result.seats)
   }
@@ -30,24 +30,24 @@ pub fn assign(spans: [Span], max_copies: Size) -> Seating {
   // Every phrase gets its written length, and loses its ring only once the limit is reached.
   claim if succeeds {
     every i, seat in result.seats {
-      seat.chair < result.copies <= max_copies
+      seat.player_index < result.player_count <= max_copies
         and spans[i].release <= seat.end <= spans[i].fade
-        and (seat.end == spans[i].fade or result.copies == max_copies)
+        and (seat.end == spans[i].fade or result.player_count == max_copies)
     }
   }
 
-  // At one moment, the score has as many different phrases sounding as there are copies.
+  // At one moment, the score has as many different phrases sounding as there are players.
   claim if succeeds {
-    result.at_peak.size == result.copies and every chair, i in result.at_peak {
+    result.at_peak.size == result.player_count and every player_index, i in result.at_peak {
       i < spans.size
-        and result.seats[i].chair == chair
+        and result.seats[i].player_index == player_index
         and spans[i].start <= result.peak < result.seats[i].end
     }
   }
 
-  claim if succeeds { sounding_at(spans, result.peak) >= result.copies }
+  claim if succeeds { sounding_at(spans, result.peak) >= result.player_count }
 
-  // A ring is cut only at a moment when more phrases sound than there may be copies.
+  // A ring is cut only at a moment when more phrases sound than there may be players.
   claim if succeeds {
     every i, seat in result.seats {
       seat.end == spans[i].fade or sounding_at(spans, seat.end) > max_copies
@@ -57,7 +57,7 @@ pub fn assign(spans: [Span], max_copies: Size) -> Seating {
   // No ring that's closer to fading is left to go on at that moment.
   claim if succeeds { cuts_the_faintest(spans, result.seats) }
 
-  // It refuses only at a moment when more notes are held than there may be copies.
+  // It refuses only at a moment when more notes are held than there may be players.
   claim if fails Overbooked { phrase } {
     phrase < spans.size and held_at(spans, spans[phrase].start) > max_copies
   }
@@ -65,23 +65,23 @@ pub fn assign(spans: [Span], max_copies: Size) -> Seating {
   claim if max_copies >= spans.size { succeeds }
 
   var seats = List<Seat>(), peak: Size = 0, at_peak = List<Size>()
-  var latest = List<Size>()  // The last phrase that each copy was given.
+  var latest = List<Size>()  // The last phrase that each player was given.
   for next, span in spans {
     invariant seats.size == next and at_peak.size == latest.size <= min(max_copies, next)
-    invariant every chair, i in latest {
-      i < next and seats[i].chair == chair and seats[i].end == spans[i].fade
+    invariant every player_index, i in latest {
+      i < next and seats[i].player_index == player_index and seats[i].end == spans[i].fade
     }
 
     invariant every i, seat in seats {
-      seat.chair < latest.size
+      seat.player_index < latest.size
         and spans[i].release <= seat.end <= spans[i].fade
         and (seat.end == spans[i].fade or latest.size == max_copies)
-        and (i == latest[seat.chair] or seat.end <= spans[latest[seat.chair]].start)
+        and (i == latest[seat.player_index] or seat.end <= spans[latest[seat.player_index]].start)
     }
 
     invariant takes_turns(spans, seats)
-    invariant every chair, i in at_peak {
-      i < next and seats[i].chair == chair and spans[i].start <= peak < seats[i].end
+    invariant every player_index, i in at_peak {
+      i < next and seats[i].player_index == player_index and spans[i].start <= peak < seats[i].end
     }
 
     invariant latest.is_empty() or peak <= spans[next - 1].start
@@ -93,36 +93,38 @@ pub fn assign(spans: [Span], max_copies: Size) -> Seating {
 
     invariant cuts_the_faintest(spans, seats)
 
-    // If every copy is busy, then their phrases and this one are all different.
+    // If every player is busy, then their phrases and this one are all different.
     prove (latest + [next]).all_distinct(i => i)
     proof count_at_least(spans, latest + [next], each => each.start <= span.start < each.fade)
     proof count_at_least(spans, latest + [next], each => each.start <= span.start < each.release)
 
     is_full = latest.size == max_copies
-    if quietest(spans, latest, span.start) is some(chair)
-        and (is_full or spans[latest[chair]].fade <= span.start) {
-      previous = latest[chair]
+    if quietest(spans, latest, span.start) is some(player_index)
+        and (is_full or spans[latest[player_index]].fade <= span.start) {
+      previous = latest[player_index]
       seats[previous].end = min(spans[previous].fade, span.start)
-      seats.push(Seat { chair, end: span.fade })
-      latest[chair] = next
-      if span.start == peak { at_peak[chair] = next }
+      seats.push(Seat { player_index, end: span.fade })
+      latest[player_index] = next
+      if span.start == peak { at_peak[player_index] = next }
     } else if is_full {
       fail Overbooked { phrase: next }
     } else {
-      seats.push(Seat { chair: latest.size, end: span.fade })
+      seats.push(Seat { player_index: latest.size, end: span.fade })
       latest.push(next)
       peak = span.start
       at_peak = latest
     }
   }
 
-  Seating { seats, copies: latest.size, peak, at_peak }
+  Seating { seats, player_count: latest.size, peak, at_peak }
 }
 
 spec fn takes_turns(spans: [Span], seats: [Seat]) -> Bool {
   seats.size <= spans.size and every later in 0..seats.size {
     every earlier in 0..later {
-      if seats[earlier].chair == seats[later].chair { seats[earlier].end <= spans[later].start }
+      if seats[earlier].player_index == seats[later].player_index {
+        seats[earlier].end <= spans[later].start
+      }
     }
   }
 }
@@ -161,23 +163,23 @@ pub proof fn count_at_least<T: Exact>(items: [T], picks: [Int], passes: fn(T) ->
   }
 }
 
-// Of the copies that aren't holding a note at `now`, returns the one that falls silent first.
+// Of the players that aren't holding a note at `now`, returns the one that falls silent first.
 fn quietest(spans: [Span], latest: [Size], now: Size) -> Size? {
   proved require every i in latest { i < spans.size }
   claim match result {
-    some(chair) => chair < latest.size
-      and spans[latest[chair]].release <= now
+    some(player_index) => player_index < latest.size
+      and spans[latest[player_index]].release <= now
       and every i in latest {
-        spans[i].release > now or spans[i].fade >= spans[latest[chair]].fade
+        spans[i].release > now or spans[i].fade >= spans[latest[player_index]].fade
       }
     none => every i in latest { spans[i].release > now }
   }
 
   var best: Size? = none
-  for chair, i in latest {
+  for player_index, i in latest {
     if spans[i].release > now { continue }
     if best is some(other) and spans[latest[other]].fade <= spans[i].fade { continue }
-    best = chair
+    best = player_index
   }
 
   best

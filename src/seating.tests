@@ -1,19 +1,19 @@
 fn span(start: Size, release: Size, fade: Size) -> Span { Span { start, release, fade } }
 
-fn chairs_and_ends(spans: [Span], max_copies: Size) -> List<(Size, Size)> {
-  assign(spans, max_copies).seats.map(seat => (seat.chair, seat.end))
+fn players_and_ends(spans: [Span], max_copies: Size) -> List<(Size, Size)> {
+  assign(spans, max_copies).seats.map(seat => (seat.player_index, seat.end))
 }
 
-test "an instrument with no phrases needs no copies" { expect assign([], 4).copies == 0 }
+test "an instrument with no phrases needs no copies" { expect assign([], 4).player_count == 0 }
 
 test "a copy is free on the very sample at which its note has faded" {
-  expect chairs_and_ends([span(0, 2, 5), span(5, 6, 9)], 9) == [(0, 5), (0, 9)]
-  expect chairs_and_ends([span(0, 2, 5), span(4, 6, 9)], 9) == [(0, 5), (1, 9)]
+  expect players_and_ends([span(0, 2, 5), span(5, 6, 9)], 9) == [(0, 5), (0, 9)]
+  expect players_and_ends([span(0, 2, 5), span(4, 6, 9)], 9) == [(0, 5), (1, 9)]
 }
 
 test "at the limit, the ring that's closest to fading is cut" {
   spans = [span(0, 3, 13), span(1, 2, 12), span(4, 5, 15)]
-  expect chairs_and_ends(spans, 2) == [(0, 13), (1, 4), (1, 15)]
+  expect players_and_ends(spans, 2) == [(0, 13), (1, 4), (1, 15)]
 }
 
 test "a held note is never cut" {
@@ -38,7 +38,7 @@ test "matches a count of what sounds at each moment" (steps: List<(Few, Few, Few
   }
 
   seating = assign(spans, limit)
-  expect seating.copies == min(most_sounding, limit)
+  expect seating.player_count == min(most_sounding, limit)
   nothing_cut = seating.seats.map(seat => seat.end) == spans.map(s => s.fade)
   expect nothing_cut == (most_sounding <= limit)
 }

@@ -11,25 +11,27 @@ proof fn adds_one_phrase(cues: [Cue], more: [Cue], notes: [Note]) {
   }
 }
 
-proof fn one_copy_gains_a_phrase(
-  copies: [Player],
-  chair: Int,
+proof fn one_player_gains_a_phrase(
+  players: [Player],
+  player_index: Int,
   after: Player,
   bookings: [Booking],
   next: Int,
 ) {
-  require 0 <= chair < copies.size and 0 <= next < bookings.size
-  require cues_each_once(copies, bookings[..next])
-  require phrases_in(after.cues) == phrases_in(copies[chair].cues) + [as_played(bookings[next])]
-  claim cues_each_once(copies.with_item_at(chair, after), bookings[..next + 1])
+  require 0 <= player_index < players.size and 0 <= next < bookings.size
+  require cues_each_once(players, bookings[..next])
+  require phrases_in(after.cues)
+    == phrases_in(players[player_index].cues) + [as_played(bookings[next])]
+  claim cues_each_once(players.with_item_at(player_index, after), bookings[..next + 1])
 
-  left = copies[..chair].flat_map(player => phrases_in(player.cues))
-  right = copies[chair + 1..].flat_map(player => phrases_in(player.cues))
-  prove copies == copies[..chair] + [copies[chair]] + copies[chair + 1..]
-  prove copies.flat_map(player => phrases_in(player.cues))
-    == left + phrases_in(copies[chair].cues) + right
-  prove copies.with_item_at(chair, after) == copies[..chair] + [after] + copies[chair + 1..]
-  prove copies.with_item_at(chair, after).flat_map(player => phrases_in(player.cues))
+  left = players[..player_index].flat_map(player => phrases_in(player.cues))
+  right = players[player_index + 1..].flat_map(player => phrases_in(player.cues))
+  prove players == players[..player_index] + [players[player_index]] + players[player_index + 1..]
+  prove players.flat_map(player => phrases_in(player.cues))
+    == left + phrases_in(players[player_index].cues) + right
+  prove players.with_item_at(player_index, after)
+    == players[..player_index] + [after] + players[player_index + 1..]
+  prove players.with_item_at(player_index, after).flat_map(player => phrases_in(player.cues))
     == left + phrases_in(after.cues) + right
   prove bookings[..next + 1].map(each => as_played(each))
     == bookings[..next].map(each => as_played(each)) + [as_played(bookings[next])]
@@ -51,16 +53,16 @@ spec fn plays_from(player: Player, section: Section) -> Bool {
   }
 }
 
-// All that `make` claims of one copy.
+// All that `make` claims of one player.
 spec fn plays_in(player: Player, whole: Schedule) -> Bool {
   whole.sections.get(player.instrument_index)?.instrument == player.instrument
     and knows_its_fades(player, whole.rate)
     and every cue in player.cues { cue.end <= whole.length }
 }
 
-// All that it claims of an instrument's copies together.
-spec fn fills_section(copies: [Player], section: Section, chosen: Excerpt) -> Bool {
-  cues_each_once(copies, sent_from(section, chosen))
-    and is_numbered(copies)
-    and are_needed(copies.size, section, chosen)
+// All that it claims of an instrument's players together.
+spec fn fills_section(players: [Player], section: Section, chosen: Excerpt) -> Bool {
+  cues_each_once(players, sent_from(section, chosen))
+    and is_numbered(players)
+    and are_needed(players.size, section, chosen)
 }

@@ -19,16 +19,16 @@ proof fn spans_count_as_phrases(spans: [Span], sorted: [Phrase], demand: Demand,
   prove counts_alike(spans, Demand { ..demand, phrases: sorted }, at)
 }
 
-proof fn every_copy_is_needed(bookings: [Booking], seated: seating.Seating) {
-  require seated.seats.size == bookings.size and seated.at_peak.size == seated.copies
-  require every chair, i in seated.at_peak {
+proof fn every_player_is_needed(bookings: [Booking], seated: seating.Seating) {
+  require seated.seats.size == bookings.size and seated.at_peak.size == seated.player_count
+  require every player_index, i in seated.at_peak {
     i < bookings.size
-      and seated.seats[i].chair == chair
+      and seated.seats[i].player_index == player_index
       and bookings[i].phrase.start() <= seated.peak < bookings[i].end
   }
 
-  claim booked_at(bookings, seated.peak) >= seated.copies
-  claim any at: Size { booked_at(bookings, at) >= seated.copies }
+  claim booked_at(bookings, seated.peak) >= seated.player_count
+  claim any at: Size { booked_at(bookings, at) >= seated.player_count }
 
   seating.count_at_least(
     bookings,
@@ -37,12 +37,12 @@ proof fn every_copy_is_needed(bookings: [Booking], seated: seating.Seating) {
   )
 }
 
-// The phrases that sound at one moment are all on different copies.
-proof fn no_more_sound_than_copies(section: Section, at: Int) {
-  claim booked_at(section.bookings, at) <= section.copies
+// The phrases that sound at one moment are all on different players.
+proof fn no_more_sound_than_players(section: Section, at: Int) {
+  claim booked_at(section.bookings, at) <= section.player_count
 
   bookings = section.bookings
   sounding =
     range_list(0, bookings.size).filter(i => bookings[i].phrase.start() <= at < bookings[i].end)
-  pigeonhole_in_range(sounding, i => section.chairs.get(i) else -1, 0, section.copies)
+  pigeonhole_in_range(sounding, i => section.player_indexes.get(i) else -1, 0, section.player_count)
 }

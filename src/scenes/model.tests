@@ -157,14 +157,14 @@ test "just the phrases with a heard note are sent, as in the full piece, to as f
   (full, planned) = pick.plans(Inputs { band, tune })
   for index in 0..2 {
     sent = pick.phrases_sent(full.players.filter(player => player.instrument_index == index))
-    copies = planned.players.filter(player => player.instrument_index == index)
-    expect phrases_of(copies) == sent
+    players = planned.players.filter(player => player.instrument_index == index)
+    expect phrases_of(players) == sent
 
     sounding = List.filled_by(full.passage.end, at => {
       sent.count(cues => cues.any(cue => cue.note.start <= at < cue.end))
     })
 
-    expect copies.size == sounding.max()
+    expect players.size == sounding.max()
   }
 }
 
