@@ -6,7 +6,7 @@ import children { Children }
 import exec
 import io
 import tasks
-import ./desk { Desk }
+import ./progress { Progress }
 import ./mixer { Mixer }
 import ./plan { Plan, Player }
 import ./protocol
@@ -24,12 +24,12 @@ pub data Interrupted {}
 
 type Conductor {
   plan: read Plan,
-  desks: List<Desk>,
+  progress: List<Progress>,  // One for each player.
   mix: Mixer,
-  processes: Children<Size>,  // Keyed by the index of the desk.
+  processes: Children<Size>,  // Keyed by the index of the player.
 }
   // However slow a player is, the mix never passes a note that it has yet to deliver.
-  claim every each in @desks { each.passage == @mix.passage and each.allows(@mix.position) }
+  claim every each in @progress { each.passage == @mix.passage and each.allows(@mix.position) }
 
 // Passes the track to `write` as it's mixed, and reports each fault on standard error. With no
 // `timeout`, it waits for a silent player for as long as that takes. `max_restarts` is for each
@@ -42,14 +42,14 @@ pub fn perform(
 ) -> Outcome {
   var conductor = Conductor {
     plan: planned,
-    desks: [],
+    progress: [],
     mix: Mixer.new(planned.measures, planned.passage),
     processes: Children<Size>.new(Size.largest()),
   }
 
   for player in planned.players {
-    conductor.start(conductor.desks.size, player, first: 0)
-    conductor.desks.push(Desk.new(player, planned.passage, max_restarts))
+    conductor.start(conductor.progress.size, player, first: 0)
+    conductor.progress.push(Progress.new(player, planned.passage, max_restarts))
   }
 
   loop {
@@ -64,8 +64,8 @@ pub fn perform(
     io.print_error("warning: the mix is too loud, and was clipped in {clipped}")
   }
 
-  if not conductor.desks.any(each => each.has_lost_notes()) { return :complete }
-  :notes_lost(desk.first_mute_instrument(conductor.desks))
+  if not conductor.progress.any(each => each.has_lost_notes()) { return :complete }
+  :notes_lost(progress.first_mute_instrument(conductor.progress))
 }
 
 // Every cue from `first` on is queued at once and the input then closed, so a command that buffers
@@ -91,7 +91,7 @@ fn Conductor.start(edit self, key: Size, player: Player, first: Size) {
 
 fn Conductor.write_what_is_played(edit self, write: fn([u8]) fails io.Error) {
   end = @plan.passage.end
-  played = min(@desks.filter_map(each => each.awaited_sample()).min() else end, end)
+  played = min(@progress.filter_map(each => each.awaited_sample()).min() else end, end)
   while @mix.position < played {
     write(@mix.mix_until(min(@mix.position + block_samples, played)))
     if not tasks.yield_now() { fail Interrupted {} }
@@ -106,7 +106,7 @@ fn check_interval(timeout: Duration?) -> Duration { min(max((timeout else foreve
 // silence, so none is blamed for being held back, or for a slow reader of the track.
 fn Conductor.await_events(edit self, interval: Duration) {
   // The mix never gets to a note after the passage, so a player would be held there forever.
-  is_ahead = @desks.map(each => {
+  is_ahead = @progress.map(each => {
     each.awaited_sample() is some(next) and @mix.position + lead_samples < next < @plan.passage.end
   })
 
@@ -119,32 +119,35 @@ fn Conductor.await_events(edit self, interval: Duration) {
   // If it took longer, this program was paused, as by Ctrl-Z, and wasn't reading.
   waited = min(Clock.monotonic() - began, interval)
   for key, is_held in is_ahead {
-    if not is_held { @desks[key].add_silence(waited) }
+    if not is_held { @progress[key].add_silence(waited) }
   }
 
   while @processes.next() is some(event) { @handle(event) }
 }
 
 fn Conductor.stop_failed_players(edit self, timeout: Duration?) {
-  for key in 0..@desks.size {
-    if @desks[key].judge_silence(timeout, @plan.measures) is some(notice) { io.print_error(notice) }
-    if @desks[key].should_be_stopped() { @processes.stop(key) }
+  for key in 0..@progress.size {
+    if @progress[key].judge_silence(timeout, @plan.measures) is some(notice) {
+      io.print_error(notice)
+    }
+
+    if @progress[key].should_be_stopped() { @processes.stop(key) }
   }
 }
 
 fn Conductor.handle(edit self, event: children.Event<Size>) {
-  // Each new process is one that a desk has counted, and begins where that desk expects.
+  // Each new process is one that a player's progress has counted, and begins where that expects.
   claim Conductor.start.calls.size <= 1
   claim before Conductor.start(_, _, _, first) {
-    last Desk.restart returned some(due) and due == first
+    last Progress.restart returned some(due) and due == first
   }
 
   match event {
-    :output(key, bytes) => @desks[key].receive(bytes, edit @mix)
+    :output(key, bytes) => @progress[key].receive(bytes, edit @mix)
     :exited(key, result) => {
-      @desks[key].record_exit(result.status)
-      if @desks[key].report(@plan.measures) is some(message) { io.print_error(message) }
-      if @desks[key].restart() is some(first) { @start_again(key, first) }
+      @progress[key].record_exit(result.status)
+      if @progress[key].report(@plan.measures) is some(message) { io.print_error(message) }
+      if @progress[key].restart() is some(first) { @start_again(key, first) }
     }
     :error(_, _) | :writable(_) => {}
   }

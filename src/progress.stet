@@ -14,7 +14,7 @@ const notice_time = 10s
 // The cues that a restart passed over. The new process began with `to`.
 data Gap { from: Size, to: Size }
 
-pub type Desk {
+pub type Progress {
   pub readonly player: read Player,
   pub readonly passage: Passage,
   pub readonly max_restarts: Size,
@@ -45,16 +45,16 @@ pub type Desk {
       and not @player.cues[at].is_slid_into
   }
 
-pub fn Desk.new(player: Player, passage: Passage, max_restarts: Size = 0) -> Desk {
-  Desk { player, passage, max_restarts }
+pub fn Progress.new(player: Player, passage: Passage, max_restarts: Size = 0) -> Progress {
+  Progress { player, passage, max_restarts }
 }
 
-fn Desk.has_failed(self) -> Bool { @fault is not none }
+fn Progress.has_failed(self) -> Bool { @fault is not none }
 
-pub fn Desk.should_be_stopped(self) -> Bool { @has_failed() and not @has_exited }
+pub fn Progress.should_be_stopped(self) -> Bool { @has_failed() and not @has_exited }
 
 // The notes that the latest process hasn't delivered, apart from any that a new one will take over.
-fn Desk.unplayed(self) -> [Cue] {
+fn Progress.unplayed(self) -> [Cue] {
   claim @player.cues[..@receiver.next] + result + @player.cues[(@reentry else @player.cues.size)..]
     == @player.cues
 
@@ -62,17 +62,17 @@ fn Desk.unplayed(self) -> [Cue] {
 }
 
 // Only chosen parts are cued, so a note is heard if it or its ring sounds in the passage.
-fn Desk.is_heard(self, cue: Cue) -> Bool { @passage.overlaps(cue.note.start, cue.end) }
+fn Progress.is_heard(self, cue: Cue) -> Bool { @passage.overlaps(cue.note.start, cue.end) }
 
-fn Desk.lost_notes(self) -> Size { @unplayed().count(cue => @is_heard(cue)) }
+fn Progress.lost_notes(self) -> Size { @unplayed().count(cue => @is_heard(cue)) }
 
 // Whether any of the player's processes delivered this cue.
-fn Desk.has_delivered(self, index: Int) -> Bool {
+fn Progress.has_delivered(self, index: Int) -> Bool {
   index < @receiver.next and not @gaps.any(gap => gap.from <= index < gap.to)
 }
 
 // This is asked once the player's last process has exited.
-pub fn Desk.has_lost_notes(self) -> Bool {
+pub fn Progress.has_lost_notes(self) -> Bool {
   for index, cue in @player.cues {
     if @is_heard(cue) and not @has_delivered(index) { return true }
   }
@@ -81,12 +81,12 @@ pub fn Desk.has_lost_notes(self) -> Bool {
 }
 
 // The player may still deliver any cue from this one on, by its latest process or a new one.
-fn Desk.first_owed(self) -> Size {
+fn Progress.first_owed(self) -> Size {
   if @has_failed() { @reentry else @player.cues.size } else { @receiver.next }
 }
 
 // The start of the note that this player is to write next, which may be outside the passage.
-pub fn Desk.awaited_sample(self) -> Size? {
+pub fn Progress.awaited_sample(self) -> Size? {
   claim every position: Int {
     @allows(position) == (position <= max(result else position, @passage.start))
   }
@@ -95,14 +95,14 @@ pub fn Desk.awaited_sample(self) -> Size? {
 }
 
 // Whether the mix can have got this far without passing a note that this player may still deliver.
-pub spec fn Desk.allows(self, position: Int) -> Bool {
+pub spec fn Progress.allows(self, position: Int) -> Bool {
   (@fault is not none and @reentry is none)
     or every i in (@reentry else @receiver.next)..@player.cues.size {
       position <= max(@player.cues[i].note.start, @passage.start)
     }
 }
 
-fn Desk.blame(edit self, fault: Str) {
+fn Progress.blame(edit self, fault: Str) {
   if @has_failed() { return }
   reentry = @find_reentry()
   @fault = fault
@@ -110,7 +110,7 @@ fn Desk.blame(edit self, fault: Str) {
 }
 
 // A phrase can't change process, so the soonest that a new one can come in is the next phrase.
-fn Desk.find_reentry(self) -> Size? {
+fn Progress.find_reentry(self) -> Size? {
   claim if result is some(at) { @can_reenter_at(at) }
   claim every at in 0..(result else @player.cues.size) { not @can_reenter_at(at) }
 
@@ -123,7 +123,7 @@ fn Desk.find_reentry(self) -> Size? {
   none
 }
 
-spec fn Desk.can_reenter_at(self, at: Int) -> Bool {
+spec fn Progress.can_reenter_at(self, at: Int) -> Bool {
   @gaps.size < @max_restarts
     and @receiver.next < at < @player.cues.size
     and not @player.cues[at].is_slid_into
@@ -131,7 +131,7 @@ spec fn Desk.can_reenter_at(self, at: Int) -> Bool {
 }
 
 // Moves on to a new process, if one is due, and returns the cue that it has to begin with.
-pub fn Desk.restart(edit self) -> Size? {
+pub fn Progress.restart(edit self) -> Size? {
   claim result == if old @has_exited { old @reentry } else { none }
   claim if result is none { identical(self, old self) }
   claim @player == old @player and @passage == old @passage and @max_restarts == old @max_restarts
@@ -151,7 +151,7 @@ pub fn Desk.restart(edit self) -> Size? {
 
   if not @has_exited { return none }
   first = try @reentry
-  self = Desk {
+  self = Progress {
     player: @player,
     passage: @passage,
     max_restarts: @max_restarts,
@@ -163,7 +163,7 @@ pub fn Desk.restart(edit self) -> Size? {
 }
 
 // Passes each note that this piece of output completes to the mix.
-pub fn Desk.receive(edit self, bytes: [u8], edit mix: Mixer) {
+pub fn Progress.receive(edit self, bytes: [u8], edit mix: Mixer) {
   proved require mix.passage == @passage and @allows(mix.position)
   claim @allows(mix.position) and mix.position == old mix.position
 
@@ -188,10 +188,10 @@ pub fn Desk.receive(edit self, bytes: [u8], edit mix: Mixer) {
   for sound in take sounds { mix.add(sound) }
 }
 
-pub fn Desk.add_silence(edit self, time: Duration) { @silence += time }
+pub fn Progress.add_silence(edit self, time: Duration) { @silence += time }
 
 // Fails a player that has been silent for too long. Short of that, it may return a notice.
-pub fn Desk.judge_silence(edit self, timeout: Duration?, measures: Measures) -> Text? {
+pub fn Progress.judge_silence(edit self, timeout: Duration?, measures: Measures) -> Text? {
   if @has_exited { return none }
   awaited = @awaited_sample() else {
     if @silence >= exit_time { @blame("didn't exit after its last note") }
@@ -208,7 +208,7 @@ pub fn Desk.judge_silence(edit self, timeout: Duration?, measures: Measures) -> 
   none
 }
 
-pub fn Desk.record_exit(edit self, status: exec.ExitStatus) {
+pub fn Progress.record_exit(edit self, status: exec.ExitStatus) {
   claim @has_exited
   claim if status is :not_runnable | :failed(_) { @reentry is none }
 
@@ -227,7 +227,7 @@ pub fn Desk.record_exit(edit self, status: exec.ExitStatus) {
   @has_exited = true
 }
 
-fn Desk.lost_measures(self, measures: Measures) -> List<Run> {
+fn Progress.lost_measures(self, measures: Measures) -> List<Run> {
   // They're just the measures of the passage in which an unplayed note would have sounded, rings
   // included.
   claim every number: Int {
@@ -240,7 +240,7 @@ fn Desk.lost_measures(self, measures: Measures) -> List<Run> {
   measures.touched_by(@unplayed().filter_map(cue => @passage.part_of(cue.note.start, cue.end)))
 }
 
-pub fn Desk.report(self, measures: Measures) -> Text? {
+pub fn Progress.report(self, measures: Measures) -> Text? {
   claim (result is not none) == @has_failed()
 
   // The error for lost notes names this player, and those measures.
@@ -264,7 +264,7 @@ pub fn Desk.report(self, measures: Measures) -> Text? {
   "error: {@player.name()} {fault}; {lost.with_noun("note", "notes")} lost in {affected}"
 }
 
-fn Desk.has_delivered_a_heard_note(self) -> Bool {
+fn Progress.has_delivered_a_heard_note(self) -> Bool {
   for index, cue in @player.cues {
     if @is_heard(cue) and @has_delivered(index) { return true }
   }
@@ -274,30 +274,30 @@ fn Desk.has_delivered_a_heard_note(self) -> Bool {
 
 // An instrument is mute if none of its players delivered a heard note. One with no heard notes has
 // no players.
-spec fn is_mute(desks: [Desk], instrument_index: Int) -> Bool {
-  every desk in desks {
-    desk.player.instrument_index != instrument_index or every i in 0..desk.receiver.next {
-      (any gap in desk.gaps { gap.from <= i < gap.to })
-        or not desk.passage.overlaps(desk.player.cues[i].note.start, desk.player.cues[i].end)
+spec fn is_mute(everyone: [Progress], instrument_index: Int) -> Bool {
+  every each in everyone {
+    each.player.instrument_index != instrument_index or every i in 0..each.receiver.next {
+      (any gap in each.gaps { gap.from <= i < gap.to })
+        or not each.passage.overlaps(each.player.cues[i].note.start, each.player.cues[i].end)
     }
   }
 }
 
-// The desks are in the order of the plan, which is that of the ensemble file.
-pub fn first_mute_instrument(desks: [Desk]) -> Text? {
+// `everyone` is in the order of the plan, which is that of the ensemble file.
+pub fn first_mute_instrument(everyone: [Progress]) -> Text? {
   claim result
-    == desks.first_where(
-      desk => is_mute(desks, desk.player.instrument_index)
+    == everyone.first_where(
+      each => is_mute(everyone, each.player.instrument_index)
     )?.player.instrument.name
 
   var heard = Set<Size>()
-  for at, desk in desks {
+  for at, each in everyone {
     invariant every instrument_index: Size {
-      heard.has(instrument_index) != is_mute(desks[..at], instrument_index)
+      heard.has(instrument_index) != is_mute(everyone[..at], instrument_index)
     }
 
-    if desk.has_delivered_a_heard_note() { heard.add(desk.player.instrument_index) }
+    if each.has_delivered_a_heard_note() { heard.add(each.player.instrument_index) }
   }
 
-  desks.first_where(desk => not heard.has(desk.player.instrument_index))?.player.instrument.name
+  everyone.first_where(each => not heard.has(each.player.instrument_index))?.player.instrument.name
 }
