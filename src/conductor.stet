@@ -64,7 +64,7 @@ pub fn perform(
     io.print_error("warning: the mix is too loud, and was clipped in {clipped}")
   }
 
-  if not conductor.progress.any(each => each.has_lost_notes()) { return :complete }
+  if not conductor.progress.any(each => each.has_damaged_the_track()) { return :complete }
   :notes_lost(progress.first_mute_instrument(conductor.progress))
 }
 

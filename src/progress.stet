@@ -64,22 +64,6 @@ fn Progress.unplayed(self) -> [Cue] {
 // Only chosen parts are cued, so a note is heard if it or its ring sounds in the passage.
 fn Progress.is_heard(self, cue: Cue) -> Bool { @passage.overlaps(cue.note.start, cue.end) }
 
-fn Progress.lost_notes(self) -> Size { @unplayed().count(cue => @is_heard(cue)) }
-
-// Whether any of the player's processes delivered this cue.
-fn Progress.has_delivered(self, index: Int) -> Bool {
-  index < @receiver.next and not @gaps.any(gap => gap.from <= index < gap.to)
-}
-
-// This is asked once the player's last process has exited.
-pub fn Progress.has_lost_notes(self) -> Bool {
-  for index, cue in @player.cues {
-    if @is_heard(cue) and not @has_delivered(index) { return true }
-  }
-
-  false
-}
-
 // The player may still deliver any cue from this one on, by its latest process or a new one.
 fn Progress.first_owed(self) -> Size {
   if @has_failed() { @reentry else @player.cues.size } else { @receiver.next }
@@ -227,7 +211,9 @@ pub fn Progress.record_exit(edit self, status: exec.ExitStatus) {
   @has_exited = true
 }
 
-fn Progress.lost_measures(self, measures: Measures) -> List<Run> {
+fn Progress.heard_notes_unplayed(self) -> Size { @unplayed().count(cue => @is_heard(cue)) }
+
+fn Progress.measures_unplayed(self, measures: Measures) -> List<Run> {
   // They're just the measures of the passage in which an unplayed note would have sounded, rings
   // included.
   claim every number: Int {
@@ -240,37 +226,48 @@ fn Progress.lost_measures(self, measures: Measures) -> List<Run> {
   measures.touched_by(@unplayed().filter_map(cue => @passage.part_of(cue.note.start, cue.end)))
 }
 
+// Says what went wrong with the latest process, and what that lost. Earlier ones had their own.
 pub fn Progress.report(self, measures: Measures) -> Text? {
   claim (result is not none) == @has_failed()
 
   // The error for lost notes names this player, and those measures.
-  claim if result is some(text) and @lost_notes() > 0 {
+  claim if result is some(text) and @heard_notes_unplayed() > 0 {
     text.starts_with("error: {@player.instrument.name} {@player.number} ")
-      and text.ends_with(" lost in {name_runs(@lost_measures(measures))}")
+      and text.ends_with(" lost in {name_runs(@measures_unplayed(measures))}")
   }
 
   // With no heard note lost, it's only a warning.
-  claim if result is some(text) and @lost_notes() == 0 {
+  claim if result is some(text) and @heard_notes_unplayed() == 0 {
     text.starts_with("warning: ") and text.ends_with("; no measures are affected")
   }
 
   fault = try @fault
-  lost = @lost_notes()
+  lost = @heard_notes_unplayed()
   if lost == 0 {
     return "warning: {@player.name()} {fault}; no measures are affected"
   }
 
-  affected = name_runs(@lost_measures(measures))
+  affected = name_runs(@measures_unplayed(measures))
   "error: {@player.name()} {fault}; {lost.with_noun("note", "notes")} lost in {affected}"
 }
 
-fn Progress.has_delivered_a_heard_note(self) -> Bool {
+// The rest of this file is about all of a player's processes together.
+
+// Whether any of the player's processes delivered this cue.
+fn Progress.has_delivered(self, index: Int) -> Bool {
+  index < @receiver.next and not @gaps.any(gap => gap.from <= index < gap.to)
+}
+
+fn Progress.has_heard_note(self, is_delivered: Bool) -> Bool {
   for index, cue in @player.cues {
-    if @is_heard(cue) and @has_delivered(index) { return true }
+    if @is_heard(cue) and @has_delivered(index) == is_delivered { return true }
   }
 
   false
 }
+
+// Whether the track lacks any of the player's notes. Ask this once its last process has exited.
+pub fn Progress.has_damaged_the_track(self) -> Bool { @has_heard_note(is_delivered: false) }
 
 // An instrument is mute if none of its players delivered a heard note. One with no heard notes has
 // no players.
@@ -290,14 +287,16 @@ pub fn first_mute_instrument(everyone: [Progress]) -> Text? {
       each => is_mute(everyone, each.player.instrument_index)
     )?.player.instrument.name
 
-  var heard = Set<Size>()
+  var audible = Set<Size>()
   for at, each in everyone {
     invariant every instrument_index: Size {
-      heard.has(instrument_index) != is_mute(everyone[..at], instrument_index)
+      audible.has(instrument_index) != is_mute(everyone[..at], instrument_index)
     }
 
-    if each.has_delivered_a_heard_note() { heard.add(each.player.instrument_index) }
+    if each.has_heard_note(is_delivered: true) { audible.add(each.player.instrument_index) }
   }
 
-  everyone.first_where(each => not heard.has(each.player.instrument_index))?.player.instrument.name
+  everyone.first_where(
+    each => not audible.has(each.player.instrument_index)
+  )?.player.instrument.name
 }

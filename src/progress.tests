@@ -112,7 +112,7 @@ test "the mix waits for a restart from the fault on, and the new process starts 
   expect mix.mix_until(3) == "\0\0B\0C\0"
   expect progress.report(planned.measures) is none
     and progress.restart() is none
-    and progress.has_lost_notes()
+    and progress.has_damaged_the_track()
 }
 
 test "however a copy ends, it's restarted unless it couldn't start" (status: exec.ExitStatus) {
