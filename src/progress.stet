@@ -53,12 +53,19 @@ fn Progress.has_failed(self) -> Bool { @fault is not none }
 
 pub fn Progress.should_be_stopped(self) -> Bool { @has_failed() and not @has_exited }
 
+// The latest process answers for the cues up to this one. That's all of the rest, unless a new
+// process is due.
+fn Progress.end_of_turn(self) -> Size { @reentry else @player.cues.size }
+
 // The notes that the latest process hasn't delivered, apart from any that a new one will take over.
 fn Progress.unplayed(self) -> [Cue] {
-  claim @player.cues[..@receiver.next] + result + @player.cues[(@reentry else @player.cues.size)..]
-    == @player.cues
+  claim @player.cues[..@receiver.next] + result + @taken_over() == @player.cues
 
-  @player.cues[@receiver.next..(@reentry else @player.cues.size)]
+  @player.cues[@receiver.next..@end_of_turn()]
+}
+
+spec fn Progress.taken_over(self) -> [Cue] {
+  if @reentry is some(at) { @player.cues[at..] } else { [] }
 }
 
 // Only chosen parts are cued, so a note is heard if it or its ring sounds in the passage.
@@ -66,7 +73,7 @@ fn Progress.is_heard(self, cue: Cue) -> Bool { @passage.overlaps(cue.note.start,
 
 // The player may still deliver any cue from this one on, by its latest process or a new one.
 fn Progress.first_owed(self) -> Size {
-  if @has_failed() { @reentry else @player.cues.size } else { @receiver.next }
+  if @has_failed() { @end_of_turn() } else { @receiver.next }
 }
 
 // The start of the note that this player is to write next, which may be outside the passage.
@@ -86,11 +93,18 @@ pub spec fn Progress.allows(self, position: Int) -> Bool {
     }
 }
 
+// Records the first fault of the latest process, and settles whether a new one will take over.
 fn Progress.blame(edit self, fault: Str) {
   if @has_failed() { return }
   reentry = @find_reentry()
   @fault = fault
   @reentry = reentry
+}
+
+// Like `blame`, but no new process will take over, whatever an earlier fault had settled.
+fn Progress.give_up(edit self, fault: Str) {
+  if not @has_failed() { @fault = fault }
+  @reentry = none
 }
 
 // A phrase can't change process, so the soonest that a new one can come in is the next phrase.
@@ -201,13 +215,12 @@ pub fn Progress.record_exit(edit self, status: exec.ExitStatus) {
     :exited(0) => if not @unplayed().is_empty() { @blame("exited before finishing its notes") }
     :exited(code) => @blame("exited with code {code}")
     :killed(signal) => @blame("was killed by signal {signal}")
-    :not_runnable => @blame("couldn't start ({program}: not a program)")
-    :failed(cause) => @blame("couldn't start ({program}: {cause})")
+    :not_runnable => @give_up("couldn't start ({program}: not a program)")
+    :failed(cause) => @give_up("couldn't start ({program}: {cause})")
     :timed_out | :canceled | :too_large => @blame("was stopped")
     :needs_terminal => @blame("tried to use the terminal")
   }
 
-  if status is :not_runnable | :failed(_) { @reentry = none }
   @has_exited = true
 }
 

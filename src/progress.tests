@@ -125,3 +125,14 @@ test "however a copy ends, it's restarted unless it couldn't start" (status: exe
     expect progress.awaited_sample() == 1 and progress.restart() == 1
   }
 }
+
+test "a copy that times out before it's known that it couldn't start isn't restarted" {
+  planned = duet()
+  var progress = Progress.new(planned.players[0], planned.passage, max_restarts: 1)
+  progress.add_silence(3s)
+  _ = progress.judge_silence(3s, planned.measures)
+  progress.record_exit(each(:not_runnable, exec.ExitStatus.failed(:missing)))
+  expect progress.report(planned.measures)
+    == "error: erhu 1 wrote nothing for 3s; 3 notes lost in measures 1-3"
+  expect progress.restart() is none
+}
