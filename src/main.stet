@@ -7,6 +7,7 @@ import system
 import ./conductor
 import ./ensemble { Ensemble }
 import ./excerpt { Choice }
+import ./failure { Failure, unreadable, unwritable }
 import ./output { Output }
 import ./plan { Plan }
 import ./protocol
@@ -41,16 +42,13 @@ Render is cli.Cli {
   out as "-o --out FILE", timeout as "--timeout DURATION", restarts as "--restarts N"
 }
 
-// Why a run stopped, with the message for the user.
-type Failure = track_kept(Text) | bad_input(Text) | output_lost(Text)
-
 fn main() -> u8 {
   request = cli.read<Request>("orchestra") catch e { return cli.report(e) }
 
   // A signal cancels the work, which kills the instruments and removes the unfinished track.
   (exit_code, received) = sockets.until_signal([:int, :term, :hup], 5s, () => {
-    run(request) catch failure {
-      match failure {
+    run(request) catch e {
+      match e {
         :track_kept(message) => stop(1, message)
         :bad_input(message) => stop(2, message)
         :output_lost(message) => stop(3, message)
@@ -119,7 +117,7 @@ fn warn(warning: Str) {
 }
 
 fn parse_file<T: Owned>(file: cli.File, parse: fn(Str) -> T fails LineMistake) -> T {
-  text = io.read_text(file.path()) catch e { fail Failure.bad_input("{e.unquoted()}") }
+  text = io.read_text(file.path()) catch e { fail unreadable(e) }
   parse(text) catch e {
     fail Failure.bad_input("{file.text()}:{e.line}: {e.message}")
   }
@@ -132,8 +130,8 @@ fn list(planned: Plan) -> u8 {
 
 fn refuse_to_overwrite(input: cli.File, out: cli.FileOrDash) {
   path = out.path() else return
-  original = io.stat(input.path()) catch e { fail Failure.bad_input("{e.unquoted()}") }
-  replaced = io.stat(path) catch e { fail Failure.output_lost("{e.unquoted()}") }
+  original = io.stat(input.path()) catch e { fail unreadable(e) }
+  replaced = io.stat(path) catch e { fail unwritable(e) }
 
   if original is some(one) and replaced is some(other) and one.is_same_file(other) {
     fail Failure.bad_input("the track would overwrite {input.text()}")
@@ -142,7 +140,7 @@ fn refuse_to_overwrite(input: cli.File, out: cli.FileOrDash) {
 
 fn refuse_to_overwrite_instruments(orchestra: Ensemble, out: Output) {
   :file(_, target) = out else return
-  found = io.stat(target) catch e { fail Failure.output_lost("{e.unquoted()}") }
+  found = io.stat(target) catch e { fail unwritable(e) }
   replaced = found else return
   for word in orchestra.instruments.flat_map(instrument => instrument.command) {
     if file_named_by(word) is some(file) and file.is_same_file(replaced) {
@@ -157,7 +155,7 @@ fn file_named_by(word: Str) -> io.Stat? {
   if output.is_device_name(path) { return none }
   found = io.stat(path) catch e {
     if e.reason is :invalid | :denied { return none }
-    fail Failure.bad_input("{e.unquoted()}")
+    fail unreadable(e)
   }
 
   if found?.kind == :file { found } else { none }
@@ -177,7 +175,7 @@ fn render(planned: Plan, orchestra: Ensemble, options: Render) -> u8 {
   }
 
   header = if options.raw { List<u8>() } else { wav_header(planned) }
-  out = output.open(options.out.path()) catch e { fail Failure.output_lost("{e.unquoted()}") }
+  out = output.open(options.out.path()) catch e { fail unwritable(e) }
   refuse_to_overwrite_instruments(orchestra, out)
   outcome = out.write(write => {
     write(header)
@@ -187,7 +185,7 @@ fn render(planned: Plan, orchestra: Ensemble, options: Render) -> u8 {
       output.TrackKept(kept) => Failure.track_kept(
         "{kept.mute} played no notes, so {options.out.text()} was left as it was"
       )
-      io.Error(cause) => Failure.output_lost("{cause.unquoted()}")
+      io.Error(cause) => unwritable(cause)
       conductor.Interrupted(_) => Failure.output_lost("interrupted")
     }
   }
@@ -205,7 +203,7 @@ fn act_as_instrument(timbre: Timbre) -> u8 {
     else fail Failure.bad_input("{protocol.rate_variable} has to be a sample rate")
   var instrument = Synth.new(timbre, rate), input = io.stdin()
   loop {
-    next = input.read_line() catch e { fail Failure.bad_input("{e.unquoted()}") }
+    next = input.read_line() catch e { fail unreadable(e) }
     line = next else return 0
     note = synth.parse_instruction(line)
       else fail Failure.bad_input("not an instruction: {line.utf8_lossy()}")
@@ -218,5 +216,5 @@ fn rate_from_environment() -> ensemble.Rate? {
 }
 
 fn print(bytes: [u8]) {
-  io.write_stdout(bytes) catch e { fail Failure.output_lost("{e.unquoted()}") }
+  io.write_stdout(bytes) catch e { fail unwritable(e) }
 }
