@@ -10,11 +10,10 @@ import ./excerpt { Choice }
 import ./failure { Failure, unreadable, unwritable }
 import ./output { Output }
 import ./plan { Plan }
-import ./protocol
 import ./schedule { Schedule }
 import ./score
 import ./source { LineMistake }
-import ./synth { Synth, Timbre }
+import ./synth { Timbre }
 import ./wav
 
 // Plays a text score on one-note-at-a-time instrument commands, and mixes them into one track.
@@ -75,7 +74,7 @@ fn run(request: Request) -> u8 {
       orchestra = read_ensemble(ensemble_file)
       render(load(orchestra, score_file, choice), orchestra, options)
     }
-    :synth(timbre) => act_as_instrument(timbre)
+    :synth(timbre) => synth.run(timbre)
   }
 }
 
@@ -124,7 +123,7 @@ fn parse_file<T: Owned>(file: cli.File, parse: fn(Str) -> T fails LineMistake) -
 }
 
 fn list(planned: Plan) -> u8 {
-  print(planned.listing())
+  io.write_stdout(planned.listing()) catch e { fail unwritable(e) }
   0
 }
 
@@ -196,25 +195,4 @@ fn render(planned: Plan, orchestra: Ensemble, options: Render) -> u8 {
 fn wav_header(planned: Plan) -> List<u8> {
   wav.header(planned.rate, planned.passage.length())
     else fail Failure.bad_input("the track is too long for a WAV file, so use --raw")
-}
-
-fn act_as_instrument(timbre: Timbre) -> u8 {
-  rate = rate_from_environment()
-    else fail Failure.bad_input("{protocol.rate_variable} has to be a sample rate")
-  var instrument = Synth.new(timbre, rate), input = io.stdin()
-  loop {
-    next = input.read_line() catch e { fail unreadable(e) }
-    line = next else return 0
-    note = synth.parse_instruction(line)
-      else fail Failure.bad_input("not an instruction: {line.utf8_lossy()}")
-    print(concat([instrument.play(note), protocol.end_mark(note.number)]))
-  }
-}
-
-fn rate_from_environment() -> ensemble.Rate? {
-  ensemble.Rate.of(try Env.get(protocol.rate_variable)?.to_int())
-}
-
-fn print(bytes: [u8]) {
-  io.write_stdout(bytes) catch e { fail unwritable(e) }
 }

@@ -1,6 +1,9 @@
 // Simple stand-in instruments, so that a score can be tried before any real ones are hooked up.
+import io
 import math { tau }
 import ./ensemble { Rate }
+import ./failure { Failure, unreadable, unwritable }
+import ./protocol
 
 // `attack` is the seconds that a note takes to speak, `decay` how fast it dies away, and `vibrato`
 // a fraction of its frequency. Each harmonic is `brightness` times as loud as the one below.
@@ -17,6 +20,23 @@ const release_seconds = 0.03
 const vibrato_hertz = 5.8
 const vibrato_onset_seconds = 0.5
 const full_level = 16_000.0
+
+// Answers each line of standard input, as any instrument does.
+pub fn run(timbre: Timbre) -> u8 {
+  rate = rate_from_environment()
+    else fail Failure.bad_input("{protocol.rate_variable} has to be a sample rate")
+  var instrument = Synth.new(timbre, rate), input = io.stdin()
+  loop {
+    next = input.read_line() catch e { fail unreadable(e) }
+    line = next else return 0
+    note =
+      parse_instruction(line) else fail Failure.bad_input("not an instruction: {line.utf8_lossy()}")
+    answer = concat([instrument.play(note), protocol.end_mark(note.number)])
+    io.write_stdout(answer) catch e { fail unwritable(e) }
+  }
+}
+
+fn rate_from_environment() -> Rate? { Rate.of(try Env.get(protocol.rate_variable)?.to_int()) }
 
 type Hertz = F64 where 0.0 < it < 1_000_000.0
 type Percent = Int where 0 <= it <= 100
