@@ -9,4 +9,4 @@ limits src/main.stet
   may run anything
   only src/conductor may use exec.any_program
   only src/output may use file_details.resolve_link
-  only src/main may use system.any_path
+  only src/overwrite may use system.any_path

@@ -3,12 +3,12 @@ import cli
 import file_changes
 import io
 import sockets
-import system
 import ./conductor
 import ./ensemble { Ensemble }
 import ./excerpt { Choice }
 import ./failure { Failure, unreadable, unwritable }
-import ./output { Output }
+import ./output
+import ./overwrite
 import ./plan { Plan }
 import ./schedule { Schedule }
 import ./score
@@ -69,8 +69,8 @@ fn run(request: Request) -> u8 {
     :plan(ensemble_file, score_file, choice) =>
       list(load(read_ensemble(ensemble_file), score_file, choice))
     :render(ensemble_file, score_file, options, choice) => {
-      refuse_to_overwrite(ensemble_file, options.out)
-      refuse_to_overwrite(score_file, options.out)
+      overwrite.protect_input(ensemble_file, options.out)
+      overwrite.protect_input(score_file, options.out)
       orchestra = read_ensemble(ensemble_file)
       render(load(orchestra, score_file, choice), orchestra, options)
     }
@@ -127,39 +127,6 @@ fn list(planned: Plan) -> u8 {
   0
 }
 
-fn refuse_to_overwrite(input: cli.File, out: cli.FileOrDash) {
-  path = out.path() else return
-  original = io.stat(input.path()) catch e { fail unreadable(e) }
-  replaced = io.stat(path) catch e { fail unwritable(e) }
-
-  if original is some(one) and replaced is some(other) and one.is_same_file(other) {
-    fail Failure.bad_input("the track would overwrite {input.text()}")
-  }
-}
-
-fn refuse_to_overwrite_instruments(orchestra: Ensemble, out: Output) {
-  :file(_, target) = out else return
-  found = io.stat(target) catch e { fail unwritable(e) }
-  replaced = found else return
-  for word in orchestra.instruments.flat_map(instrument => instrument.command) {
-    if file_named_by(word) is some(file) and file.is_same_file(replaced) {
-      fail Failure.bad_input("the track would overwrite {word}")
-    }
-  }
-}
-
-// The regular file that a word of a command names, if it names one. Most words aren't paths.
-fn file_named_by(word: Str) -> io.Stat? {
-  path = system.any_path(word)
-  if output.is_device_name(path) { return none }
-  found = io.stat(path) catch e {
-    if e.reason is :invalid | :denied { return none }
-    fail unreadable(e)
-  }
-
-  if found?.kind == :file { found } else { none }
-}
-
 // Only `commit` can replace a file. `rename_new` needs a free name, and the other is for devices.
 claim never uses Fs.rename except [
   file_changes.PendingFile.commit,
@@ -175,7 +142,7 @@ fn render(planned: Plan, orchestra: Ensemble, options: Render) -> u8 {
 
   header = if options.raw { List<u8>() } else { wav_header(planned) }
   out = output.open(options.out.path()) catch e { fail unwritable(e) }
-  refuse_to_overwrite_instruments(orchestra, out)
+  overwrite.protect_instruments(orchestra, out)
   outcome = out.write(write => {
     write(header)
     conductor.perform(planned, options.timeout, options.restarts, write)
