@@ -1,36 +1,46 @@
-// Where the track goes. A file is replaced only once the track is whole, and anything else gets the
+// Where the track goes. A file is replaced only once the track is whole, and a stream gets the
 // bytes as they're mixed.
 import file_changes { PendingFile, SaveOptions }
 import file_details
 import io
 import ./conductor { Outcome }
 
-// A file's `path` is as it was typed, and `target` is where that led when the output was opened.
-pub type Output = standard | device(Path) | stream(io.File) | file(path: Path, target: Path)
+pub type Output = file(FilePaths) | stream(Stream)
+
+// `resolved` is where the `typed` path led when the output was opened.
+pub data FilePaths { typed: Path, resolved: Path }
+
+// Anything that's written in order and never replaced, including a device.
+pub type Stream =
+  | standard         // -o -
+  | named(Path)      // One for which `is_stream_name` holds.
+  | opened(io.File)  // A named pipe, or a link to a stream.
 
 pub data TrackKept { mute: Text }
 
 // No name or `stat` tells a link to a redirected stream from a link to a file, so this tries to
 // open it as a stream. That waits for a named pipe's reader, and changes nothing.
 pub fn open(out: Path?) -> Output {
-  path = out else return :standard
-  if is_device_name(path) { return :device(path) }
+  path = out else return :stream(:standard)
+  if is_stream_name(path) { return :stream(:named(path)) }
   match Disk.open(:path(path), :to_stream, :default) {
-    :ok(handle) => :stream(io.File.of(handle, path.display()))
-    :failed(:invalid | :missing) => :file(path, follow_links(path))
+    :ok(handle) => :stream(:opened(io.File.of(handle, path.display())))
+    :failed(:invalid | :missing) => :file(FilePaths { typed: path, resolved: follow_links(path) })
     :failed(reason) => fail io.error(path, reason)
   }
 }
 
 // Such as /dev/null, /dev/stdout or /dev/fd/3, for which `io.save_or_print` replaces no file.
-pub fn is_device_name(path: Path) -> Bool {
+pub fn is_stream_name(path: Path) -> Bool {
   text = path.display()
   below = text.strip_prefix("/dev/") else return false
   below.split('/').filter(name => not name.is_empty()) is [_] | ["fd", _]
 }
 
-expect is_device_name("/dev/fd/3") and not is_device_name("/dev/shm/take.wav")
+expect is_stream_name("/dev/fd/3") and not is_stream_name("/dev/shm/take.wav")
 
+// A link is denied if a save wouldn't follow it, as when it's another user's in /tmp. Without the
+// note, "access is denied" would send the composer to check the file's permissions.
 fn follow_links(path: Path) -> Path {
   file_details.resolve_link(path) catch io.Error { reason: :denied, .. } {
     fail io.Error { path: "{path} (it's a link that this program can't follow)", reason: :denied }
@@ -44,26 +54,35 @@ pub fn Output.write<E>(
   perform: fn(fn([u8]) fails io.Error) -> Outcome fails E | io.Error,
 ) -> Outcome {
   match self {
+    :file(paths) => save(paths, perform)
+    :stream(stream) => stream.write(perform)
+  }
+}
+
+fn Stream.write<E>(
+  self,
+  perform: fn(fn([u8]) fails io.Error) -> Outcome fails E | io.Error,
+) -> Outcome {
+  match self {
     // This isn't buffered, because a buffered write to a stalled reader couldn't be interrupted.
     :standard => perform(bytes => io.write_stdout(bytes))
-    :device(path) => {
+    :named(path) => {
       var outcome = Outcome.complete
       io.save_or_print(path, add => { outcome = perform(add) })
       outcome
     }
-    :stream(stream) => perform(bytes => stream.add(bytes))
-    :file(path, target) => save(path, target, perform)
+    :opened(file) => perform(bytes => file.add(bytes))
   }
 }
 
 // The folder is held open, so every step is about the same place, whatever is moved meanwhile.
 fn save<E>(
-  path: Path,
-  target: Path,
+  paths: FilePaths,
   perform: fn(fn([u8]) fails io.Error) -> Outcome fails E | io.Error,
 ) -> Outcome {
-  file_details.with_parent(target, (folder, name) => {
-    if name.is_empty() { fail io.error(path, :invalid) }  // It names a folder, as takes/ does.
+  file_details.with_parent(paths.resolved, (folder, name) => {
+    // It names a folder, as takes/ does.
+    if name.is_empty() { fail io.error(paths.typed, :invalid) }
     file_changes.with_uncommitted_file_in(folder, name, SaveOptions { mode: 0o666 }, draft => {
       var size: Size = 0
       outcome = perform(bytes => {
@@ -75,8 +94,8 @@ fn save<E>(
         :complete | :notes_lost(none) => draft.commit()
         :notes_lost(some(mute)) => {
           // The first look avoids syncing a track for nothing. The second is for a link or a folder
-          // that has changed, so that `path` now leads to another track.
-          is_taken = folder.exists(name) or io.stat(path)?.kind == :file
+          // that has changed, so that the typed path now leads to another track.
+          is_taken = folder.exists(name) or io.stat(paths.typed)?.kind == :file
           if is_taken or not commit_if_free(draft, folder, name) { fail TrackKept { mute } }
         }
       }

@@ -17,8 +17,8 @@ pub fn protect_input(input: cli.File, out: cli.FileOrDash) {
 // This comes after every other refusal. A command may name a stream, and only opening the output
 // tells that from a file. Opening it can wait for a pipe's reader, so mistakes are reported first.
 pub fn protect_instruments(orchestra: Ensemble, out: Output) {
-  :file(_, target) = out else return
-  replaced = output_at(target) else return
+  :file(paths) = out else return
+  replaced = output_at(paths.resolved) else return
   for word in orchestra.instruments.flat_map(instrument => instrument.command) {
     protect(word, file_named_by(word), replaced)
   }
@@ -37,7 +37,7 @@ fn output_at(path: Path) -> io.Stat? {
 // The regular file that a word of a command names, if it names one. Most words aren't paths.
 fn file_named_by(word: Str) -> io.Stat? {
   path = system.any_path(word)
-  if output.is_device_name(path) { return none }
+  if output.is_stream_name(path) { return none }
   found = io.stat(path) catch e {
     if e.reason is :invalid | :denied { return none }
     fail unreadable(e)
