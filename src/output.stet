@@ -3,6 +3,7 @@
 import file_changes { PendingFile, SaveOptions }
 import file_details
 import io
+import system
 import ./conductor { Outcome }
 
 pub type Output = file(FilePaths) | stream(Stream)
@@ -75,48 +76,56 @@ fn Stream.write<E>(
   }
 }
 
-// The folder is held open, so every step is about the same place, whatever is moved meanwhile.
+// A track on its way to `name` in `folder`. Until then, it's in a hidden file there. The folder is
+// held open, so every step is about the same place, whatever is moved meanwhile.
+type Draft { hidden: read PendingFile, folder: read io.Folder, name: Str, size: Size = 0 }
+
 fn save<E>(
   paths: FilePaths,
   perform: fn(fn([u8]) fails io.Error) -> Outcome fails E | io.Error,
 ) -> Outcome {
   file_details.with_parent(paths.resolved, (folder, name) => {
-    // It names a folder, as takes/ does.
-    if name.is_empty() { fail io.error(paths.typed, :invalid) }
-    file_changes.with_uncommitted_file_in(folder, name, SaveOptions { mode: 0o666 }, draft => {
-      var size: Size = 0
-      outcome = perform(bytes => {
-        draft.file.write_at(size, bytes) catch reason { fail folder.error(name, reason) }
-        size += bytes.size
-      })
-
-      match outcome {
-        :complete | :notes_lost(none) => draft.commit()
-        :notes_lost(some(mute)) => {
-          // The first look avoids syncing a track for nothing. The second is for a link or a folder
-          // that has changed, so that the typed path now leads to another track.
-          is_taken = folder.exists(name) or io.stat(paths.typed)?.kind == :file
-          if is_taken or not commit_if_free(draft, folder, name) { fail TrackKept { mute } }
-        }
-      }
-
+    if name.is_empty() { fail io.error(paths.typed, :invalid) }  // It's a folder, such as takes/.
+    file_changes.with_uncommitted_file_in(folder, name, SaveOptions { mode: 0o666 }, hidden => {
+      var draft = Draft { hidden, folder, name }
+      outcome = perform(bytes => draft.add(bytes))
+      draft.finish(outcome, paths.typed)
       outcome
     })
   })
 }
 
+fn Draft.add(edit self, bytes: [u8]) {
+  @hidden.file.write_at(@size, bytes) catch reason { fail @error(reason) }
+  @size += bytes.size
+}
+
+// A mute render may only take a name that's free. Any other replaces what's there.
+fn Draft.finish(self, outcome: Outcome, typed: Path) {
+  :notes_lost(some(mute)) = outcome else return @hidden.commit()
+  if @is_name_taken(typed) or not @rename_if_free() { fail TrackKept { mute } }
+}
+
+// The first look avoids syncing a track for nothing. The second is for a link or a folder that has
+// changed, so that the typed path now leads to another track.
+fn Draft.is_name_taken(self, typed: Path) -> Bool {
+  @folder.exists(@name) or io.stat(typed)?.kind == :file
+}
+
 // Only the rename itself can tell that the name is still free. What `commit` may replace is fixed
-// before the track is played, so this renames the draft's hidden file instead.
-fn commit_if_free(draft: PendingFile, folder: io.Folder, name: Str) -> Bool {
-  hidden = match FileInfo.real_path_of(draft.file) {
+// before the track is played, so this renames the hidden file instead.
+fn Draft.rename_if_free(self) -> Bool {
+  hidden_name = match FileInfo.real_path_of(@hidden.file) {
     :ok(path) => path.cut_last('/').1 else panic("a real path is absolute")
-    :failed(reason) => fail folder.error(name, reason)
+    :failed(reason) => fail @error(reason)
   }
 
-  folder.rename_new(hidden, name) catch e {
+  @folder.rename_new(hidden_name, @name) catch e {
     if e.reason is :exists { return false }
-    fail folder.error(name, e.reason)
+    fail @error(e.reason)
   }
 
   true
 }
+
+fn Draft.error(self, reason: system.FsError) -> io.Error { @folder.error(@name, reason) }
