@@ -127,11 +127,13 @@ fn list(planned: Plan) -> u8 {
   0
 }
 
-// Only `commit` can replace a file. `rename_new` needs a free name, and the other is for devices.
+// With the claim on `render`, this keeps a mute render from replacing a saved track. That takes a
+// rename, and only these calls in output.stet may make one. A claim about the whole program has to
+// be in this file.
 claim never uses Fs.rename except [
-  file_changes.PendingFile.commit,
-  io.Folder.rename_new,
-  io.save_or_print,
+  file_changes.PendingFile.commit,  // In `Draft.finish`. It replaces what's there.
+  io.Folder.rename_new,             // In `Draft.rename_if_free`. It needs a free name.
+  io.save_or_print,                 // In `Stream.write`, which gives it only a stream's name.
 ]
 
 fn render(planned: Plan, orchestra: Ensemble, options: Render) -> u8 {

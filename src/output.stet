@@ -100,7 +100,8 @@ fn Draft.add(edit self, bytes: [u8]) {
   @size += bytes.size
 }
 
-// A mute render may only take a name that's free. Any other replaces what's there.
+// A mute render may only take a name that's free. Any other replaces what's there. `main.render`
+// has the claim that a mute one never commits.
 fn Draft.finish(self, outcome: Outcome, typed: Path) {
   :notes_lost(some(mute)) = outcome else return @hidden.commit()
   if @is_name_taken(typed) or not @rename_if_free() { fail TrackKept { mute } }
