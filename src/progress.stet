@@ -271,6 +271,7 @@ fn Progress.has_delivered(self, index: Int) -> Bool {
   index < @receiver.next and not @gaps.any(gap => gap.from <= index < gap.to)
 }
 
+// Whether some heard note was delivered, or else whether some heard note wasn't.
 fn Progress.has_heard_note(self, is_delivered: Bool) -> Bool {
   for index, cue in @player.cues {
     if @is_heard(cue) and @has_delivered(index) == is_delivered { return true }
@@ -309,7 +310,6 @@ pub fn first_mute_instrument(everyone: [Progress]) -> Text? {
     if each.has_heard_note(is_delivered: true) { audible.add(each.player.instrument_index) }
   }
 
-  everyone.first_where(
-    each => not audible.has(each.player.instrument_index)
-  )?.player.instrument.name
+  mute = everyone.first_where(each => not audible.has(each.player.instrument_index))
+  mute?.player.instrument.name
 }
