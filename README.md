@@ -1,84 +1,57 @@
 # orchestra
 
-Plays a text score on synthesizer commands that can each sound one note at a time. It runs as few copies of each as the music needs, keeps slides and ringing tails with the right copy, and mixes their piped samples into one mono, 16-bit track. It's for Linux.
+This Linux program turns a text score into a WAV file, using your own synthesizer commands as the instruments. It's meant for a composer for Chinese orchestra whose commands can each sound only one note at a time. It runs as few copies of each command as the music needs, and mixes their sound into one mono, 16-bit track. Every note begins on its scored sample, however slowly its command runs.
+
+## A first piece
+
+Build the program from the top of this project, and put it on your PATH:
 
     stet build -o tmp/orchestra
     PATH=$PWD/tmp:$PATH
-    orchestra plan examples/quartet.ensemble examples/jasmine.score
-    orchestra render examples/quartet.ensemble examples/jasmine.score -o tmp/jasmine.wav
 
-- `plan` lists each copy's notes and their samples, and runs nothing.
-- `render` writes a WAV file. `-o -` writes to standard output, and `--raw` leaves out the header. It waits for a slow copy as long as that takes, unless you pass a limit on its silence, such as `--timeout 30s`.
-- `synth erhu` (or `dizi`, `pipa`, `ruan`) is a simple stand-in instrument, which the example uses.
+A piece needs two files. The *ensemble file* says which command plays each instrument, and the *score* has the notes. This example uses `orchestra synth`, which is a simple stand-in for an `erhu`, a `dizi`, a `pipa` or a `ruan`.
 
-If a copy fails, the others play on, and the track is saved without the notes that it hadn't finished:
-
-    error: pipa 2 exited with code 7; 9 notes lost in measures 4-6, 12
-
-An instrument is *mute* if it has notes in the track and all of them are lost, on all of its copies. If one is, and `-o` names a regular file that already exists, or a link to one, that file is kept. The last error names the first mute instrument in the ensemble file:
-
-    error: erhu played no notes, so take.wav was left as it was
-
-That holds whatever is moved or saved during the render. A name that stays free still gets the damaged track, and so do a device, a pipe and standard output, however links lead to the stream.
-
-A render is refused before anything runs if its track would overwrite the score, the ensemble file, or an existing regular file that a whole word of any command names, even if that instrument isn't played:
-
-    error: the track would overwrite ./erhu
-
-A program that's found on the PATH, or a file that's named only inside a script, isn't protected. A stream or a device is never refused because a command names it.
-
-The exit code is 0 for a whole track, 1 if notes were lost, 2 for a mistake in the input, and 3 if the output couldn't be written.
-
-In both of the files below, lines end with LF or CRLF. Any other carriage return is refused, even in a comment.
-
-## Restarting a copy
-
-With `render --restarts N`, each copy may be started again up to N times, from 0 (the default) to 100. A copy that fails by an exit, a signal, a miscount or `--timeout` then loses only the note that it failed on, and any that a slide or a tie joins on after it, since a phrase never changes process. The new process keeps the copy's name, and begins with its next phrase:
-
-    error: pipa 1 exited with code 7; 1 note lost in measure 2
-    warning: pipa 1 was restarted in measure 3
-
-Each error has just what that failure lost, and the exit code is still 1. A copy isn't restarted if it has used up its restarts, its command couldn't start, or it would have no heard note to play. It then loses all of its remaining notes.
-
-## A passage, or some of the parts
-
-    orchestra render examples/quartet.ensemble examples/jasmine.score --measures 5-8 --only erhu -o tmp/erhu.wav
-
-`plan` and `render` take these options, alone or together:
-
-| Write | For |
-|-|-|
-| `--measures 5-8` | a passage, with both ends included |
-| `--measures 5`, `--measures 5-` | one measure, or from there to the last |
-| `--only erhu` | all of an instrument's parts |
-| `--only erhu:`, `--only erhu.2:`, `--only erhu.2` | one part |
-
-Repeat `--only` for more parts. It never changes the track's length, so parts that are saved separately line up. The track runs from the passage's opening bar line to its closing one, with no fade, or to the end of the full track if the passage has the last measure. Clipping and a WAV file's limit go by this track.
-
-A note is *heard* if its part is chosen, and it or its ring sounds in the passage. Each phrase with a heard note is sent whole, and no other is. A ring ends where it does in the full piece, with a warning if it's cut, even by a note that isn't played. So if an instrument's sound depends only on the phrase, you get just the samples that those parts have in the full track.
-
-The phrases that are sent get as few copies as they need, numbered from 1, and `plan` and all messages name those copies. Measures and samples keep their numbers from the full piece. If a copy fails, only heard notes count as lost, and only the passage's measures are named. If it had no heard note left, that's only a warning.
-
-The whole of both files is still checked. A malformed range, a measure that the score doesn't have, and a name that matches none of its lines are refused too.
-
-## The ensemble file
-
-    rate 44100      # samples a second (this is the default)
-
+    echo '
     instrument erhu
       command orchestra synth erhu
-
     instrument pipa
       command orchestra synth pipa
-      ring 0.8s     # how long it sounds after a phrase's written end (default 0s)
-      copies 4      # cut off rings, with a warning, rather than run more (default no limit)
-      gain 80       # percent (default 100)
+      ring 0.5s
+    ' > tmp/duet.ensemble
 
-`rate` may be given only once, and each of the other settings only once for an instrument.
+    echo '
+    meter 2/4
+    erhu: A4 ~ B4 | D5:2 |
+    pipa: D3   A3 | r:2  |
+    ' > tmp/duet.score
 
-A command is quoted as in a shell, but no shell runs it. It starts in the current folder with your rights, so read an ensemble file that someone sends you. A score can't name a command.
+    orchestra render tmp/duet.ensemble tmp/duet.score -o tmp/duet.wav
+    orchestra plan tmp/duet.ensemble tmp/duet.score
+
+`render` saves four seconds of music in tmp/duet.wav. `plan` runs nothing, and lists each copy's notes, with the samples at which they start and end:
+
+    erhu 1: 3 notes
+      measure 1: A4 0..44100
+      measure 1: ~ B4 44100..88200
+      measure 2: D5 88200..176400
+    pipa 1: 1 note
+      measure 1: D3 0..44100, rings until 66150
+    pipa 2: 1 note
+      measure 1: A3 44100..88200, rings until 110250
+
+That listing shows three things that the rest of this page relies on.
+
+- A *copy*, such as `pipa 2`, is one running instance of an instrument's command.
+- A *phrase* is one note, or several that are joined by `~`, as the erhu's first two are. One copy plays the whole of it.
+- A *ring* is the sound that goes on after a phrase's written end, as a plucked string's does. It keeps its copy busy, which is why this piece needs two pipas.
+
+There's a longer piece in examples/:
+
+    orchestra render examples/quartet.ensemble examples/jasmine.score -o tmp/jasmine.wav
 
 ## The score
+
+A score has a line for each part, which begins with the name of its instrument:
 
     tempo 72        # quarter notes a minute (default 60)
     meter 2/4       # default 4/4
@@ -103,6 +76,87 @@ A `#` at the start of a word begins a comment. On a part's line, one that's foll
 | `A4 ~ B4` | a slide, or a tie if the pitch is the same |
 | `pp p mp mf f ff` | a level of 20, 35, 50, 65, 80 or 100, from here on (at first `mf`) |
 
+## The ensemble file
+
+Each instrument needs a `command`, and the other settings may be left out:
+
+    rate 44100      # samples a second (this is the default)
+
+    instrument erhu
+      command orchestra synth erhu
+
+    instrument pipa
+      command orchestra synth pipa
+      ring 0.8s     # how long it sounds after a phrase's written end (default 0s)
+      copies 4      # cut off rings, with a warning, rather than run more (default no limit)
+      gain 80       # percent (default 100)
+
+`rate` may be given only once, and each of the other settings only once for an instrument. A ring lasts as long as you say here, and isn't measured from the sound.
+
+A command is quoted as in a shell, but no shell runs it. It starts in the current folder with your rights, so read an ensemble file that someone sends you. A score can't name a command.
+
+In both files, only LF or CRLF ends a line, so a comment runs on past a form feed or U+2028. Any other carriage return is refused, even in a comment.
+
+## A passage, or some of the parts
+
+This renders just the erhu, in four measures of the longer example:
+
+    orchestra render examples/quartet.ensemble examples/jasmine.score --measures 5-8 --only erhu -o tmp/erhu.wav
+
+`plan` and `render` take these options, alone or together:
+
+| Write | For |
+|-|-|
+| `--measures 5-8` | a passage, with both ends included |
+| `--measures 5`, `--measures 5-` | one measure, or from there to the last |
+| `--only erhu` | all of an instrument's parts |
+| `--only erhu:`, `--only erhu.2:`, `--only erhu.2` | one part |
+
+Repeat `--only` for more parts. It never changes the track's length, so parts that are saved separately line up. The track runs from the passage's opening bar line to its closing one, with no fade, or to the end of the full track if the passage has the last measure. Clipping and a WAV file's limit go by this track.
+
+A note is *heard* if its part is chosen, and it or its ring sounds in the passage. With neither option, every note is heard. Each phrase with a heard note is sent whole to a copy, and no other is. A ring ends where it does in the full piece, with a warning if it's cut, even by a note that isn't played. So if an instrument's sound depends only on the phrase, you get just the samples that those parts have in the full track.
+
+The phrases that are sent get as few copies as they need, numbered from 1, and `plan` and all messages name those copies. Measures and samples keep their numbers from the full piece.
+
+The whole of both files is still checked. A malformed range, a measure that the score doesn't have, and a name that matches none of its lines are refused too.
+
+## Saving the track
+
+`-o` names the WAV file, and `-o -` writes to standard output. With `--raw`, you get just the samples, with no header.
+
+A render is refused before anything runs if its track would overwrite the score, the ensemble file, or an existing regular file that a whole word of any command names, even if that instrument isn't played:
+
+    error: the track would overwrite ./erhu
+
+A program that's found on the PATH, or a file that's named only inside a script, isn't protected. A stream or a device is never refused because a command names it.
+
+The exit code is 0 for a whole track, 1 if notes were lost, 2 for a mistake in the input, and 3 if the output couldn't be written.
+
+## When a copy fails
+
+A copy fails if it can't start, exits too soon, is killed, or writes the wrong number of samples, which is a *miscount*. A slow copy is waited for as long as it takes, unless you put a limit on its silence, such as `--timeout 30s`.
+
+If a copy fails, the others play on, and the track is saved without the notes that it hadn't finished:
+
+    error: pipa 2 exited with code 7; 9 notes lost in measures 4-6, 12
+
+Only heard notes count as lost, and only the passage's measures are named. If the copy had no heard note left, its failure is only a warning.
+
+An instrument is *mute* if it has heard notes and all of them are lost, on all of its copies, as when its command is misspelled. If one is, and `-o` names a regular file that already exists, or a link to one, that file is kept. The last error names the first mute instrument in the ensemble file:
+
+    error: erhu played no notes, so take.wav was left as it was
+
+That holds whatever is moved or saved during the render. A name that stays free still gets the damaged track, and so do a device, a pipe and standard output, however links lead to the stream.
+
+### Restarting a copy
+
+With `render --restarts N`, each copy may be started again up to N times, from 0 (the default) to 100. A copy that fails by an exit, a signal, a miscount or `--timeout` then loses only the note that it failed on, and any that a slide or a tie joins on after it, since a phrase never changes process. The new process keeps the copy's name, and begins with its next phrase:
+
+    error: pipa 1 exited with code 7; 1 note lost in measure 2
+    warning: pipa 1 was restarted in measure 3
+
+Each error has just what that failure lost, and the exit code is still 1. A copy isn't restarted if it has used up its restarts, its command couldn't start, or it would have no heard note to play. It then loses all of its remaining notes.
+
 ## Writing an instrument
 
 A copy finds the sample rate in `ORCHESTRA_RATE`, and reads a line for each of its notes:
@@ -111,7 +165,7 @@ A copy finds the sample rate in `ORCHESTRA_RATE`, and reads a line for each of i
     2 attack 493.883 65 18375 0 587.330
     3 slide 587.330 65 18375 0 -
 
-ONSET is `slide` if the note carries on from the one before. NEXT is the frequency that it slides to, or `-`. The copy writes exactly HOLD + RING samples (signed, 16-bit, little-endian), then `done NUMBER` and a newline, and exits when its input ends. It never writes rests or keeps time. This is a whole instrument, which plays noise:
+HOLD is the note's written length in samples, and RING is how many more it rings for. ONSET is `slide` if the note carries on from the one before. NEXT is the frequency that it slides to, or `-`. The copy writes exactly HOLD + RING samples (signed, 16-bit, little-endian), then `done NUMBER` and a newline, and exits when its input ends. It never writes rests or keeps time. This is a whole instrument, which plays noise:
 
     #!/bin/sh
     while read number onset hertz level hold ring next; do
@@ -137,56 +191,35 @@ An hour of music, with 500,000 notes on 101 copies of a trivial instrument, took
 
 ## What's proved and what's tested
 
-The proofs start from the phrases that were read from a score, and cover the plan that both commands use. They rely on three jobs that are only tested:
-- **Reading the two files.** That includes refusing a lone carriage return, a sharp before its letter or a repeated setting, and working out each note's sample, which part it's in, which notes a slide joins, and the number that a `ring` spells.
-- **Connecting the steps.** Each step has to get the options that you gave, each process its own copy's command and notes, and each copy its own process's output and exit.
-- **Keeping each copy's record** of delivered notes and used restarts intact, when it exits or falls silent. What's proved of failures and restarts goes by that record.
+`stet prove` checks the proofs, and `stet test --scripts` runs the tests.
 
-**The full piece,** which is scheduled whatever the options. Proved:
-- Every phrase is seated exactly once, on a copy of its own instrument.
-- A phrase rings for its instrument's `ring`, rounded up to a whole sample. It's cut short only at a moment when, uncut, more phrases would sound than `copies` allows. The scheduler then cuts the ring that's closest to fading.
-- The scheduler refuses a score only if it holds more notes at once than `copies` allows, or a ring has too many samples to count.
+The proofs rely on three jobs that are only tested. The first is reading the two files and the options, which includes working out each note's sample. The second is connecting the steps, so that each process is started with its own copy's command and notes, and its output is credited to that copy. The third is keeping each copy's record of delivered notes and used restarts intact.
 
-**The choice.** Proved:
-- A passage has exactly the samples of the full track that are in its measures, whichever parts are chosen, and has at least one.
-- The chosen parts are those that some name matches, or all if there's no name.
-- A well-formed choice is refused exactly when it has a measure past the last, or a name that matches no part.
+**Who plays what.** It's proved that the plan has exactly the phrases with a heard note. Each is planned once, whole and as scored, on one copy of its own instrument, and no copy has two notes at once. An instrument keeps to its `copies`, and has no more than its busiest moment needs. The listing, and the lines that are sent to each copy, are only tested.
 
-Only tested: reading a range, and which labels a name matches.
+**Rings.** It's proved that a ring is cut only when more phrases would sound than `copies` allows, and that a warning is written for each cut in the plan. The warning's words are only tested.
 
-**The plan.** Proved:
-- The phrases that are cued are exactly those of the chosen parts that sound in the passage. Each of their notes is cued once, on a copy of its own instrument, with its scored samples, pitch and level, and each ring ends where it does in the full piece.
-- A phrase's notes follow one another on one copy, and both ends of each slide are marked.
-- No copy's notes overlap, each gets its written length, and none runs past the end of the full track.
-- Each cut in a cued phrase has a warning, which is written to standard error before the plan is used. The plan has no other warnings.
-- An instrument keeps to its `copies`, and has no more than the cued phrases that sound together at some moment.
+**Passages.** It's proved that a passage covers exactly the samples of its measures, and that each ring ends where it does in the full piece. It's only tested that a name picks the right parts, and that passages laid end to end give the full track.
 
-Only tested: that a score with measures isn't taken for an empty one; the words of a warning, a refusal or the listing; and the lines that are sent to each copy.
+**The mix.** It's proved that the mix waits for every note that a copy still owes, and that each accepted note goes in once, on its scored sample and with its instrument's gain. Each mixed sample is the sum of the notes that sound there, rounded and clipped. It's only tested that correct output is accepted and read as the right samples, and that the whole mix reaches the file with the right header.
 
-**The mix.** Proved:
-- Each note that's accepted from a copy goes into the mix once, on its cued sample, with its cued length and its instrument's gain.
-- However slow a copy is, the mix waits for each note that it still owes. After a failure, it owes only those that a restart is due to play.
-- Each mixed sample is the sum of all the accepted notes that sound there, rounded and clipped to 16 bits. A note is kept until all that it has in the passage is mixed, and is let go once the mix has passed its end.
+**Failures.** It's proved that a copy which exits with notes unplayed counts as failed, and that nothing more from a failed process is mixed. The error for its lost notes names that copy, and exactly the measures of the passage in which they would have sounded. Noticing a miscount or a timeout, counting the lost notes and printing the error are only tested.
 
-Only tested: that each copy is started; that correct output is accepted, and its bytes read as the right samples; that every block reaches the file, up to the end of the track; the WAV header; the warning for clipping; that a copy which is far ahead is held back; that notes outside the passage aren't kept; and that passages laid end to end give the full track.
+**Restarts.** It's proved that a restart comes after the old process has exited, and begins at the start of a later phrase. Each undelivered note goes either to the report or to the new process, and never to both. It's only tested that a restart which is due is made, at the very next phrase, and that a copy has no more than `--restarts` of them in all.
 
-**Failures.** Proved:
-- A copy that exits before all of its notes are on record as delivered counts as failed. Once a process has failed, nothing more that it writes is mixed.
-- A failed copy's report is an error that names it, or a warning if no notes are counted as lost.
-- The error's measures are exactly those of the passage in which an unplayed note or its ring would have sounded, leaving out the notes that a restart takes over.
-- The search for a mute instrument finds one exactly when some instrument has copies, and no heard note was accepted from any of them.
-- A render that's told of one never makes the call that replaces a file. The program's only other calls that can rename a file are one that needs a free name, and the one that it uses for devices.
+**Saved tracks.** It's proved that the search for a mute instrument finds one exactly when there is one, and that a render which is told of one never makes the call that replaces a file. It's only tested that the render is told, that a file isn't mistaken for a stream, that your other files aren't overwritten, and that a signal or a full disk never leaves half a track in place of the old one.
 
-Only tested: counting the heard notes that were lost; that the search is made, and the render told; telling a file from a stream or a device; that a stream or a free name gets all of a mute render's track; that an output which "was left as it was" got no bytes, and has nothing left beside it; refusing to overwrite an input or an instrument's file; that mute instruments are taken in the ensemble file's order; noticing a miscount or a silence; that a copy which did nothing wrong isn't failed, even if the render is paused; spelling the measures as `4-6, 12`; that the error is printed; the exit code; and that a signal, a crash or a full disk never puts half a track in place of the old one.
+Take everything else on this page as tested at most, including the refusals and the exit codes. No proof says that a run ends, or that it can't crash on one of its own internal checks.
 
-**Restarts.** Proved:
-- Each restart adds one to the copy's count, which never passes its limit.
-- A copy isn't restarted before its old process has exited, or if its command couldn't start. An exit leads to at most one new process.
-- A restart begins at the start of a phrase, after the note that failed.
-- The search for that phrase finds the earliest. It finds none exactly when the restarts are used up, or no later phrase has a heard note.
-- Each note that a failed process hadn't delivered goes either to its report or to the new process, and never to both.
-- No note is accepted twice, or after a restart has passed over it. What's proved of the mix and of mute instruments holds across restarts too.
+## Finding your way in the code
 
-Only tested: that the count is never reset, so that no copy is restarted more than N times in all; that a restart which is due is made, at the phrase that the search found; that the new process's notes are numbered from 1; the warning; and that the printed errors count each lost note once.
+In the code a copy is a *player*, since `copy` is a keyword in Stet. src/main.stet takes a piece through these modules, in order:
 
-Checked at run time: that each phrase's instrument is in the ensemble, and that each bar line comes after the one before, and before the end of the track. No proof says that a run ends, or that it can't panic.
+1. `ensemble` and `score` read the two files. A `Score` is a list of phrases, with each note's samples.
+2. `schedule` books every phrase of the full piece, which settles where each ring ends. It asks `seating` which of an instrument's players gets each phrase.
+3. `excerpt` turns `--measures` and `--only` into a passage and a set of parts.
+4. `plan` keeps the phrases with a heard note, and gives each `Player` its notes as cues. The `plan` command stops here.
+5. `conductor` runs a process for each player. `protocol` is what passes through the pipes, `progress` records what each player has delivered or lost, and `mixer` adds the notes up.
+6. `output` saves the track or streams it. Before anything runs, `overwrite` refuses an output that would destroy another file.
+
+A module's own tests are beside it. Those in src/scenes/ run the whole program on a simulated machine, with a file for each subject, and the scripts in test/ run the built program with real files and processes. NOTES.md has the rules that must always hold, and the finer ones that this page leaves out.

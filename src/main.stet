@@ -1,4 +1,5 @@
 // The command line: reads the files, and turns what happens into messages and an exit code.
+// The last section of README.md shows the way from here through the other modules.
 import cli
 import file_changes
 import io
